@@ -6,10 +6,10 @@ import shading { cos, noise, smoothstep, vec2 }
 pub const ticks_per_month = 120
 pub const ticks_per_year = 12 * ticks_per_month
 
-const first_mean_celsius: F32 = -7.5
-const seasonal_swing: F32 = 20.0
-const warming_per_year: F32 = 0.2
-const most_warming: F32 = 6.0
+const first_mean_celsius: F32 = -7.3
+const seasonal_swing: F32 = 19.0
+const warming_per_year: F32 = 0.12
+const most_warming: F32 = 3.6
 
 pub table Month | title: Str {
   january       | "January"

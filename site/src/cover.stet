@@ -4,12 +4,13 @@ import shading { mix, smoothstep }
 import ./climate { Weather }
 
 // In holding heat back, a meter of each of these is worth this many meters of soil.
-const gravel_resistance: F32 = 0.8
+const dry_gravel_resistance: F32 = 1.6
+const wet_gravel_resistance: F32 = 0.9
 const foam_resistance: F32 = 22.0
-const snow_resistance: F32 = 5.0
+const snow_resistance: F32 = 7.0
 
 // How many degrees the midsummer sun adds to bare gravel, and to the dark water of a pond.
-const sun_on_gravel: F32 = 2.0
+const sun_on_gravel: F32 = 1.0
 const sun_on_water: F32 = 5.0
 
 // A pond's bed stays this warm for as long as there's water under its ice.
@@ -37,9 +38,12 @@ pub fn Cover.built_mm(self) -> Int { @gravel_mm + @boards * board_mm }
 
 // The heat that reaches the top layer of soil in a tick. It's negative if the soil loses heat.
 pub fn Cover.heat_into(self, soil_temperature: Int, weather: Weather) -> Int {
+  wetness = smoothstep(0, 0.2, @pond)
+
   // Heat also has to cross half of that layer, to reach its middle.
-  var resistance =
-    0.15 + meters(@gravel_mm) * gravel_resistance + meters(@boards * board_mm) * foam_resistance
+  var resistance = 0.15
+    + meters(@gravel_mm) * mix(dry_gravel_resistance, wet_gravel_resistance, wetness)
+    + meters(@boards * board_mm) * foam_resistance
   var celsius = weather.celsius
   if @pond_ice > 0 and @pond > @pond_ice {
     celsius = pond_bed_celsius
@@ -47,7 +51,7 @@ pub fn Cover.heat_into(self, soil_temperature: Int, weather: Weather) -> Int {
     celsius = min(celsius, 0.0)
     resistance += @snow * snow_resistance + @pond_ice
   } else {
-    celsius += weather.sun * mix(sun_on_gravel, sun_on_water, smoothstep(0, 0.2, @pond))
+    celsius += weather.sun * mix(sun_on_gravel, sun_on_water, wetness)
   }
 
   // Across 0.3 m of soil this comes to a fifth of the difference, as it does between layers.

@@ -10,7 +10,7 @@ pub const wedge_count = 5
 const ice_free_layers = 3
 
 // A wedge is measured in columns and layers.
-pub data Wedge { middle: F32, half_width: F32, length: F32, lean: F32 }
+pub data Wedge { middle: F32, top: F32, half_width: F32, length: F32, lean: F32 }
 
 // The wedges keep clear of the road's two ends.
 pub fn wedges(seed: u32) -> List<Wedge> {
@@ -18,6 +18,7 @@ pub fn wedges(seed: u32) -> List<Wedge> {
     key = Int(seed) * 100 + k * 4
     Wedge {
       middle: 17 + F32(k) * 21.5 + (random(key) - 0.5) * 7,
+      top: F32(ice_free_layers) + F32((k + seed) % 3) * 0.3,
       half_width: 4.2 + random(key + 1) * 2.3,
       length: 14 + random(key + 2) * 9,
       lean: (random(key + 3) - 0.5) * 0.2,
@@ -27,11 +28,12 @@ pub fn wedges(seed: u32) -> List<Wedge> {
 
 // How much of a layer the wedge fills, from 0.0 to 1.0.
 fn Wedge.share_of(self, place: Place, depth: Depth) -> F32 {
-  below_top = F32(depth - ice_free_layers)
+  below_top = F32(depth) - @top
   taper = 1 - below_top / @length
   half_width = @half_width * taper * (0.55 + 0.45 * taper)
   off_middle = (F32(place) - @middle - @lean * below_top).abs()
-  saturate((half_width - off_middle) * 0.6 + 0.5) * smoothstep(-0.1, 0.05, taper)
+  saturate((half_width - off_middle) * 0.6 + 0.5) * saturate(below_top + 1)
+    * smoothstep(-0.1, 0.05, taper)
 }
 
 fn ice_at(seed: u32, all_wedges: [Wedge], place: Place, depth: Depth) -> IceMm {

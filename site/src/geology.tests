@@ -4,6 +4,6 @@ test "new ground is level, and its wedges are hidden under soil" (seed: u32) {
   expect columns.all(column => column.layers[..3].all(layer => layer.ice == 0))
   for wedge in wedges(seed) {
     middle = columns[wedge.middle.round().to_int_clamped()]
-    expect middle.layers[3].ice == 270 and middle.layers[31].ice < 60
+    expect middle.layers[4].ice == 270 and middle.layers[31].ice < 60
   }
 }

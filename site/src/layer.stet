@@ -6,8 +6,8 @@
 pub const layer_mm = 300
 
 // The heat that it takes to thaw a millimeter of damp soil, and to melt a millimeter of ice.
-const heat_to_thaw_soil = 90
-const heat_to_melt_ice = 200
+const heat_to_thaw_soil = 120
+const heat_to_melt_ice = 100
 
 // Slumping neither strips a layer bare nor piles it up without end.
 pub const least_soil = 30

@@ -1,0 +1,94 @@
+// The road, the ground under it, and what each six hours of weather does to them.
+import ./climate { Date, Weather }
+import ./column { layer_count }
+import ./conduction
+import ./cover { Cover, meters }
+import ./geology
+import ./ground { Ground, Place, column_count }
+import ./layer { layer_mm }
+import ./ponds
+import ./snowbanks
+
+pub const first_gravel_mm = 500
+
+// The height above bedrock at which the road was built, and should be kept.
+pub const level_mm = layer_count * layer_mm + first_gravel_mm
+
+pub const column_meters: F32 = 0.3
+pub const length_meters: F32 = 36.0
+
+const first_temperature = -4_000
+
+// Thawed soil slumps wherever the step from one column to the next is higher than this.
+const steepest_step_mm = 70
+
+pub type Road {
+  pub ground: Ground,
+  pub covers: List<Cover>,
+  pub readonly date: Date,
+  drifts: List<F32>,
+} where covers.size == column_count
+
+pub fn Road.new(seed: u32, date: Date) -> Road {
+  Road {
+    ground: geology.frozen_ground(seed, first_temperature),
+    covers: List.filled(column_count, Cover { gravel_mm: first_gravel_mm }),
+    date,
+    drifts: snowbanks.drifts(seed),
+  }
+}
+
+// How far the top of the gravel has sunk below level.
+pub fn Road.sag_mm(self, place: Place) -> Int {
+  level_mm - @ground.columns[place].height() - @covers[place].built_mm()
+}
+
+// The top of the gravel in each column, in meters above level.
+pub fn Road.profile(self) -> List<F32> {
+  List.filled_by(column_count, place => -meters(@sag_mm(place)))
+}
+
+pub fn Road.tick(edit self) {
+  @date.ticks += 1
+  (weather, profile) = (@date.weather(), @profile())
+  for place in 0..column_count { @expose(place, weather, profile[place]) }
+  conduction.spread_heat(edit @ground)
+  ponds.flow(edit @covers, profile)
+
+  // The earth moves far more slowly than heat does, so once a day is enough.
+  if @date.ticks % 4 == 0 {
+    @seep()
+    @slump()
+  }
+}
+
+fn Road.expose(edit self, place: Place, weather: Weather, height: F32) {
+  edit cover = @covers[place]
+  hollow = -(height + cover.pond + cover.snow)
+  cover.endure(weather, @drifts[place] + snowbanks.hollow_drift(hollow))
+  soil_temperature = @ground.columns[place].layers[0].temperature()
+  @ground.warm(place, 0, cover.heat_into(soil_temperature, weather))
+}
+
+// The larger a pocket of meltwater, the faster it seeps away.
+fn Road.seep(edit self) {
+  for place in 0..column_count {
+    @drain(place, @ground.columns[place].meltwater().ceil_div(30))
+  }
+}
+
+// Meltwater that leaves the ground comes up as pond water.
+pub fn Road.drain(edit self, place: Place, most_mm: Size) {
+  @covers[place].pond += meters(@ground.drain(place, most_mm))
+}
+
+fn Road.slump(edit self) {
+  for left in 0..column_count - 1 {
+    step = @sag_mm(left + 1) - @sag_mm(left)
+    if step.abs() <= steepest_step_mm { continue }
+
+    for depth in 0..@ground.columns[left].thawed_layers() {
+      @ground.slump(left, depth, if step > 0 { :right } else { :left }, 1)
+    }
+  }
+}

@@ -1,0 +1,43 @@
+pub fn run_months(edit road: Road, months: Size) {
+  for _ in 0..months * climate.ticks_per_month { road.tick() }
+}
+
+// A road in the May of year 0, and the column over the middle of its shallowest wedge.
+pub fn new_road() -> (Road, Place) {
+  (Road(1, Date.first_of(0, :may)), geology.wedges(1)[2].middle.round().to_int_clamped())
+}
+
+test "left alone, the road sinks over a wedge, and the hollow holds a pond" {
+  var (road, wedge) = new_road()
+  expect road.profile().all(height => height == 0.0)
+
+  run_months(edit road, 4 * 12 + 3)
+  expect road.sag_mm(wedge) > 600 and road.covers[wedge].pond > 0.3
+  expect road.sag_mm(2) < 50 and road.covers[2].pond == 0.0
+
+  // The hollows, measured along the road, come to just what has drained.
+  expect List.filled_by(column_count, place => road.sag_mm(place)).sum() == road.ground.drained
+}
+
+test "the soil under a snowbank ends the winter warmer than the soil in the open" {
+  var (road, _) = new_road()
+  run_months(edit road, 10)
+  bank = snowbanks.thickets(1)[0].round().to_int_clamped()
+  expect road.covers[bank].snow > 0.6 and road.covers[2].snow < 0.2
+
+  columns = road.ground.columns
+  expect columns[bank].layers[1].temperature() > columns[2].layers[1].temperature() + 5_000
+}
+
+test "a pond thaws the ground further than a hollow that's kept dry" {
+  var (wet, wedge) = new_road()
+  run_months(edit wet, 2 * 12)
+  var dry = copy wet
+  for _ in 0..climate.ticks_per_year + 4 * climate.ticks_per_month {
+    for edit cover in dry.covers { (cover.pond, cover.pond_ice) = (0.0, 0.0) }
+    dry.tick()
+    wet.tick()
+  }
+
+  expect wet.sag_mm(wedge) > dry.sag_mm(wedge) + 100
+}
