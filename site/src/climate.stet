@@ -6,10 +6,10 @@ import shading { cos, noise, smoothstep, vec2 }
 pub const ticks_per_month = 120
 pub const ticks_per_year = 12 * ticks_per_month
 
-const first_mean_celsius: F32 = -7.3
-const seasonal_swing: F32 = 19.0
-const warming_per_year: F32 = 0.12
-const most_warming: F32 = 3.6
+const first_mean_celsius: F32 = -6.6
+const seasonal_swing: F32 = 17.5
+const warming_per_year: F32 = 0.1
+const most_warming: F32 = 3.0
 
 pub table Month | title: Str {
   january       | "January"

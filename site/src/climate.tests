@@ -12,6 +12,6 @@ test "winters freeze and summers thaw, however far ahead" (year: u16) {
 }
 
 test "the climate warms for thirty years, and then holds" {
-  expect Date.first_of(10, :january).warming().is_near(1.2, 0.01)
-  expect Date.first_of(500, :january).warming() == 3.6
+  expect Date.first_of(10, :january).warming().is_near(1.0, 0.01)
+  expect Date.first_of(500, :january).warming() == 3.0
 }

@@ -6,7 +6,7 @@ import ./climate { Weather }
 // In holding heat back, a meter of each of these is worth this many meters of soil.
 const dry_gravel_resistance: F32 = 1.6
 const wet_gravel_resistance: F32 = 0.9
-const foam_resistance: F32 = 22.0
+const foam_resistance: F32 = 7.0
 const snow_resistance: F32 = 7.0
 
 // How many degrees the midsummer sun adds to bare gravel, and to the dark water of a pond.

@@ -11,7 +11,7 @@ test "a snowbank keeps the winter's cold out of the soil" {
 test "gravel slows the summer's heat, and insulation slows it far more" {
   thicker = Cover { gravel_mm: 600 }.heat_into(0, july)
   insulated = Cover { ..bare, boards: 1 }.heat_into(0, july)
-  expect (bare.heat_into(0, july), thicker, insulated) == (821, 702, 247)
+  expect (bare.heat_into(0, july), thicker, insulated) == (821, 702, 472)
 }
 
 test "a pond warms the soil in summer, and in winter too until it freezes to its bed" {

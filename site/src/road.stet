@@ -6,6 +6,7 @@ import ./cover { Cover, meters }
 import ./geology
 import ./ground { Ground, Place, column_count }
 import ./layer { layer_mm }
+import ./pipe { Pipe }
 import ./ponds
 import ./snowbanks
 
@@ -17,7 +18,7 @@ pub const level_mm = layer_count * layer_mm + first_gravel_mm
 pub const column_meters: F32 = 0.3
 pub const length_meters: F32 = 36.0
 
-const first_temperature = -4_000
+const first_temperature = -3_000
 
 // Thawed soil slumps wherever the step from one column to the next is higher than this.
 const steepest_step_mm = 70
@@ -25,6 +26,7 @@ const steepest_step_mm = 70
 pub type Road {
   pub ground: Ground,
   pub covers: List<Cover>,
+  pub pipes: List<Pipe> = [],
   pub readonly date: Date,
   drifts: List<F32>,
 } where covers.size == column_count
@@ -52,6 +54,10 @@ pub fn Road.tick(edit self) {
   @date.ticks += 1
   (weather, profile) = (@date.weather(), @profile())
   for place in 0..column_count { @expose(place, weather, profile[place]) }
+  for pipe in @pipes {
+    pipe.cool(edit @ground, climate.thousandths(weather.celsius))
+  }
+
   conduction.spread_heat(edit @ground)
   ponds.flow(edit @covers, profile)
 

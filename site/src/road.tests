@@ -23,7 +23,7 @@ test "the soil under a snowbank ends the winter warmer than the soil in the open
   var (road, _) = new_road()
   run_months(edit road, 10)
   bank = snowbanks.thickets(1)[0].round().to_int_clamped()
-  expect road.covers[bank].snow > 0.6 and road.covers[2].snow < 0.2
+  expect road.covers[bank].snow > 0.6 and road.covers[2].snow < 0.3
 
   columns = road.ground.columns
   expect columns[bank].layers[1].temperature() > columns[2].layers[1].temperature() + 5_000
@@ -40,4 +40,28 @@ test "a pond thaws the ground further than a hollow that's kept dry" {
   }
 
   expect wet.sag_mm(wedge) > dry.sag_mm(wedge) + 100
+}
+
+test "a pipe over a wedge slows the sinking, and with insulation stops it" {
+  var (bare, wedge) = new_road()
+  var cooled = copy bare
+  cooled.pipes.push(Pipe { place: wedge, depth: 6 })
+  var insulated = copy cooled
+  for edit cover in insulated.covers { (cover.gravel_mm, cover.boards) = (300, 2) }
+
+  run_months(edit bare, 4 * 12)
+  run_months(edit cooled, 4 * 12)
+  run_months(edit insulated, 4 * 12)
+  expect cooled.sag_mm(wedge) < bare.sag_mm(wedge) - 150 and insulated.sag_mm(wedge) == 0
+}
+
+test "a pipe makes no difference in summer" {
+  var (bare, wedge) = new_road()
+  run_months(edit bare, 1)
+  var cooled = copy bare
+  cooled.pipes.push(Pipe { place: wedge, depth: 2 })
+
+  run_months(edit bare, 3)
+  run_months(edit cooled, 3)
+  expect cooled.ground == bare.ground
 }

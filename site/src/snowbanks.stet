@@ -15,7 +15,7 @@ pub fn thickets(seed: u32) -> List<F32> {
 pub fn drifts(seed: u32) -> List<F32> {
   places = thickets(seed)
   List.filled_by(column_count, place => {
-    var drift = 0.7 + noise(vec2(F32(place) * 0.15, 1.5)) * 0.5
+    var drift = 1.3 + noise(vec2(F32(place) * 0.15, 1.5)) * 0.5
     for thicket in places {
       // A bank is steep on one side, and trails away on the other.
       along = F32(place) - thicket
