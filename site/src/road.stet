@@ -3,7 +3,7 @@ import ./climate { Date, Weather }
 import ./column { layer_count }
 import ./conduction
 import ./cover { Cover, meters }
-import ./geology
+import ./geology { Wedge }
 import ./ground { Ground, Place, column_count }
 import ./layer { layer_mm }
 import ./pipe { Pipe }
@@ -19,6 +19,7 @@ pub const column_meters: F32 = 0.3
 pub const length_meters: F32 = 36.0
 
 const first_temperature = -3_000
+const heat_to_thaw_any_layer = 40_000
 
 // Thawed soil slumps wherever the step from one column to the next is higher than this.
 const steepest_step_mm = 70
@@ -95,6 +96,29 @@ fn Road.slump(edit self) {
 
     for depth in 0..@ground.columns[left].thawed_layers() {
       @ground.slump(left, depth, if step > 0 { :right } else { :left }, 1)
+    }
+  }
+}
+
+// Melts and drains the top of a wedge, as if a summer had already been at it. The thaw is deepest
+// in the middle.
+pub fn Road.start_hollow(edit self, wedge: Wedge) {
+  for place in 0..column_count {
+    nearness = 1 - ((F32(place) - wedge.middle) / (wedge.half_width + 1)).powi(2)
+    if nearness <= 0 { continue }
+
+    for depth in 0..6 {
+      @ground.warm(
+        place,
+        depth,
+        -@ground.columns[place].layers[depth].heat + heat_to_thaw_any_layer,
+      )
+    }
+
+    goal_mm = (nearness * 430).to_int_clamped(0, 430)
+    for _ in 0..6 { @drain(place, goal_mm - @sag_mm(place)) }
+    for depth in 0..6 {
+      @ground.warm(place, depth, -@ground.columns[place].layers[depth].heat)
     }
   }
 }

@@ -1,0 +1,39 @@
+// Ways for a test to open the page and look at its picture. Places are in the world's meters.
+import test_tabs { BrowserTab, TestColor, css, open_blank_tab, wait }
+
+const pixels_per_meter = 25.0
+
+// The window shows the whole road, which runs across its middle.
+pub fn open_page() -> BrowserTab {
+  tab = open_blank_tab()
+  tab.add_gpu()
+  tab.resize(900, 600)
+  tab.set_frame_rate(10)
+  tab.set_gpu_drawing(false)
+  tab.visit("/")
+  wait(200ms)
+  tab
+}
+
+// Drawing is slow in a test, so it's only turned on for a look.
+pub fn draw(tab: BrowserTab) {
+  tab.set_gpu_drawing(true)
+  wait(200ms)
+  tab.set_gpu_drawing(false)
+}
+
+pub fn color_at(tab: BrowserTab, x: F64, y: F64) -> TestColor {
+  tab.color_at(css("canvas"), x * pixels_per_meter, 300.0 + y * pixels_per_meter)
+}
+
+pub fn is_ice(color: TestColor) -> Bool { color.b > 190 and color.g > 160 and color.b > color.r }
+
+pub fn is_frozen_soil(color: TestColor) -> Bool { color.r + 15 < color.b < 180 }
+
+pub fn is_thawed_soil(color: TestColor) -> Bool {
+  color.r > color.g > color.b and color.r > color.b * 2
+}
+
+pub fn is_water(color: TestColor) -> Bool { color.b > color.r + 60 and color.g > color.r + 40 }
+
+pub fn is_gravel(color: TestColor) -> Bool { color.b < color.r < color.b + 40 and color.b > 80 }
