@@ -20,3 +20,26 @@ test "a browser without WebGPU is told so" {
   wait(100ms)
   expect tab.is_visible("This page needs WebGPU.")
 }
+
+test "summer has a blue sky and green tundra, with a pond beside the hollow" {
+  tab = open_page()
+  draw(tab)
+  (sky, tundra) = (color_at(tab, 12.0, -7.0), color_at(tab, 12.0, -1.0))
+  expect sky.b > 200 and sky.r < 150
+  expect tundra.g > tundra.r > tundra.b
+  expect is_water(color_at(tab, 24.4, -0.8))
+}
+
+test "winter is dark, with an aurora, snowbanks, ice on the pond and frozen topsoil" {
+  tab = open_page()
+  wait(22s)
+  draw(tab)
+  sky = List.filled_by(12, k => color_at(tab, 6.0 + F64(k) * 2.0, -7.5))
+  expect sky.all(color => color.r < 130) and sky.any(color => color.g > color.b + 20)
+
+  expect is_frozen_soil(color_at(tab, 2.0, 0.7))
+  expect is_ice(color_at(tab, 24.4, 0.25))
+
+  // A bank's cut face is paler than the tundra that shows at that height where there's no bank.
+  expect color_at(tab, 10.5, -0.6).r > color_at(tab, 2.0, -1.0).r + 20
+}

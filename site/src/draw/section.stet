@@ -13,7 +13,7 @@ const foam = srgb(0xff7fae)
 const shallows = srgb(0x3aa0b8)
 const deeps = srgb(0x0f4a6e)
 const pond_ice = srgb(0xb4e4f2)
-pub const open_water = srgb(0x5aa6d6)
+const open_water = srgb(0x5aa6d6)
 pub const snow = srgb(0xf6faff)
 pub const shaded_snow = srgb(0xa9c2e6)
 
@@ -76,9 +76,10 @@ fn top_side(scene: Scene, at: Vec2, strip: Strip) -> Rgb {
   dry.mix(wet, flooded).mix(snow.mix(shaded_snow, across * 0.3 * speckle), snowed)
 }
 
-// Open water, which mirrors the sky and glints where the wind ruffles it.
+// A pond's surface, which glints where the wind ruffles it until a frost stills it.
 pub fn water_surface(scene: Scene, at: Vec2) -> Rgb {
   ripples =
     noise(vec2(at.x * 1.6 + scene.time * 0.5, at.y * 22 + noise(vec2(at.x, scene.time)) * 2))
-  (open_water * (0.8 + ripples * 0.3)).mix(snow, smoothstep(0.78, 0.95, ripples) * 0.6)
+  water = (open_water * (0.8 + ripples * 0.3)).mix(snow, smoothstep(0.78, 0.95, ripples) * 0.6)
+  water.mix(pond_ice, smoothstep(0, -1.5, scene.celsius))
 }
