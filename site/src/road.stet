@@ -1,6 +1,6 @@
 // The road, the ground under it, and what each six hours of weather does to them.
 import ./climate { Date, Weather }
-import ./column { layer_count }
+import ./column { Depth, layer_count }
 import ./conduction
 import ./cover { Cover, meters }
 import ./geology { Wedge }
@@ -49,6 +49,18 @@ pub fn Road.sag_mm(self, place: Place) -> Int {
 // The top of the gravel in each column, in meters above level.
 pub fn Road.profile(self) -> List<F32> {
   List.filled_by(column_count, place => -meters(@sag_mm(place)))
+}
+
+// The layer that's `y` meters below level, or else the nearest one.
+pub fn Road.depth_at(self, place: Place, y: F32) -> Depth {
+  column = @ground.columns[place]
+  var bottom_mm = level_mm - column.height()
+  for depth, layer in column.layers {
+    bottom_mm += layer.thickness()
+    if y < meters(bottom_mm) { return depth }
+  }
+
+  layer_count - 1
 }
 
 pub fn Road.tick(edit self) {

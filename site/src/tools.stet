@@ -1,0 +1,99 @@
+// The player's tools, which turn a stroke of the pointer into works on the road.
+import shading { Vec2 }
+import ./column { Depth }
+import ./cover { most_boards }
+import ./ground { Place, column_count }
+import ./road { Road, column_meters }
+import ./works { Refusal }
+
+// `reach` is how many columns the tool covers on each side of the pointer.
+pub table Tool | label: Str     | reach: Size {
+  gravel       | "Gravel"       | 4
+  insulation   | "Insulation"   | 1
+  pipe         | "Cooling pipe" | 0
+  plow         | "Plow"         | 4
+}
+
+const pour_mm_per_second: F32 = 1200.0
+
+// Even the quickest click pours for this long.
+const shortest_pour_seconds: F32 = 0.1
+
+const shallowest_pipe = 5
+const deepest_pipe = 16
+
+// One press of the pointer. `at` is where it was last seen. Insulation is laid up to `boards` deep,
+// so that going over the same spot again doesn't spend more.
+pub type Stroke { pub readonly tool: Tool, at: Vec2, boards: Int, is_new: Bool = true }
+
+pub fn Stroke.new(tool: Tool, at: Vec2, road: Road) -> Stroke {
+  Stroke { tool, at, boards: min(road.covers[place_at(at.x)].boards + 1, most_boards) }
+}
+
+pub fn place_at(x: F32) -> Place { (x / column_meters).to_int_clamped(0, column_count - 1) }
+
+pub fn middle_of(place: Int) -> F32 { (F32(place) + 0.5) * column_meters }
+
+// A pipe goes down to where the pointer is, as far as the drill allows.
+pub fn pipe_depth_at(road: Road, at: Vec2) -> Depth {
+  road.depth_at(place_at(at.x), at.y).clamp(shallowest_pipe, deepest_pipe)
+}
+
+// The columns that were changed, and the last reason why any other wasn't.
+pub data Progress { changed: List<Place> = [], refusal: Refusal? = none }
+
+// Works on every column that the pointer has crossed since the last call.
+pub fn Stroke.extend(
+  edit self,
+  to: Vec2,
+  seconds: F32,
+  edit road: Road,
+  edit funds: Size,
+) -> Progress {
+  (from, is_new) = (replace(edit @at, to), replace(edit @is_new, false))
+  var progress = Progress {}
+  if @tool == :pipe and not is_new { return progress }
+
+  first = max(place_at(min(from.x, to.x)) - @tool.reach, 0)
+  last = min(place_at(max(from.x, to.x)) + @tool.reach, column_count - 1)
+
+  // Gravel finds the lowest spot, and fills the hollow from there up.
+  pour_seconds = if is_new { max(seconds, shortest_pour_seconds) } else { seconds }
+  var fill_to_mm = 0
+  for place in first..=last {
+    fill_to_mm = max(
+      fill_to_mm,
+      road.sag_mm(place) - (pour_seconds * pour_mm_per_second).to_int_clamped(1, 10_000),
+    )
+  }
+
+  for place in first..=last {
+    @work_on(place, fill_to_mm, edit road, edit funds) catch refusal {
+      // Running out of money matters more than finding nothing to do.
+      if progress.refusal != :no_money { progress.refusal = refusal }
+      continue
+    }
+
+    progress.changed.push(place)
+  }
+
+  progress
+}
+
+fn Stroke.work_on(self, place: Place, fill_to_mm: Int, edit road: Road, edit funds: Size) {
+  match @tool {
+    :gravel => {
+      sag_mm = road.sag_mm(place)
+      works.lay_gravel(edit road.covers[place], edit funds, sag_mm, max(sag_mm - fill_to_mm, 0))
+    }
+    :insulation => {
+      if road.covers[place].boards >= @boards { fail Refusal.fully_insulated }
+      works.lay_board(edit road.covers[place], edit funds)
+    }
+    :pipe => {
+      depth = pipe_depth_at(road, @at)
+      works.sink_pipe(edit road.pipes, edit funds, place, depth)
+    }
+    :plow => works.plow(edit road.covers[place])
+  }
+}

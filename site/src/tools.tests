@@ -1,0 +1,63 @@
+import shading { vec2 }
+import ./climate { Date }
+import ./geology
+import ./pipe { Pipe }
+
+// Drags a tool from one x to another in a single frame, and then holds it there for a second.
+fn drag(tool: Tool, from: F32, to: F32, edit road: Road, edit funds: Size) {
+  var stroke = Stroke(tool, vec2(from, 3.0), road)
+  _ = stroke.extend(vec2(from, 3.0), 0.0, edit road, edit funds)
+  for _ in 0..10 { _ = stroke.extend(vec2(to, 3.0), 0.1, edit road, edit funds) }
+}
+
+fn road_with_a_hollow() -> Road {
+  var road = Road(1, Date.first_of(0, :may))
+  road.start_hollow(geology.wedges(1)[3])
+  road
+}
+
+test "a click of gravel fills the bottom of a hollow first" {
+  var road = road_with_a_hollow(), funds: Size = 30_000
+  (deepest, at) = (road.sag_mm(81), vec2(middle_of(81), 0.0))
+  var stroke = Stroke(:gravel, at, road)
+  _ = stroke.extend(at, 0.0, edit road, edit funds)
+  expect road.sag_mm(80) == road.sag_mm(81) == road.sag_mm(82) == deepest - 120
+  expect road.covers[77].gravel_mm == 500
+}
+
+test "leveling a hollow takes as much gravel as there was ice that drained" {
+  var road = road_with_a_hollow(), funds: Size = 30_000
+  drag(:gravel, 23.3, 23.3, edit road, edit funds)
+  drag(:gravel, 25.5, 25.5, edit road, edit funds)
+  expect road.profile().all(height => height == 0.0)
+  expect road.ground.drained > 2_000 and funds == 30_000 - road.ground.drained * 2
+}
+
+test "a quick drag insulates every column on the way, one board deep" {
+  var road = road_with_a_hollow(), funds: Size = 30_000
+  drag(:insulation, middle_of(20), middle_of(10), edit road, edit funds)
+  for place, cover in road.covers {
+    expect cover.boards == (if 9 <= place <= 21 { 1 } else { 0 })
+  }
+
+  drag(:insulation, middle_of(15), middle_of(15), edit road, edit funds)
+  expect road.covers[15].boards == 2 and funds == 30_000 - 16 * 600
+}
+
+test "a stroke sinks one pipe, down to the pointer" {
+  var road = road_with_a_hollow(), funds: Size = 30_000
+  drag(:pipe, middle_of(20), middle_of(40), edit road, edit funds)
+  expect road.pipes == [Pipe { place: 20, depth: 8 }]
+}
+
+test "no stroke moves the earth, makes a hump or makes money" (
+  tool: Tool,
+  from: i8,
+  to: i8,
+  money: u16,
+) {
+  var road = road_with_a_hollow(), funds: Size = money
+  drag(tool, F32(from), F32(to), edit road, edit funds)
+  expect road.ground == road_with_a_hollow().ground and funds <= money
+  expect road.profile().all(height => height <= 0.0)
+}

@@ -1,0 +1,68 @@
+// What the road crew can do to the road, and what it costs. Money is in dollars.
+import ./column { Depth }
+import ./cover { Cover, board_mm, meters, most_boards }
+import ./ground { Place }
+import ./pipe { Pipe }
+
+// Gravel is priced by the millimeter in one column, and a board covers one column.
+pub const gravel_price = 2
+pub const board_price = 600
+pub const pipe_price = 12_000
+
+// Pipes need this many columns between them, for their fins.
+const pipe_spacing = 4
+
+pub type Refusal = no_money | already_level | fully_insulated | too_near_a_pipe | no_snow
+
+// Pours as much as `most_mm` of gravel into a hollow that's `sag_mm` deep.
+pub fn lay_gravel(edit cover: Cover, edit funds: Size, sag_mm: Int, most_mm: Size) {
+  spec laid = min(min(most_mm, sag_mm), old funds / gravel_price)
+
+  claim fails == (sag_mm <= 0 or old funds < gravel_price)
+  claim cover.built_mm() == old cover.built_mm() + (if fails { 0 } else { laid })
+  claim funds == old funds - (cover.gravel_mm - old cover.gravel_mm) * gravel_price
+
+  // Gravel never makes a hump.
+  claim cover.built_mm() - old cover.built_mm() <= max(sag_mm, 0)
+
+  if sag_mm <= 0 { fail Refusal.already_level }
+  if funds < gravel_price { fail Refusal.no_money }
+  poured = min(min(most_mm, sag_mm), funds / gravel_price)
+  funds -= poured * gravel_price
+  cover.gravel_mm += poured
+  cover.pond = max(cover.pond - meters(poured), 0.0)
+  cover.pond_ice = min(cover.pond_ice, cover.pond)
+}
+
+// Digs a board in under the gravel, and carts off as much gravel as it replaces.
+pub fn lay_board(edit cover: Cover, edit funds: Size) {
+  claim cover.built_mm() == old cover.built_mm()
+  claim cover.boards == old cover.boards + (if fails { 0 } else { 1 })
+  claim funds == old funds - (if fails { 0 } else { board_price })
+
+  if cover.boards == most_boards or cover.gravel_mm < board_mm { fail Refusal.fully_insulated }
+  if funds < board_price { fail Refusal.no_money }
+  funds -= board_price
+  cover.boards += 1
+  cover.gravel_mm -= board_mm
+}
+
+pub fn has_room_for_pipe(pipes: [Pipe], place: Place) -> Bool {
+  pipes.all(pipe => (pipe.place - place).abs() >= pipe_spacing)
+}
+
+pub fn sink_pipe(edit pipes: List<Pipe>, edit funds: Size, place: Place, depth: Depth) {
+  claim pipes == if fails { old pipes } else { old pipes + [Pipe { place, depth }] }
+  claim funds == old funds - (if fails { 0 } else { pipe_price })
+
+  if not has_room_for_pipe(pipes, place) { fail Refusal.too_near_a_pipe }
+  if funds < pipe_price { fail Refusal.no_money }
+  funds -= pipe_price
+  pipes.push(Pipe { place, depth })
+}
+
+// Plowing is free.
+pub fn plow(edit cover: Cover) {
+  if cover.snow == 0 { fail Refusal.no_snow }
+  cover.snow = 0.0
+}
