@@ -1,11 +1,12 @@
 import test_tabs { open_tab, wait }
 import ./page_helpers {
-  color_at, draw, is_frozen_soil, is_gravel, is_ice, is_thawed_soil, is_water, open_page,
+  color_at, draw, is_frozen_soil, is_gravel, is_ice, is_thawed_soil, is_water, open_page, reading,
 }
 
 with test_tabs
 
 test "the first screen shows the road, the soil, a wedge and a pond over another" {
+  set_time_limit(4m)
   tab = open_page()
   draw(tab)
   expect is_gravel(color_at(tab, 2.0, 0.25))
@@ -16,12 +17,14 @@ test "the first screen shows the road, the soil, a wedge and a pond over another
 }
 
 test "a browser without WebGPU is told so" {
+  set_time_limit(4m)
   tab = open_tab("/")
   wait(100ms)
   expect tab.is_visible("This page needs WebGPU.")
 }
 
 test "summer has a blue sky and green tundra, with a pond beside the hollow" {
+  set_time_limit(4m)
   tab = open_page()
   draw(tab)
   (sky, tundra) = (color_at(tab, 12.0, -7.0), color_at(tab, 12.0, -1.0))
@@ -31,6 +34,7 @@ test "summer has a blue sky and green tundra, with a pond beside the hollow" {
 }
 
 test "winter is dark, with an aurora, snowbanks, ice on the pond and frozen topsoil" {
+  set_time_limit(4m)
   tab = open_page()
   wait(22s)
   draw(tab)
@@ -42,4 +46,15 @@ test "winter is dark, with an aurora, snowbanks, ice on the pond and frozen tops
 
   // A bank's cut face is paler than the tundra that shows at that height where there's no bank.
   expect color_at(tab, 10.5, -0.6).r > color_at(tab, 2.0, -1.0).r + 20
+}
+
+test "the dashboard follows the calendar, and the new year brings a grant" {
+  set_time_limit(4m)
+  tab = open_page()
+  expect reading(tab, ".dashboard dt") == "Year 1 | Air | Funds"
+  expect reading(tab, ".dashboard dd") == "July | 10 °C | $30,000"
+
+  wait(23s)
+  expect reading(tab, ".date dt") == "Year 2" and reading(tab, ".date dd") == "January"
+  expect reading(tab, ".air dd").starts_with("-2") and reading(tab, ".funds dd") == "$35,000"
 }

@@ -13,6 +13,9 @@ pub fn Camera.new() -> Camera { Camera {} }
 
 pub fn Camera.resize(edit self, aspect: F32) { @aspect = aspect }
 
+// The place that's shown at a point of the window, which runs from (0, 0) to (1, 1).
+pub fn Camera.place_at(self, point: Vec2) -> Vec2 { @view().top_left + point * @view().size }
+
 pub fn Camera.view(self) -> Camera2d {
   width = min(length_meters, tallest_view * @aspect)
   size = vec2(width, width / @aspect)

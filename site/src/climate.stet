@@ -37,6 +37,8 @@ pub fn Date.year(self) -> Int { @ticks / ticks_per_year }
 
 pub fn Date.month(self) -> Month { Month.all[@ticks % ticks_per_year / ticks_per_month] }
 
+pub fn Date.is_first_of(self, month: Month) -> Bool { self == Date.first_of(@year(), month) }
+
 // How much of the year has gone, in months.
 pub fn Date.months(self) -> F32 { F32(@ticks % ticks_per_year) / F32(ticks_per_month) }
 

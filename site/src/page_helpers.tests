@@ -37,3 +37,19 @@ pub fn is_thawed_soil(color: TestColor) -> Bool {
 pub fn is_water(color: TestColor) -> Bool { color.b > color.r + 60 and color.g > color.r + 40 }
 
 pub fn is_gravel(color: TestColor) -> Bool { color.b < color.r < color.b + 40 and color.b > 80 }
+
+pub fn point_at(tab: BrowserTab, x: F64, y: F64) {
+  tab.point_at(css("canvas"), x * pixels_per_meter, 300.0 + y * pixels_per_meter)
+}
+
+// Presses at one place, moves to another, and stays there for a while before letting go.
+pub fn drag(tab: BrowserTab, from: (F64, F64), to: (F64, F64), time: Duration = 100ms) {
+  point_at(tab, from.0, from.1)
+  tab.pointer_down()
+  point_at(tab, to.0, to.1)
+  wait(time)
+  tab.pointer_up()
+  wait(100ms)
+}
+
+pub fn reading(tab: BrowserTab, selector: Str) -> Text { tab.texts(css(selector)).join(" | ") }

@@ -63,6 +63,12 @@ pub fn Road.depth_at(self, place: Place, y: F32) -> Depth {
   layer_count - 1
 }
 
+// How many meters below level the middle of a layer is.
+pub fn Road.middle_of_layer(self, place: Place, depth: Depth) -> F32 {
+  layers = @ground.columns[place].layers
+  meters(level_mm - layers[depth..].sum(layer => layer.thickness()) + layers[depth].thickness() / 2)
+}
+
 pub fn Road.tick(edit self) {
   @date.ticks += 1
   (weather, profile) = (@date.weather(), @profile())

@@ -8,7 +8,7 @@ import ./works { Refusal }
 
 // `reach` is how many columns the tool covers on each side of the pointer.
 pub table Tool | label: Str     | reach: Size {
-  gravel       | "Gravel"       | 4
+  gravel       | "Gravel"       | 6
   insulation   | "Insulation"   | 1
   pipe         | "Cooling pipe" | 0
   plow         | "Plow"         | 4

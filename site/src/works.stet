@@ -5,7 +5,7 @@ import ./ground { Place }
 import ./pipe { Pipe }
 
 // Gravel is priced by the millimeter in one column, and a board covers one column.
-pub const gravel_price = 2
+pub const gravel_price = 3
 pub const board_price = 600
 pub const pipe_price = 12_000
 

@@ -1,12 +1,12 @@
 test "gravel fills a hollow to level, and pushes its water out" {
-  var cover = Cover { gravel_mm: 500, pond: 0.2, pond_ice: 0.1 }, funds: Size = 1_000
+  var cover = Cover { gravel_mm: 500, pond: 0.2, pond_ice: 0.1 }, funds: Size = 1_360
   lay_gravel(edit cover, edit funds, 360, 900)
   expect cover == Cover { gravel_mm: 860 } and funds == 280
   expect lay_gravel(edit cover, edit funds, 0, 900) fails Refusal.already_level
 }
 
 test "gravel runs out when the money does" {
-  var cover = Cover { gravel_mm: 500 }, funds: Size = 101
+  var cover = Cover { gravel_mm: 500 }, funds: Size = 151
   lay_gravel(edit cover, edit funds, 360, 900)
   expect cover.gravel_mm == 550 and funds == 1
   expect lay_gravel(edit cover, edit funds, 310, 900) fails Refusal.no_money

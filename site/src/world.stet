@@ -1,18 +1,25 @@
 // Everything that's in the world, and how fast its time goes.
-import shading { mix, smoothstep }
+import shading { Vec2, mix, smoothstep }
 import ./climate { Date }
 import ./cover { Cover }
+import ./crew { Crew }
 import ./geology
 import ./road { Road }
+import ./tools { Tool }
 
 // Summer has more to watch, so it passes more slowly. A year takes about 40 seconds.
 const summer_ticks_per_second: F32 = 22.0
 const winter_ticks_per_second: F32 = 56.0
 
+const first_funds = 30_000
+const yearly_grant = 5_000
+
 // `tundra` is the open country beside the road, where nobody plows. `time` is in seconds.
 pub type World {
   pub readonly seed: u32,
   pub readonly road: Road,
+  pub readonly funds: Size = first_funds,
+  pub readonly crew: Crew = Crew(),
   pub readonly tundra: Cover = Cover { gravel_mm: 0 },
   pub readonly time: F64 = 0.0,
   ticks_due: F32 = 0.0,
@@ -33,7 +40,28 @@ pub fn World.step(edit self, seconds: F32) {
   @ticks_due += seconds * mix(winter_ticks_per_second, summer_ticks_per_second, summer)
   while @ticks_due >= 1 {
     @ticks_due -= 1
-    @road.tick()
-    @tundra.endure(@road.date.weather(), 1.5)
+    @tick()
   }
 }
+
+fn World.tick(edit self) {
+  @road.tick()
+  @tundra.endure(@road.date.weather(), 1.5)
+  if @road.date.is_first_of(:january) { @funds += yearly_grant }
+}
+
+pub fn World.point(edit self, at: Vec2?) { @crew.point(at) }
+
+// A click may begin and end between two frames, so the work starts at once.
+pub fn World.start_work(edit self, tool: Tool) {
+  @crew.start(tool, @road)
+  @work(0)
+}
+
+pub fn World.stop_work(edit self) {
+  @work(0)
+  @crew.stop()
+}
+
+// The crew keeps its own time, whatever the calendar does.
+pub fn World.work(edit self, seconds: F32) { _ = @crew.work(seconds, edit @road, edit @funds) }

@@ -3,25 +3,30 @@ import browser
 import gpu
 import graphics { Frame }
 import shading { Camera2d, Rgb, Vec2, black }
+import ../tools { Tool }
 import ../world { World }
+import ./cursor
+import ./pipes
 import ./scene { Scene }
 import ./section
+import ./sketch { Sketch }
 import ./sky
 import ./terrain { Strip }
 import ./tundra
 
-pub fn draw(canvas: HTMLCanvasElement, world: World, view: Camera2d) {
+pub fn draw(canvas: HTMLCanvasElement, world: World, view: Camera2d, tool: Tool) {
   frame = Frame.new(canvas)
   scene = Scene(world, view, frame.width)
-  strips = gpu.Buffer.of(terrain.strips(world.road))
-  cells = gpu.Buffer.of(terrain.cells(world.road))
+  strips = terrain.strips(world.road)
+  (gpu_strips, gpu_cells) = (gpu.Buffer.of(strips), gpu.Buffer.of(terrain.cells(world.road)))
   frame.render_to_screen(black, (edit pass) => {
     pass.camera = view
-    pass.fill(pixel => backdrop(scene, pixel.position_2d(), strips.items()))
+    pass.fill(pixel => backdrop(scene, pixel.position_2d(), gpu_strips.items()))
     pass.fill_with_alpha(
       :alpha,
-      pixel => section.color(scene, pixel.position_2d(), strips.items(), cells.items()),
+      pixel => section.color(scene, pixel.position_2d(), gpu_strips.items(), gpu_cells.items()),
     )
+    foreground(scene, world, strips, tool).draw(edit pass, scene)
   })
 }
 
@@ -31,4 +36,11 @@ fn backdrop(scene: Scene, at: Vec2, strips: [Strip]) -> Rgb {
   // The cut face will cover the rest.
   if at.y > terrain.strip_at(strips, at.x).road { return black }
   tundra.color(scene, at, strips)
+}
+
+fn foreground(scene: Scene, world: World, strips: [Strip], tool: Tool) -> Sketch {
+  var sketch = Sketch(scene.light())
+  for pipe in world.road.pipes { pipes.add(edit sketch, scene, world.road, pipe) }
+  if world.crew.pointer is some(at) { cursor.add(edit sketch, world.road, strips, tool, at) }
+  sketch
 }

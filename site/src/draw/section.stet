@@ -25,7 +25,10 @@ pub fn color(scene: Scene, at: Vec2, strips: [Strip], cells: [Cell]) -> Rgba {
   }
 
   face = cover_face(scene, at, strip)
-  color = (top_side(scene, at, strip) * scene.light()).mix(face, scene.coverage(at.y - strip.top()))
+  color = (top_side(scene, at, strip) * scene.light().mix(scene.ground_light(), 0.25)).mix(
+    face,
+    scene.coverage(at.y - strip.top()),
+  )
   color.with_alpha(scene.coverage(at.y - strip.top() + road_width))
 }
 
@@ -44,7 +47,7 @@ fn cover_face(scene: Scene, at: Vec2, strip: Strip) -> Rgb {
   drifted = noise(vec2(at.x * 0.5, (at.y - strip.top()) * 9))
   bank = snow.mix(shaded_snow, saturate(0.35 + (at.y - strip.top()) * 0.6 + drifted * 0.25))
   (under_snow * scene.ground_light()).mix(
-    bank * scene.light().mix(scene.ground_light(), 0.3),
+    bank * scene.light().mix(scene.ground_light(), 0.6),
     scene.coverage(strip.water() - at.y) * saturate(strip.snow * 50),
   )
 }

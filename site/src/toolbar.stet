@@ -1,0 +1,59 @@
+// The tools along the bottom of the page, and a line of advice about the one in hand.
+import icons { Icon }
+import ./layer
+import ./session
+import ./tools { Tool }
+import ./works { Refusal }
+
+table advice(tool: Tool) -> Str {
+  :gravel     => "Hold over a hollow to fill it level."
+  :insulation => "Drag over a wedge to keep the summer off it. Go over it again for a second layer."
+  :pipe       => "Press in the ground to sink a pipe that deep. It draws heat out only in winter."
+  :plow       => "Drag through a snowbank to let the winter's cold in."
+}
+
+table excuse(refusal: Refusal) -> Str {
+  :no_money        => "There isn't enough money. More comes each year."
+  :already_level   => "The road is already level there."
+  :fully_insulated => "There's no room for more insulation there."
+  :too_near_a_pipe => "That's too near another pipe."
+  :no_snow         => "There's no snow there to plow."
+}
+
+pub fn dollars(amount: Int) -> Text { "${amount.with_commas()}" }
+
+// The cut face is what's seen, so gravel is priced by its area there.
+fn price(tool: Tool) -> Text {
+  match tool {
+    :gravel => "{dollars(works.gravel_price * 1_000_000 / layer.layer_mm)} a m²"
+    :insulation => "{dollars(works.board_price * 1000 / layer.layer_mm)} a meter"
+    :pipe => "{dollars(works.pipe_price)} each"
+    :plow => "Free"
+  }
+}
+
+pub view Toolbar(refusal: Refusal?) {
+  <footer>
+    <p class="advice" class.refused={refusal is not none} role="status">
+      if refusal is some(why) { {excuse(why)} } else { {advice(session.tool)} }
+    </p>
+    <div class="tools panel" role="group" aria-label="Tools">
+      for tool in Tool.all {
+        <button
+          class="ghost"
+          aria-label={tool.label}
+          aria-pressed={session.tool == tool}
+          on.click={session.choose(tool)}
+        >
+          match tool {
+            :gravel => <Icon name={icons.shovel}/>
+            :insulation => <Icon name={icons.layers}/>
+            :pipe => <Icon name={icons.thermometer_snowflake}/>
+            :plow => <Icon name={icons.tractor}/>
+          }
+          <span>{tool.label}<small>{price(tool)}</small></span>
+        </button>
+      }
+    </div>
+  </footer>
+}

@@ -1,0 +1,90 @@
+import test_tabs { css, wait }
+import ./page_helpers {
+  color_at, drag, draw, is_gravel, is_ice, is_water, open_page, point_at, reading,
+}
+
+with test_tabs
+
+test "each tool shows its price" {
+  set_time_limit(4m)
+  tab = open_page()
+  expect reading(tab, ".tools small") == "$10,000 a m² | $2,000 a meter | $12,000 each | Free"
+}
+
+test "gravel fills the hollow, and the pond beside the road stays" {
+  set_time_limit(4m)
+  tab = open_page()
+  drag(tab, (24.4, -2.0), (24.4, -2.0), time: 1s)
+  draw(tab)
+  expect is_gravel(color_at(tab, 24.4, 0.3)) and is_water(color_at(tab, 24.4, -0.8))
+  expect reading(tab, ".funds dd") != "$30,000"
+  expect reading(tab, ".advice") == "Hold over a hollow to fill it level."
+}
+
+test "gravel on a level road costs nothing, and the page says why for a while" {
+  set_time_limit(4m)
+  tab = open_page()
+  drag(tab, (2.0, 0.0), (2.0, 0.0))
+  expect reading(tab, ".advice") == "The road is already level there."
+  expect reading(tab, ".funds dd") == "$30,000"
+
+  wait(4s)
+  expect reading(tab, ".advice") == "Hold over a hollow to fill it level."
+}
+
+test "insulation shows pink under the gravel, where it was dragged" {
+  set_time_limit(4m)
+  tab = open_page()
+  tab.click("Insulation")
+  drag(tab, (1.35, 0.0), (3.45, 0.0))
+  draw(tab)
+  foam = color_at(tab, 2.0, 0.44)
+  expect foam.r > 200 and foam.g < 150 and foam.b > foam.g
+  expect is_gravel(color_at(tab, 5.0, 0.44)) and reading(tab, ".funds dd") == "$24,000"
+}
+
+test "a pipe goes where it's put, and glows with cold only in winter" {
+  set_time_limit(4m)
+  tab = open_page()
+  tab.click("Cooling pipe")
+  drag(tab, (2.85, 4.1), (20.0, 4.1))
+  draw(tab)
+  expect reading(tab, ".funds dd") == "$18,000"
+  (cap, beside_end) = (color_at(tab, 2.85, -3.35), color_at(tab, 3.25, 4.1))
+  expect cap.r > 200 and cap.b < 100 and beside_end.b < 160
+
+  wait(22s)
+  draw(tab)
+  expect color_at(tab, 3.25, 4.1).b > 200
+}
+
+test "the money runs out after two pipes" {
+  set_time_limit(4m)
+  tab = open_page()
+  tab.click("Cooling pipe")
+  for x in [5.0, 10.0, 15.0] { drag(tab, (x, 3.0), (x, 3.0)) }
+  expect reading(tab, ".funds dd") == "$6,000"
+  expect reading(tab, ".advice") == "There isn't enough money. More comes each year."
+}
+
+test "the plow clears a snowbank" {
+  set_time_limit(4m)
+  tab = open_page()
+  tab.click("Plow")
+  wait(22s)
+  draw(tab)
+  bank = color_at(tab, 10.5, -0.7)
+
+  drag(tab, (8.0, -3.0), (14.0, -3.0))
+  draw(tab)
+  expect color_at(tab, 10.5, -0.7).r < bank.r - 40
+}
+
+test "a marker shows what the tool in hand would reach" {
+  set_time_limit(4m)
+  tab = open_page()
+  point_at(tab, 30.15, -4.0)
+  draw(tab)
+  marker = color_at(tab, 32.1, -0.35)
+  expect marker.r > 240 and marker.g > 200 and marker.b < 130
+}
