@@ -21,8 +21,19 @@ main > footer { bottom: 12px; flex-direction: column; align-items: center; }
 .date { min-width: 6.4rem; }
 .air { min-width: 3.9rem; }
 
+.record { margin: 4px 0 0; font-size: 0.8rem; color: #cdd7ea; }
+
+/* The marks differ in shape as well as in color. */
+.marks { display: flex; gap: 3px; align-items: end; margin: 0; padding: 0; list-style: none; }
+.marks li { width: 9px; margin: 5px 0 0; border-radius: 2px; }
+.mark-smooth { height: 14px; background: #6fdc8c; }
+.mark-bumpy { height: 9px; background: #f7cd6a; }
+.mark-turned_back { height: 4px; background: #ff7a66; }
+
+.toasts { --toasts-inset: 64px 12px auto auto; }
+
 .advice { margin: 0; padding: 2px 10px; border-radius: 8px; font-size: 0.85rem; text-align: center; background: rgb(12 18 38 / 0.6); }
-.advice.refused { color: #221500; background: #f7cd6a; }
+.advice.urgent { color: #221500; background: #f7cd6a; }
 
 .tools { display: flex; gap: 4px; padding: 4px; }
 .tools button { height: auto; padding: 5px 12px; gap: 9px; color: inherit; line-height: 1.2; text-align: start; }

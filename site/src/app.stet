@@ -1,5 +1,6 @@
 // The page: a canvas that fills the window, with the dashboard and the tools over it.
 import browser
+import widgets/toasts
 import ./dashboard { Dashboard }
 import ./session
 import ./toolbar { Toolbar }
@@ -20,7 +21,8 @@ view Page() {
       <p class="no-gpu panel">"This page needs WebGPU."</p>
     } else if session.status is some(status) {
       <header><Dashboard status={status}/></header>
-      <Toolbar refusal={status.refusal}/>
+      <Toolbar status={status}/>
     }
+    <toasts.ToastList/>
   </main>
 }

@@ -27,7 +27,7 @@ test "summer has a blue sky and green tundra, with a pond beside the hollow" {
   set_time_limit(4m)
   tab = open_page()
   draw(tab)
-  (sky, tundra) = (color_at(tab, 12.0, -7.0), color_at(tab, 12.0, -1.0))
+  (sky, tundra) = (color_at(tab, 30.0, -7.5), color_at(tab, 12.0, -1.0))
   expect sky.b > 200 and sky.r < 150
   expect tundra.g > tundra.r > tundra.b
   expect is_water(color_at(tab, 24.4, -0.8))
@@ -48,7 +48,7 @@ test "winter is dark, with an aurora, snowbanks, ice on the pond and frozen tops
   expect color_at(tab, 10.5, -0.6).r > color_at(tab, 2.0, -1.0).r + 20
 }
 
-test "the dashboard follows the calendar, and the new year brings a grant" {
+test "the dashboard follows the calendar, and the new year adds a grant to the fares" {
   set_time_limit(4m)
   tab = open_page()
   expect reading(tab, ".dashboard dt") == "Year 1 | Air | Funds"
@@ -56,5 +56,5 @@ test "the dashboard follows the calendar, and the new year brings a grant" {
 
   wait(23s)
   expect reading(tab, ".date dt") == "Year 2" and reading(tab, ".date dd") == "January"
-  expect reading(tab, ".air dd").starts_with("-2") and reading(tab, ".funds dd") == "$35,000"
+  expect reading(tab, ".air dd").starts_with("-2") and reading(tab, ".funds dd") == "$39,000"
 }

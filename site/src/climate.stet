@@ -3,7 +3,8 @@ import math { tau }
 import shading { cos, noise, smoothstep, vec2 }
 
 // A tick is six hours, and every month has 30 days.
-pub const ticks_per_month = 120
+pub const ticks_per_day = 4
+pub const ticks_per_month = 30 * ticks_per_day
 pub const ticks_per_year = 12 * ticks_per_month
 
 const first_mean_celsius: F32 = -6.6
@@ -37,7 +38,10 @@ pub fn Date.year(self) -> Int { @ticks / ticks_per_year }
 
 pub fn Date.month(self) -> Month { Month.all[@ticks % ticks_per_year / ticks_per_month] }
 
-pub fn Date.is_first_of(self, month: Month) -> Bool { self == Date.first_of(@year(), month) }
+// Whether this is the first tick of that day of the month.
+pub fn Date.is_day(self, month: Month, day: Int) -> Bool {
+  @ticks == Date.first_of(@year(), month).ticks + (day - 1) * ticks_per_day
+}
 
 // How much of the year has gone, in months.
 pub fn Date.months(self) -> F32 { F32(@ticks % ticks_per_year) / F32(ticks_per_month) }

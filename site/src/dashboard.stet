@@ -1,6 +1,10 @@
-// The date, the weather and the money, in the page's top corner.
+// The date, the weather the money and the bus's record, in the page's top corner.
+import ./bus { Ride }
+import ./notices { dollars }
 import ./status { Status }
-import ./toolbar { dollars }
+
+// Only this many of the latest summers get a mark.
+const most_marks = 20
 
 pub view Dashboard(status: Status) {
   <section class="dashboard panel">
@@ -10,5 +14,30 @@ pub view Dashboard(status: Status) {
       <div class="air"><dt>"Air"</dt><dd>"{status.celsius} °C"</dd></div>
       <div class="funds"><dt>"Funds"</dt><dd>{dollars(status.funds)}</dd></div>
     </dl>
+    <Record rides={status.rides}/>
   </section>
+}
+
+table mark_label(ride: Ride) -> Str {
+  :smooth      => "Smooth"
+  :bumpy       => "Bumpy"
+  :turned_back => "Turned back"
+}
+
+view Record(rides: [Ride]) {
+  <p class="record">
+    if rides.is_empty() {
+      "Keep the road level for the summer bus."
+    } else {
+      "The bus got through in {rides.count(ride => ride != :turned_back)} of {rides.size.with_noun("summer", "summers")}."
+    }
+  </p>
+  <ol class="marks">
+    for summer in max(rides.size - most_marks, 0)..rides.size {
+      <li
+        class="mark-{rides[summer].name}"
+        aria-label="Year {summer + 1}: {mark_label(rides[summer])}"
+      ></li>
+    }
+  </ol>
 }

@@ -1,4 +1,5 @@
 // The road, the ground under it, and what each six hours of weather does to them.
+import shading { mix, saturate }
 import ./climate { Date, Weather }
 import ./column { Depth, layer_count }
 import ./conduction
@@ -32,6 +33,11 @@ pub type Road {
   drifts: List<F32>,
 } where covers.size == column_count
 
+// The column that's `x` meters along the road, or else the nearest one.
+pub fn place_at(x: F32) -> Place { (x / column_meters).to_int_clamped(0, column_count - 1) }
+
+pub fn middle_of(place: Int) -> F32 { (F32(place) + 0.5) * column_meters }
+
 pub fn Road.new(seed: u32, date: Date) -> Road {
   Road {
     ground: geology.frozen_ground(seed, first_temperature),
@@ -49,6 +55,13 @@ pub fn Road.sag_mm(self, place: Place) -> Int {
 // The top of the gravel in each column, in meters above level.
 pub fn Road.profile(self) -> List<F32> {
   List.filled_by(column_count, place => -meters(@sag_mm(place)))
+}
+
+// How many meters below level the top of the gravel is, blended between columns.
+pub fn Road.y_at(self, x: F32) -> F32 {
+  (left, right) = (place_at(x - column_meters / 2), place_at(x + column_meters / 2))
+  along = saturate((x - middle_of(left)) / column_meters)
+  mix(meters(@sag_mm(left)), meters(@sag_mm(right)), along)
 }
 
 // The layer that's `y` meters below level, or else the nearest one.
@@ -81,7 +94,7 @@ pub fn Road.tick(edit self) {
   ponds.flow(edit @covers, profile)
 
   // The earth moves far more slowly than heat does, so once a day is enough.
-  if @date.ticks % 4 == 0 {
+  if @date.ticks % climate.ticks_per_day == 0 {
     @seep()
     @slump()
   }

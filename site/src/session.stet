@@ -5,6 +5,7 @@ import graphics
 import shading { Vec2, vec2 }
 import ./camera { Camera }
 import ./draw/picture
+import ./notices { announce }
 import ./status { Status }
 import ./tools { Tool }
 import ./world { World }
@@ -87,7 +88,8 @@ task play {
     camera.resize(F32(canvas.width) / F32(max(canvas.height, 1)))
     for input in replace(edit @inputs, []) { apply(input, edit world, camera) }
     world.work(seconds)
-    world.step(seconds)
+    world.advance(seconds)
+    for news in world.take_news() { announce(news) }
     picture.draw(canvas, world, camera.view(), @tool)
     @status = Status.of(world)
   }

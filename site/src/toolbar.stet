@@ -1,7 +1,9 @@
 // The tools along the bottom of the page, and a line of advice about the one in hand.
 import icons { Icon }
 import ./layer
+import ./notices { dollars }
 import ./session
+import ./status { Status }
 import ./tools { Tool }
 import ./works { Refusal }
 
@@ -20,8 +22,6 @@ table excuse(refusal: Refusal) -> Str {
   :no_snow         => "There's no snow there to plow."
 }
 
-pub fn dollars(amount: Int) -> Text { "${amount.with_commas()}" }
-
 // The cut face is what's seen, so gravel is priced by its area there.
 fn price(tool: Tool) -> Text {
   match tool {
@@ -32,10 +32,20 @@ fn price(tool: Tool) -> Text {
   }
 }
 
-pub view Toolbar(refusal: Refusal?) {
+pub view Toolbar(status: Status) {
   <footer>
-    <p class="advice" class.refused={refusal is not none} role="status">
-      if refusal is some(why) { {excuse(why)} } else { {advice(session.tool)} }
+    <p
+      class="advice"
+      class.urgent={status.refusal is not none or status.is_bus_waiting}
+      role="status"
+    >
+      if status.refusal is some(why) {
+        {excuse(why)}
+      } else if status.is_bus_waiting {
+        "The bus can't get through. Fill the hollow with gravel before September."
+      } else {
+        {advice(session.tool)}
+      }
     </p>
     <div class="tools panel" role="group" aria-label="Tools">
       for tool in Tool.all {

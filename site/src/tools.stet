@@ -3,7 +3,7 @@ import shading { Vec2 }
 import ./column { Depth }
 import ./cover { most_boards }
 import ./ground { Place, column_count }
-import ./road { Road, column_meters }
+import ./road { Road, place_at }
 import ./works { Refusal }
 
 // `reach` is how many columns the tool covers on each side of the pointer.
@@ -29,10 +29,6 @@ pub type Stroke { pub readonly tool: Tool, at: Vec2, boards: Int, is_new: Bool =
 pub fn Stroke.new(tool: Tool, at: Vec2, road: Road) -> Stroke {
   Stroke { tool, at, boards: min(road.covers[place_at(at.x)].boards + 1, most_boards) }
 }
-
-pub fn place_at(x: F32) -> Place { (x / column_meters).to_int_clamped(0, column_count - 1) }
-
-pub fn middle_of(place: Int) -> F32 { (F32(place) + 0.5) * column_meters }
 
 // A pipe goes down to where the pointer is, as far as the drill allows.
 pub fn pipe_depth_at(road: Road, at: Vec2) -> Depth {

@@ -2,6 +2,7 @@ import shading { vec2 }
 import ./climate { Date }
 import ./geology
 import ./pipe { Pipe }
+import ./road { middle_of }
 
 // Drags a tool from one x to another in a single frame, and then holds it there for a second.
 fn drag(tool: Tool, from: F32, to: F32, edit road: Road, edit funds: Size) {

@@ -1,5 +1,6 @@
 // Everything that's in the world, and how fast its time goes.
 import shading { Vec2, mix, smoothstep }
+import ./bus { Bus, Ride }
 import ./climate { Date }
 import ./cover { Cover }
 import ./crew { Crew }
@@ -11,17 +12,26 @@ import ./tools { Tool }
 const summer_ticks_per_second: F32 = 22.0
 const winter_ticks_per_second: F32 = 56.0
 
+// The bus's springs need steps as short as this.
+const longest_step: F32 = 1.0 / 60.0
+
 const first_funds = 30_000
 const yearly_grant = 5_000
 
-// `tundra` is the open country beside the road, where nobody plows. `time` is in seconds.
+pub type News = trip(ride: Ride, fares: Int)
+
+// `rides` has one for each summer so far. `tundra` is the open country beside the road, where
+// nobody plows. `time` is in seconds.
 pub type World {
   pub readonly seed: u32,
   pub readonly road: Road,
   pub readonly funds: Size = first_funds,
   pub readonly crew: Crew = Crew(),
+  pub readonly bus: Bus? = none,
+  pub readonly rides: List<Ride> = [],
   pub readonly tundra: Cover = Cover { gravel_mm: 0 },
   pub readonly time: F64 = 0.0,
+  news: List<News> = [],
   ticks_due: F32 = 0.0,
 }
 
@@ -29,12 +39,20 @@ pub type World {
 pub fn World.new(seed: u32) -> World {
   var road = Road(seed, Date.first_of(0, :may))
   road.start_hollow(geology.wedges(seed)[3])
-  while road.date.month() != :july { road.tick() }
-  World { seed, road }
+  var world = World { seed, road }
+  while world.road.date.month() != :july { world.step(longest_step) }
+  world
 }
 
-pub fn World.step(edit self, seconds: F32) {
+pub fn World.advance(edit self, seconds: F32) {
+  steps = (seconds / longest_step).ceil().to_int_clamped()
+  for _ in 0..steps { @step(seconds / F32(steps)) }
+}
+
+fn World.step(edit self, seconds: F32) {
   @time += F64(seconds)
+  @drive_bus(seconds)
+
   months = @road.date.months()
   summer = smoothstep(4.3, 5.3, months) * smoothstep(9.3, 8.3, months)
   @ticks_due += seconds * mix(winter_ticks_per_second, summer_ticks_per_second, summer)
@@ -47,8 +65,22 @@ pub fn World.step(edit self, seconds: F32) {
 fn World.tick(edit self) {
   @road.tick()
   @tundra.endure(@road.date.weather(), 1.5)
-  if @road.date.is_first_of(:january) { @funds += yearly_grant }
+  if @road.date.is_day(:january, 1) { @funds += yearly_grant }
+  if @road.date.is_day(:june, 20) { @bus = Bus() }
 }
+
+fn World.drive_bus(edit self, seconds: F32) {
+  if edit @bus is some(bus) {
+    ride = bus.step(seconds, edit @road) else return
+    @bus = none
+    @funds += ride.fares
+    @rides.push(ride)
+    @news.push(:trip(ride, ride.fares))
+  }
+}
+
+// Returns what has happened since the last call.
+pub fn World.take_news(edit self) -> List<News> { replace(edit @news, []) }
 
 pub fn World.point(edit self, at: Vec2?) { @crew.point(at) }
 

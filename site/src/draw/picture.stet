@@ -5,6 +5,7 @@ import graphics { Frame }
 import shading { Camera2d, Rgb, Vec2, black }
 import ../tools { Tool }
 import ../world { World }
+import ./coach
 import ./cursor
 import ./pipes
 import ./scene { Scene }
@@ -40,6 +41,7 @@ fn backdrop(scene: Scene, at: Vec2, strips: [Strip]) -> Rgb {
 
 fn foreground(scene: Scene, world: World, strips: [Strip], tool: Tool) -> Sketch {
   var sketch = Sketch(scene.light())
+  if world.bus is some(bus) { coach.add(edit sketch, scene, world.road, bus) }
   for pipe in world.road.pipes { pipes.add(edit sketch, scene, world.road, pipe) }
   if world.crew.pointer is some(at) { cursor.add(edit sketch, world.road, strips, tool, at) }
   sketch

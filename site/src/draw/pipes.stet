@@ -2,8 +2,7 @@
 import shading { Vec2, fract, mix, rgb, saturate, sin, srgb, vec2 }
 import ../climate
 import ../pipe { Pipe, heat_carried }
-import ../road { Road }
-import ../tools
+import ../road { Road, middle_of }
 import ./scene { Scene }
 import ./sketch { Sketch }
 
@@ -20,14 +19,14 @@ pub fn add(edit sketch: Sketch, scene: Scene, road: Road, pipe: Pipe) {
   heat = effort(scene, road, pipe)
   end_y = road.middle_of_layer(pipe.place, pipe.depth)
   sketch.light = scene.ground_light()
-  sketch.stand_at(vec2(tools.middle_of(pipe.place), 0))
+  sketch.stand_at(vec2(middle_of(pipe.place), 0))
   sketch.glow(vec2(0, end_y), 1.5, rgb(0.1, 0.4, 0.7) * heat)
   add_body(edit sketch, end_y, heat)
   if heat > 0 { add_rising_heat(edit sketch, scene, end_y, heat) }
 }
 
 pub fn add_idle(edit sketch: Sketch, road: Road, pipe: Pipe) {
-  sketch.stand_at(vec2(tools.middle_of(pipe.place), 0))
+  sketch.stand_at(vec2(middle_of(pipe.place), 0))
   add_body(edit sketch, road.middle_of_layer(pipe.place, pipe.depth), 0)
 }
 

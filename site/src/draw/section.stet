@@ -13,7 +13,7 @@ const foam = srgb(0xff7fae)
 const shallows = srgb(0x3aa0b8)
 const deeps = srgb(0x0f4a6e)
 const pond_ice = srgb(0xb4e4f2)
-const open_water = srgb(0x5aa6d6)
+pub const open_water = srgb(0x5aa6d6)
 pub const snow = srgb(0xf6faff)
 pub const shaded_snow = srgb(0xa9c2e6)
 

@@ -1,0 +1,93 @@
+// The bus, which tries the road once each summer. It drives from left to right.
+import shading { mix, smoothstep }
+import ./ground { Place }
+import ./road { Road, length_meters, place_at }
+
+// Each axle is this far from the middle of the bus.
+pub const axle_offset: F32 = 1.6
+
+// The bus starts and finishes this far beyond the ends of the road.
+const out_of_sight: F32 = 3.5
+
+const cruising_speed: F32 = 4.6
+const crawling_speed: F32 = 2.6
+const reversing_speed: F32 = -6.5
+
+// The driver looks this far ahead of the front wheels.
+const look_ahead: F32 = 1.2
+
+const worst_smooth_sag_mm = 200
+const worst_passable_sag_mm = 600
+
+// How far the bus's weight can drop a column in a second, by squeezing meltwater out from under it.
+const squeeze_mm_per_second: F32 = 300.0
+
+pub table Ride | fares: Size {
+  smooth       | 9_000
+  bumpy        | 4_000
+  turned_back  | 0
+}
+
+pub type Gear = driving | waiting | reversing
+
+// A body on a damped spring.
+pub data Spring { at: F32 = 0.0, speed: F32 = 0.0 }
+
+fn Spring.follow(edit self, goal: F32, seconds: F32) {
+  @speed += ((goal - @at) * 110 - @speed * 7) * seconds
+  @at += @speed * seconds
+}
+
+// `rear` and `front` are the body's y over each axle.
+pub type Bus {
+  pub readonly x: F32 = -out_of_sight,
+  pub readonly speed: F32 = cruising_speed,
+  pub readonly gear: Gear = :driving,
+  pub readonly rear: Spring = Spring {},
+  pub readonly front: Spring = Spring {},
+  worst_sag_mm: Int = 0,
+}
+
+pub fn Bus.new() -> Bus { Bus {} }
+
+// Returns how the trip went, once it's over. A step should be no more than a sixtieth of a second.
+pub fn Bus.step(edit self, seconds: F32, edit road: Road) -> Ride? {
+  @choose_gear(road)
+  @speed = mix(@speed, @wanted_speed(road), seconds * 7)
+  @x += @speed * seconds
+  @rear.follow(road.y_at(@x - axle_offset), seconds)
+  @front.follow(road.y_at(@x + axle_offset), seconds)
+  for place in @wheel_places() {
+    road.drain(place, (squeeze_mm_per_second * seconds).to_int_clamped(1, 100))
+    @worst_sag_mm = max(@worst_sag_mm, road.sag_mm(place))
+  }
+
+  if @gear == :reversing and @x < -out_of_sight { return :turned_back }
+  if @x < length_meters + out_of_sight { return none }
+  if @worst_sag_mm <= worst_smooth_sag_mm { :smooth } else { :bumpy }
+}
+
+fn Bus.wheel_places(self) -> [Place; 2] { [place_at(@x - axle_offset), place_at(@x + axle_offset)] }
+
+// The driver waits at a hollow that's too deep, in case it's mended, and gives up in September.
+fn Bus.choose_gear(edit self, road: Road) {
+  if @gear == :reversing { return }
+
+  @gear = :driving
+  for place in place_at(@x + axle_offset)..=place_at(@x + axle_offset + look_ahead) {
+    if road.sag_mm(place) > worst_passable_sag_mm {
+      @gear = if road.date.month() is :june | :july | :august { :waiting } else { :reversing }
+    }
+  }
+}
+
+fn Bus.wanted_speed(self, road: Road) -> F32 {
+  match @gear {
+    :driving => {
+      dip = max(road.y_at(@x + axle_offset + look_ahead), max(@front.at, @rear.at))
+      mix(cruising_speed, crawling_speed, smoothstep(0.1, 0.4, dip))
+    }
+    :waiting => 0
+    :reversing => reversing_speed
+  }
+}

@@ -1,0 +1,14 @@
+// Tells the player the world's news.
+import widgets/toasts
+import ./world { News }
+
+pub fn dollars(amount: Int) -> Text { "${amount.with_commas()}" }
+
+pub fn announce(news: News) {
+  match news {
+    :trip(:smooth, fares) =>
+      toasts.show("A smooth ride. Fares bring in {dollars(fares)}.", kind: :success)
+    :trip(:bumpy, fares) => toasts.show("A bumpy ride. Fares bring in only {dollars(fares)}.")
+    :trip(:turned_back, _) => toasts.show("The bus turned back, so there are no fares this year.")
+  }
+}

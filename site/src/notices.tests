@@ -1,0 +1,43 @@
+import test_tabs { css, wait }
+import ./page_helpers { color_at, drag, draw, open_page, reading }
+
+with test_tabs
+
+test "the bus drives along the road, and a hollow makes the ride bumpy" {
+  set_time_limit(4m)
+  tab = open_page()
+  expect reading(tab, ".record") == "Keep the road level for the summer bus."
+  draw(tab)
+  (paint, ahead) = (color_at(tab, 7.6, -1.1), color_at(tab, 16.8, -1.1))
+  expect paint.r > 220 and paint.b < 80 and ahead.r < 200
+
+  wait(1800ms)
+  draw(tab)
+  expect color_at(tab, 16.8, -1.1) == paint and color_at(tab, 7.6, -1.1).r < 200
+
+  wait(7s)
+  expect tab.is_visible("A bumpy ride. Fares bring in only $4,000.")
+  expect reading(tab, ".record") == "The bus got through in 1 of 1 summer."
+  expect tab.attribute(css(".marks li"), "aria-label") == "Year 1: Bumpy"
+}
+
+test "a hollow that's filled in time gives a smooth ride" {
+  set_time_limit(4m)
+  tab = open_page()
+  drag(tab, (24.4, -2.0), (24.4, -2.0), time: 1s)
+  wait(7s)
+  expect tab.is_visible("A smooth ride. Fares bring in $9,000.")
+}
+
+test "in the second summer the bus waits at the hollow, and then turns back" {
+  set_time_limit(4m)
+  tab = open_page()
+  wait(44s)
+  expect reading(tab, ".advice")
+    == "The bus can't get through. Fill the hollow with gravel before September."
+
+  wait(10s)
+  expect tab.is_visible("The bus turned back, so there are no fares this year.")
+  expect reading(tab, ".record") == "The bus got through in 1 of 2 summers."
+  expect tab.count(css(".mark-bumpy")) == 1 and tab.count(css(".mark-turned_back")) == 1
+}

@@ -1,0 +1,43 @@
+import shading { vec2 }
+
+fn run_until(edit world: World, year: Int, month: climate.Month) {
+  while world.road.date.ticks < Date.first_of(year, month).ticks { world.advance(0.1) }
+}
+
+// Drags gravel along the whole road.
+fn level_road(edit world: World) {
+  world.point(vec2(0, 0))
+  world.start_work(:gravel)
+  for x in 0..=36 {
+    world.point(vec2(F32(x), 0))
+    world.work(1.0)
+  }
+
+  world.stop_work()
+}
+
+test "on a road that's left alone, the bus has one bumpy summer and then turns back" {
+  var world = World(1)
+  run_until(edit world, 3, :january)
+  expect world.rides == [:bumpy, :turned_back, :turned_back] and world.bus is none
+  expect world.funds == 30_000 + 4_000 + 3 * 5_000
+}
+
+test "a road that's leveled each spring stays open, and pays for its gravel" {
+  var world = World(1)
+  for year in 1..=6 {
+    level_road(edit world)
+    run_until(edit world, year, :june)
+  }
+
+  expect world.rides.size == 6 and not world.rides.has(:turned_back)
+  expect world.rides[0] == :smooth and world.funds > 30_000
+}
+
+test "any road opens with a pond, and with the bus on its way" {
+  for seed in 0..8 {
+    world = World(u32(seed))
+    expect world.road.covers.any(cover => cover.pond > 0.1)
+    expect world.bus?.gear == :driving
+  }
+}
