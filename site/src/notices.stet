@@ -1,6 +1,6 @@
 // Tells the player the world's news.
 import widgets/toasts
-import ./world { News }
+import ./world { News, tusk_fares }
 
 pub fn dollars(amount: Int) -> Text { "${amount.with_commas()}" }
 
@@ -10,5 +10,8 @@ pub fn announce(news: News) {
       toasts.show("A smooth ride. Fares bring in {dollars(fares)}.", kind: :success)
     :trip(:bumpy, fares) => toasts.show("A bumpy ride. Fares bring in only {dollars(fares)}.")
     :trip(:turned_back, _) => toasts.show("The bus turned back, so there are no fares this year.")
+    :tusk_found => toasts.show(
+      "The thaw has brought up a mammoth tusk. Sightseers will pay {dollars(tusk_fares)} more a summer."
+    )
   }
 }

@@ -1,4 +1,4 @@
-import test_tabs { css, wait }
+import test_tabs { TestColor, css, wait }
 import ./page_helpers { color_at, drag, draw, open_page, reading }
 
 with test_tabs
@@ -40,4 +40,24 @@ test "in the second summer the bus waits at the hollow, and then turns back" {
   expect tab.is_visible("The bus turned back, so there are no fares this year.")
   expect reading(tab, ".record") == "The bus got through in 1 of 2 summers."
   expect tab.count(css(".mark-bumpy")) == 1 and tab.count(css(".mark-turned_back")) == 1
+}
+
+fn is_ivory(color: TestColor) -> Bool { color.r > 190 and color.r > color.g > color.b > 110 }
+
+test "a tusk leaves the frozen ground and stands out of the road, while the skeleton stays put" {
+  set_time_limit(4m)
+  tab = open_page()
+  draw(tab)
+  expect is_ivory(color_at(tab, 22.17, 1.55))
+  skull = color_at(tab, 14.55, 6.15)
+  expect skull.r > skull.b and not is_ivory(color_at(tab, 22.0, -0.75))
+
+  wait(41s)
+  expect tab.is_visible(
+    "The thaw has brought up a mammoth tusk. Sightseers will pay $1,000 more a summer."
+  )
+
+  wait(9s)
+  draw(tab)
+  expect is_ivory(color_at(tab, 22.0, -0.75)) and not is_ivory(color_at(tab, 22.17, 1.55))
 }

@@ -7,6 +7,7 @@ import ./crew { Crew }
 import ./geology
 import ./road { Road }
 import ./tools { Tool }
+import ./tusks { Tusk }
 
 // Summer has more to watch, so it passes more slowly. A year takes about 40 seconds.
 const summer_ticks_per_second: F32 = 22.0
@@ -18,7 +19,10 @@ const longest_step: F32 = 1.0 / 60.0
 const first_funds = 30_000
 const yearly_grant = 5_000
 
-pub type News = trip(ride: Ride, fares: Int)
+// Sightseers pay this much more for each tusk that has been found.
+pub const tusk_fares = 1_000
+
+pub type News = trip(ride: Ride, fares: Int) | tusk_found
 
 // `rides` has one for each summer so far. `tundra` is the open country beside the road, where
 // nobody plows. `time` is in seconds.
@@ -29,6 +33,7 @@ pub type World {
   pub readonly crew: Crew = Crew(),
   pub readonly bus: Bus? = none,
   pub readonly rides: List<Ride> = [],
+  pub readonly tusks: List<Tusk>,
   pub readonly tundra: Cover = Cover { gravel_mm: 0 },
   pub readonly time: F64 = 0.0,
   news: List<News> = [],
@@ -39,7 +44,7 @@ pub type World {
 pub fn World.new(seed: u32) -> World {
   var road = Road(seed, Date.first_of(0, :may))
   road.start_hollow(geology.wedges(seed)[3])
-  var world = World { seed, road }
+  var world = World { seed, road, tusks: tusks.buried(seed) }
   while world.road.date.month() != :july { world.step(longest_step) }
   world
 }
@@ -65,6 +70,10 @@ fn World.step(edit self, seconds: F32) {
 fn World.tick(edit self) {
   @road.tick()
   @tundra.endure(@road.date.weather(), 1.5)
+  for edit tusk in @tusks {
+    if tusk.heave(@road) { @news.push(:tusk_found) }
+  }
+
   if @road.date.is_day(:january, 1) { @funds += yearly_grant }
   if @road.date.is_day(:june, 20) { @bus = Bus() }
 }
@@ -73,9 +82,11 @@ fn World.drive_bus(edit self, seconds: F32) {
   if edit @bus is some(bus) {
     ride = bus.step(seconds, edit @road) else return
     @bus = none
-    @funds += ride.fares
+    sights = if ride == :turned_back { 0 } else { @tusks.count(tusk => tusk.is_found) }
+    fares = ride.fares + sights * tusk_fares
+    @funds += fares
     @rides.push(ride)
-    @news.push(:trip(ride, ride.fares))
+    @news.push(:trip(ride, fares))
   }
 }
 

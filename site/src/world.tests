@@ -41,3 +41,13 @@ test "any road opens with a pond, and with the bus on its way" {
     expect world.bus?.gear == :driving
   }
 }
+
+test "a tusk comes up in the second summer, and raises the fares only if the bus gets through" {
+  var open = World(1), closed = World(1)
+  run_until(edit open, 1, :june)
+  level_road(edit open)
+  run_until(edit open, 2, :january)
+  run_until(edit closed, 2, :january)
+  expect open.take_news().last() == :trip(:smooth, 10_000)
+  expect closed.take_news() == [:trip(:bumpy, 4_000), :tusk_found, :trip(:turned_back, 0)]
+}

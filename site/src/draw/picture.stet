@@ -7,6 +7,7 @@ import ../tools { Tool }
 import ../world { World }
 import ./coach
 import ./cursor
+import ./fossils
 import ./pipes
 import ./scene { Scene }
 import ./section
@@ -42,6 +43,8 @@ fn backdrop(scene: Scene, at: Vec2, strips: [Strip]) -> Rgb {
 fn foreground(scene: Scene, world: World, strips: [Strip], tool: Tool) -> Sketch {
   var sketch = Sketch(scene.light())
   if world.bus is some(bus) { coach.add(edit sketch, scene, world.road, bus) }
+  fossils.add_skeleton(edit sketch, scene, world.road, world.seed)
+  for tusk in world.tusks { fossils.add_tusk(edit sketch, scene, world.road, tusk) }
   for pipe in world.road.pipes { pipes.add(edit sketch, scene, world.road, pipe) }
   if world.crew.pointer is some(at) { cursor.add(edit sketch, world.road, strips, tool, at) }
   sketch

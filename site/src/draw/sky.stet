@@ -1,6 +1,6 @@
 // The sky and the mountains. This far north, the year is one long day and one long night.
 import math { tau }
-import shading { Rgb, Vec2, black, exp, mix, noise, rgb, saturate, sin, smoothstep, srgb, vec2 }
+import shading { Rgb, Vec2, black, exp, mix, noise, rgb, saturate, sin, smoothstep, srgb, vec2, white }
 import ./scene { Scene, from_spot, rough, scatter }
 
 pub const horizon_y: F32 = -3.2
@@ -24,7 +24,7 @@ pub fn color(scene: Scene, at: Vec2) -> Rgb {
     air += (stars(scene, at) + aurora(scene, at.x, height)) * (scene.night() * (1 - scene.storm))
   }
 
-  with_mountains(scene, with_clouds(scene, air, at.x, height), at.x, height)
+  with_mountains(scene, with_clouds(scene, air.min(white), at.x, height), at.x, height)
 }
 
 // The sun rises in February and sets in November.
