@@ -9,6 +9,7 @@ import ./coach
 import ./cursor
 import ./fossils
 import ./pipes
+import ./roadside
 import ./scene { Scene }
 import ./section
 import ./sketch { Sketch }
@@ -24,6 +25,7 @@ pub fn draw(canvas: HTMLCanvasElement, world: World, view: Camera2d, tool: Tool)
   frame.render_to_screen(black, (edit pass) => {
     pass.camera = view
     pass.fill(pixel => backdrop(scene, pixel.position_2d(), gpu_strips.items()))
+    background(scene, world, strips).draw(edit pass, scene)
     pass.fill_with_alpha(
       :alpha,
       pixel => section.color(scene, pixel.position_2d(), gpu_strips.items(), gpu_cells.items()),
@@ -38,6 +40,12 @@ fn backdrop(scene: Scene, at: Vec2, strips: [Strip]) -> Rgb {
   // The cut face will cover the rest.
   if at.y > terrain.strip_at(strips, at.x).road { return black }
   tundra.color(scene, at, strips)
+}
+
+fn background(scene: Scene, world: World, strips: [Strip]) -> Sketch {
+  var sketch = Sketch(scene.light())
+  roadside.add(edit sketch, scene, strips, world.seed)
+  sketch
 }
 
 fn foreground(scene: Scene, world: World, strips: [Strip], tool: Tool) -> Sketch {

@@ -1,6 +1,8 @@
 // The sky and the mountains. This far north, the year is one long day and one long night.
 import math { tau }
-import shading { Rgb, Vec2, black, exp, mix, noise, rgb, saturate, sin, smoothstep, srgb, vec2, white }
+import shading {
+  Rgb, Vec2, black, exp, mix, noise, rgb, saturate, sin, smoothstep, srgb, vec2, white,
+}
 import ./scene { Scene, from_spot, rough, scatter }
 
 pub const horizon_y: F32 = -3.2
