@@ -1,7 +1,8 @@
 // The bus, which tries the road once each summer. It drives from left to right.
-import shading { mix, smoothstep }
+import shading { mix, smoothstep, vec2 }
 import ./ground { Place }
 import ./road { Road, length_meters, place_at }
+import ./spray { Spray }
 
 // Each axle is this far from the middle of the bus.
 pub const axle_offset: F32 = 1.6
@@ -65,6 +66,21 @@ pub fn Bus.step(edit self, seconds: F32, edit road: Road) -> Ride? {
   if @gear == :reversing and @x < -out_of_sight { return :turned_back }
   if @x < length_meters + out_of_sight { return none }
   if @worst_sag_mm <= worst_smooth_sag_mm { :smooth } else { :bumpy }
+}
+
+// The wheels splash through water, and raise dust where it's dry.
+pub fn Bus.kick_up(self, edit spray: Spray, road: Road) {
+  if @speed.abs() < 1 { return }
+
+  for x in [@x - axle_offset, @x + axle_offset] {
+    pond = road.covers[place_at(x)].pond
+    at = vec2(x, road.y_at(x) - pond - 0.25)
+    if pond > 0.03 {
+      for side in [F32(-0.5), 0.4, 1.2] { spray.throw(:water, at, vec2(@speed * side, -4), 0.6) }
+    } else if x < @x {
+      spray.throw(:dust, at - vec2(0.4, 0), vec2(-0.3, -0.5), 1.1)
+    }
+  }
 }
 
 fn Bus.wheel_places(self) -> [Place; 2] { [place_at(@x - axle_offset), place_at(@x + axle_offset)] }

@@ -1,7 +1,7 @@
 // The road crew, who work where the player points.
-import shading { Vec2 }
-import ./ground { Place }
-import ./road { Road }
+import shading { Vec2, vec2 }
+import ./road { Road, middle_of }
+import ./spray { Spray }
 import ./tools { Stroke, Tool }
 import ./works { Refusal }
 
@@ -27,12 +27,11 @@ pub fn Crew.start(edit self, tool: Tool, road: Road) {
 
 pub fn Crew.stop(edit self) { @stroke = none }
 
-// Returns the columns that were changed.
-pub fn Crew.work(edit self, seconds: F32, edit road: Road, edit funds: Size) -> List<Place> {
+pub fn Crew.work(edit self, seconds: F32, edit road: Road, edit funds: Size, edit spray: Spray) {
   @refusal_age += seconds
   if @refusal_age > refusal_seconds { @refusal = none }
 
-  at = @pointer else return []
+  at = @pointer else return
   if edit @stroke is some(stroke) {
     progress = stroke.extend(at, seconds, edit road, edit funds)
     if not progress.changed.is_empty() { (@has_done_any, @refusal) = (true, none) }
@@ -42,8 +41,18 @@ pub fn Crew.work(edit self, seconds: F32, edit road: Road, edit funds: Size) -> 
       (@refusal, @refusal_age) = (progress.refusal, 0)
     }
 
-    return progress.changed
+    for place in progress.changed {
+      throw_up(edit spray, stroke.tool, vec2(middle_of(place), road.y_at(middle_of(place))))
+    }
   }
+}
 
-  []
+// Shows a tool at work on the road at `at`.
+fn throw_up(edit spray: Spray, tool: Tool, at: Vec2) {
+  match tool {
+    :gravel => spray.throw(:gravel, at - vec2(0, 1.8), vec2(0, 3), 0.3)
+    :insulation => for _ in 0..3 { spray.throw(:foam, at, vec2(0, -3), 0.45) }
+    :pipe => for _ in 0..24 { spray.throw(:gravel, at, vec2(0, -4.5), 0.6) }
+    :plow => for _ in 0..4 { spray.throw(:snow, at, vec2(2, -6), 0.8) }
+  }
 }

@@ -6,6 +6,7 @@ import ./cover { Cover }
 import ./crew { Crew }
 import ./geology
 import ./road { Road }
+import ./spray { Spray }
 import ./tools { Tool }
 import ./tusks { Tusk }
 
@@ -34,6 +35,7 @@ pub type World {
   pub readonly bus: Bus? = none,
   pub readonly rides: List<Ride> = [],
   pub readonly tusks: List<Tusk>,
+  pub readonly spray: Spray = Spray(),
   pub readonly tundra: Cover = Cover { gravel_mm: 0 },
   pub readonly time: F64 = 0.0,
   news: List<News> = [],
@@ -45,7 +47,11 @@ pub fn World.new(seed: u32) -> World {
   var road = Road(seed, Date.first_of(0, :may))
   road.start_hollow(geology.wedges(seed)[3])
   var world = World { seed, road, tusks: tusks.buried(seed) }
-  while world.road.date.month() != :july { world.step(longest_step) }
+  while world.road.date.month() != :july {
+    world.work(longest_step)
+    world.step(longest_step)
+  }
+
   world
 }
 
@@ -74,6 +80,7 @@ fn World.tick(edit self) {
     if tusk.heave(@road) { @news.push(:tusk_found) }
   }
 
+  if @bus is some(bus) { bus.kick_up(edit @spray, @road) }
   if @road.date.is_day(:january, 1) { @funds += yearly_grant }
   if @road.date.is_day(:june, 20) { @bus = Bus() }
 }
@@ -106,5 +113,8 @@ pub fn World.stop_work(edit self) {
   @crew.stop()
 }
 
-// The crew keeps its own time, whatever the calendar does.
-pub fn World.work(edit self, seconds: F32) { _ = @crew.work(seconds, edit @road, edit @funds) }
+// The crew and the spray keep their own time, whatever the calendar does.
+pub fn World.work(edit self, seconds: F32) {
+  @spray.step(seconds)
+  @crew.work(seconds, edit @road, edit @funds, edit @spray)
+}

@@ -51,3 +51,15 @@ test "a tusk comes up in the second summer, and raises the fares only if the bus
   expect open.take_news().last() == :trip(:smooth, 10_000)
   expect closed.take_news() == [:trip(:bumpy, 4_000), :tusk_found, :trip(:turned_back, 0)]
 }
+
+test "the bus splashes through a pond, and the crew's gravel falls where it's laid" {
+  var world = World(1)
+  expect world.spray.bits.all(bit => bit.stuff == :dust) and not world.spray.bits.is_empty()
+  world.advance(4.0)
+  expect world.spray.bits.any(bit => bit.stuff == :water and 23.0 < bit.at.x < 26.0)
+
+  world.point(vec2(24.4, -3.0))
+  world.start_work(:gravel)
+  stones = world.spray.bits.filter(bit => bit.stuff == :gravel)
+  expect not stones.is_empty() and stones.all(bit => 22.0 < bit.at.x < 27.0)
+}

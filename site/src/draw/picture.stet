@@ -5,6 +5,7 @@ import graphics { Frame }
 import shading { Camera2d, Rgb, Vec2, black }
 import ../tools { Tool }
 import ../world { World }
+import ./air
 import ./coach
 import ./cursor
 import ./fossils
@@ -54,6 +55,8 @@ fn foreground(scene: Scene, world: World, strips: [Strip], tool: Tool) -> Sketch
   fossils.add_skeleton(edit sketch, scene, world.road, world.seed)
   for tusk in world.tusks { fossils.add_tusk(edit sketch, scene, world.road, tusk) }
   for pipe in world.road.pipes { pipes.add(edit sketch, scene, world.road, pipe) }
+  air.add_spray(edit sketch, scene, world.spray)
+  air.add_storm(edit sketch, scene, strips)
   if world.crew.pointer is some(at) { cursor.add(edit sketch, world.road, strips, tool, at) }
   sketch
 }

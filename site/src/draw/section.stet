@@ -7,9 +7,9 @@ import ./terrain { Cell, Strip }
 // The road is seen from a little above, so its width shows as this much height.
 pub const road_width: F32 = 0.6
 
-const gravel = srgb(0x9a9184)
-const roadway = srgb(0xcbb99a)
-const foam = srgb(0xff7fae)
+pub const gravel = srgb(0x9a9184)
+pub const roadway = srgb(0xcbb99a)
+pub const foam = srgb(0xff7fae)
 const shallows = srgb(0x3aa0b8)
 const deeps = srgb(0x0f4a6e)
 const pond_ice = srgb(0xb4e4f2)

@@ -1,0 +1,35 @@
+import test_tabs { BrowserTab, wait }
+import ../page_helpers { color_at, draw, open_page }
+
+with test_tabs
+
+// How many of some points along a line are nearly white.
+fn white_points(tab: BrowserTab, from: F64, to: F64, y: F64, count: Int) -> Int {
+  colors = List.filled_by(count, k => color_at(tab, from + (to - from) * F64(k) / F64(count), y))
+  colors.count(color => color.r > 170 and color.g > 170 and color.b > 180)
+}
+
+test "snowflakes fall through the autumn's dark sky" {
+  set_time_limit(4m)
+  tab = open_page()
+  wait(17s)
+  draw(tab)
+
+  // Flakes cover less than a hundredth of the sky, so it takes many points to hit one.
+  expect 0 < white_points(tab, 0.0, 36.0, -6.5, 450) < 30
+}
+
+test "the plow throws snow into the air" {
+  set_time_limit(4m)
+  tab = open_page()
+  tab.click("Plow")
+  wait(22s)
+  page_helpers.point_at(tab, 10.5, -3.0)
+  draw(tab)
+  expect white_points(tab, 9.5, 12.5, -1.2, 25) == 0
+
+  tab.pointer_down()
+  wait(100ms)
+  draw(tab)
+  expect white_points(tab, 9.5, 12.5, -1.2, 25) > 0
+}
