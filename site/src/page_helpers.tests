@@ -26,6 +26,11 @@ pub fn color_at(tab: BrowserTab, x: F64, y: F64) -> TestColor {
   tab.color_at(css("canvas"), x * pixels_per_meter, 300.0 + y * pixels_per_meter)
 }
 
+// The colors at evenly spaced points on a level line.
+pub fn colors_along(tab: BrowserTab, from: F64, to: F64, y: F64, count: Int) -> List<TestColor> {
+  List.filled_by(count, k => color_at(tab, from + (to - from) * F64(k) / F64(count), y))
+}
+
 pub fn is_ice(color: TestColor) -> Bool { color.b > 190 and color.g > 160 and color.b > color.r }
 
 pub fn is_frozen_soil(color: TestColor) -> Bool { color.r + 15 < color.b < 180 }

@@ -1,11 +1,11 @@
 import test_tabs { BrowserTab, wait }
-import ../page_helpers { color_at, draw, open_page }
+import ../page_helpers { colors_along, draw, open_page }
 
 with test_tabs
 
 // How many of some points along a line are nearly white.
 fn white_points(tab: BrowserTab, from: F64, to: F64, y: F64, count: Int) -> Int {
-  colors = List.filled_by(count, k => color_at(tab, from + (to - from) * F64(k) / F64(count), y))
+  colors = colors_along(tab, from, to, y, count)
   colors.count(color => color.r > 170 and color.g > 170 and color.b > 180)
 }
 

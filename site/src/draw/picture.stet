@@ -17,6 +17,7 @@ import ./sketch { Sketch }
 import ./sky
 import ./terrain { Strip }
 import ./tundra
+import ./wildlife
 
 pub fn draw(canvas: HTMLCanvasElement, world: World, view: Camera2d, tool: Tool) {
   frame = Frame.new(canvas)
@@ -45,7 +46,10 @@ fn backdrop(scene: Scene, at: Vec2, strips: [Strip]) -> Rgb {
 
 fn background(scene: Scene, world: World, strips: [Strip]) -> Sketch {
   var sketch = Sketch(scene.light())
+  wildlife.add_geese(edit sketch, scene)
+  wildlife.add_herd(edit sketch, scene)
   roadside.add(edit sketch, scene, strips, world.seed)
+  wildlife.add_ducks(edit sketch, scene, strips)
   sketch
 }
 

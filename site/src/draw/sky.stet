@@ -34,7 +34,7 @@ fn sunshine(scene: Scene, at: Vec2) -> Rgb {
   center = vec2(18 + sin((scene.months - 5.7) / 12 * tau) * 11, horizon_y + 1.2 - scene.sun * 6.6)
   distance = (at - center).length()
   tint = scene.by_daylight(rgb(0.3, 0.08, 0.04), rgb(1.0, 0.5, 0.18), rgb(1.0, 0.9, 0.65))
-  tint * (exp(-distance * 0.55) * 0.55 + scene.coverage(0.55 - distance) * 2.5)
+  tint * (exp(-distance * 0.55) * 0.55 + smoothstep(0.68, 0.42, distance).powi(2) * 2.5)
 }
 
 fn stars(scene: Scene, at: Vec2) -> Rgb {
