@@ -40,3 +40,18 @@ main > footer { bottom: 12px; flex-direction: column; align-items: center; }
 .tools svg { width: 22px; height: 22px; }
 .tools small { display: block; font-size: 0.72rem; font-weight: 400; color: inherit; opacity: 0.8; }
 .panel button[aria-pressed="true"] { color: #221500; background: #f7cd6a; }
+
+.controls { display: flex; gap: 2px; padding: 4px; }
+.controls button { color: inherit; }
+
+.help { width: min(38rem, 100vw - 24px); max-width: none; user-select: text; }
+.help p { color: inherit; }
+.help .shortcuts { grid-template-columns: 1fr auto 1fr auto; font-size: 0.85rem; }
+.legend { display: flex; flex-wrap: wrap; gap: 4px 16px; padding: 0; list-style: none; font-size: 0.85rem; }
+.legend li { display: flex; gap: 6px; align-items: center; margin: 0; }
+.legend li::before { content: ""; width: 14px; height: 14px; border-radius: 3px; background: var(--swatch); }
+.swatch-thawed { --swatch: #96602f; }
+.swatch-frozen { --swatch: #5a6490; }
+.swatch-ice { --swatch: #aee0f2; }
+.swatch-meltwater { --swatch: #14708c; }
+.swatch-foam { --swatch: #ff7fae; }

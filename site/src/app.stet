@@ -1,12 +1,19 @@
 // The page: a canvas that fills the window, with the dashboard and the tools over it.
 import browser
+import widgets/dialog
+import widgets/shortcuts
 import widgets/toasts
+import widgets/tooltips
+import ./commands { Controls }
 import ./dashboard { Dashboard }
+import ./help { Help }
 import ./session
 import ./toolbar { Toolbar }
 
 view Page() {
-  <main class="dark">
+  var listener = shortcuts.Listener()
+
+  <main class="dark" on.keydown={if @listener.press(event, commands.commands) is some(chosen) { commands.run(chosen) }}>
     <canvas
       role="img"
       aria-label="A road across the tundra, cut open to show the frozen ground and its wedges of ice."
@@ -20,9 +27,12 @@ view Page() {
     if session.has_gpu == false {
       <p class="no-gpu panel">"This page needs WebGPU."</p>
     } else if session.status is some(status) {
-      <header><Dashboard status={status}/></header>
+      <header><Dashboard status={status}/><Controls/></header>
       <Toolbar status={status}/>
+      if session.shows_help { <Help ledger={status.ledger}/> }
     }
     <toasts.ToastList/>
+    <tooltips.Tooltips/>
+    <dialog.ConfirmDialog/>
   </main>
 }

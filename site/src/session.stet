@@ -14,17 +14,34 @@ import ./world { World }
 const longest_frame_ms = 100.0
 
 // A point runs from (0, 0) to (1, 1) across the window.
-type Input = point(Vec2?) | start_work(Tool) | stop_work
+type Input = point(Vec2?) | start_work(Tool) | stop_work | start_over
+
+pub table Pace | speed: F32 {
+  paused | 0
+  normal | 1
+  fast | 4
+}
 
 var inputs: List<Input> = []
 var screen: HTMLCanvasElement? = none
 pub var has_gpu: Bool? = none
 pub var status: Status? = none
 pub var tool = Tool.gravel
+pub var pace = Pace.normal
+pub var shows_help = false
 
 pub fn show_on(canvas: HTMLCanvasElement) { @screen = canvas }
 
 pub fn choose(chosen: Tool) { @tool = chosen }
+
+pub fn toggle_pace(chosen: Pace) { @pace = if @pace == chosen { :normal } else { chosen } }
+
+pub fn show_help(is_shown: Bool) { @shows_help = is_shown }
+
+pub fn start_over() {
+  @pace = :normal
+  send(:start_over)
+}
 
 pub fn move(event: PointerEvent) {
   send(:point(vec2(F32(event.x / max(event.width, 1.0)), F32(event.y / max(event.height, 1.0)))))
@@ -56,6 +73,7 @@ fn apply(input: Input, edit world: World, camera: Camera) {
     :point(point) => world.point(point.map(seen => camera.place_at(seen)))
     :start_work(chosen) => world.start_work(chosen)
     :stop_work => world.stop_work()
+    :start_over => world = World(world.seed +% 1)
   }
 }
 
@@ -88,7 +106,7 @@ task play {
     camera.resize(F32(canvas.width) / F32(max(canvas.height, 1)))
     for input in replace(edit @inputs, []) { apply(input, edit world, camera) }
     world.work(seconds)
-    world.advance(seconds)
+    if not @shows_help { world.advance(seconds * @pace.speed) }
     for news in world.take_news() { announce(news) }
     picture.draw(canvas, world, camera.view(), @tool)
     @status = Status.of(world)

@@ -1,8 +1,22 @@
 // What the page says about the world. It changes far less often than the picture does.
 import ./bus { Ride }
 import ./climate { Month }
+import ./ground { Ground }
 import ./works { Refusal }
 import ./world { World }
+
+// Each figure is measured afresh from the ground, in millimeters of one column.
+pub data Ledger { drained: Int, settled: Int, soil_lost: Int }
+
+fn Ledger.of(ground: Ground) -> Ledger {
+  claim result.settled == result.drained and result.soil_lost == 0
+
+  Ledger {
+    drained: ground.at_first.ice - ground.columns.sum(column => column.ice()),
+    settled: ground.at_first.volume - ground.columns.sum(column => column.height()),
+    soil_lost: ground.at_first.soil - ground.columns.sum(column => column.soil()),
+  }
+}
 
 // The first year is year 1.
 pub data Status {
@@ -13,6 +27,7 @@ pub data Status {
   rides: List<Ride>,
   is_bus_waiting: Bool,
   refusal: Refusal?,
+  ledger: Ledger,
 }
 
 pub fn Status.of(world: World) -> Status {
@@ -25,5 +40,6 @@ pub fn Status.of(world: World) -> Status {
     rides: world.rides,
     is_bus_waiting: world.bus?.gear == :waiting,
     refusal: world.crew.refusal,
+    ledger: Ledger.of(world.road.ground),
   }
 }

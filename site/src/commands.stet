@@ -1,0 +1,65 @@
+// What the buttons in the top corner and the keyboard can do.
+import icons { Icon }
+import widgets/dialog
+import widgets/shortcuts { Command }
+import ./session
+import ./tools { Tool }
+
+pub type Action = choose(Tool) | pause | hurry | start_over | help
+
+pub const commands: List<Command<Action>> = [
+  Command { id: :choose(:gravel), label: "Gravel", keys: "1" },
+  Command { id: :choose(:insulation), label: "Insulation", keys: "2" },
+  Command { id: :choose(:pipe), label: "Cooling pipe", keys: "3" },
+  Command { id: :choose(:plow), label: "Plow", keys: "4" },
+  Command { id: :pause, label: "Pause", keys: "p" },
+  Command { id: :hurry, label: "Fast forward", keys: "f" },
+  Command { id: :start_over, label: "New road", keys: "n" },
+  Command { id: :help, label: "How it works", keys: "?" },
+]
+
+pub fn run(chosen: Action) {
+  match chosen {
+    :choose(tool) => session.choose(tool)
+    :pause => session.toggle_pace(:paused)
+    :hurry => session.toggle_pace(:fast)
+    :start_over => ask_to_start_over()
+    :help => session.show_help(true)
+  }
+}
+
+action ask_to_start_over() {
+  skip if running
+
+  if await dialog.confirm(
+    "Start on a new road?",
+    detail: "This one and its record will be lost.",
+    accept: "Start over",
+  ) {
+    session.start_over()
+  }
+}
+
+pub view Controls() {
+  <div class="controls panel" role="group" aria-label="Controls">
+    <Control does={:pause} is_on={session.pace == :paused}><Icon name={icons.pause}/></Control>
+    <Control does={:hurry} is_on={session.pace == :fast}><Icon name={icons.fast_forward}/></Control>
+    <Control does={:start_over}><Icon name={icons.rotate_ccw}/></Control>
+    <Control does={:help}><Icon name={icons.info}/></Control>
+  </div>
+}
+
+view Control(does: Action, children: view(), is_on: Bool? = none) {
+  command = commands.first_where(command => command.id == does) else return
+
+  <button
+    class="ghost icon"
+    aria-label={command.label}
+    aria-pressed={is_on}
+    data-tip={command.label}
+    data-tip-keys={command.keys.upper_ascii()}
+    on.click={run(does)}
+  >
+    children()
+  </button>
+}

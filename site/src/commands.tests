@@ -1,0 +1,61 @@
+import test_tabs { css, wait }
+import ./page_helpers { drag, open_page, reading }
+
+with test_tabs
+
+test "a pause stops the calendar but not the crew, and fast forward is four times as fast" {
+  set_time_limit(4m)
+  tab = open_page()
+  tab.click("Pause")
+  wait(8s)
+  tab.press("3")
+  drag(tab, (5.0, 3.0), (5.0, 3.0))
+  expect reading(tab, ".date dd") == "July" and reading(tab, ".funds dd") == "$18,000"
+
+  tab.press("f")
+  wait(5750ms)
+  expect reading(tab, ".date dd") == "January"
+  expect tab.attribute("Fast forward", "aria-pressed") == "true"
+  expect tab.attribute("Pause", "aria-pressed") == "false"
+}
+
+test "a new road is only started if that's confirmed" {
+  set_time_limit(4m)
+  tab = open_page()
+  wait(9s)
+  tab.click("New road")
+  tab.click("Cancel")
+  wait(200ms)
+  expect reading(tab, ".funds dd") == "$34,000"
+
+  tab.click("New road")
+  tab.click("Start over")
+  wait(200ms)
+  expect reading(tab, ".dashboard dd") == "July | 10 °C | $30,000"
+    and tab.count(css(".marks li")) == 0
+}
+
+test "the help stops the world, and shows that the ground has settled by what has drained" {
+  set_time_limit(4m)
+  tab = open_page()
+  tab.click("How it works")
+  wait(8s)
+  expect reading(tab, ".date dd") == "July"
+  expect reading(tab, ".ledger dt") == "Ice drained | Ground settled | Soil lost"
+  expect reading(tab, ".ledger dd") == "1.04 m² | 1.04 m² | 0.00 m²"
+
+  tab.click("Back to the road")
+  wait(8s)
+  expect reading(tab, ".date dd") == "August"
+}
+
+test "the world outlasts the loss of the GPU" {
+  set_time_limit(4m)
+  tab = open_page()
+  wait(9s)
+  tab.lose_gpu()
+  wait(10s)
+  page_helpers.draw(tab)
+  expect reading(tab, ".funds dd") == "$34,000"
+  expect page_helpers.is_ice(page_helpers.color_at(tab, 17.0, 3.0))
+}

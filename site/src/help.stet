@@ -1,0 +1,42 @@
+// Explains the picture, and shows that the ground's books balance.
+import widgets/dialog
+import widgets/shortcuts
+import ./commands
+import ./layer { layer_mm }
+import ./session
+import ./status { Ledger }
+
+table Swatch | label: Str {
+  thawed | "Thawed soil"
+  frozen | "Frozen soil"
+  ice | "Ice"
+  meltwater | "Meltwater"
+  foam | "Insulation"
+}
+
+// The ground counts in millimeters of one column.
+fn area(column_mm: Int) -> Text { "{(F64(column_mm * layer_mm) / 1_000_000).to_fixed(2)} m²" }
+
+pub view Help(ledger: Ledger) {
+  <dialog.Dialog class="help" aria-label="How it works" on.close={session.show_help(false)}>
+    <h2>"How it works"</h2>
+    <p>
+      "Each summer thaws the ground from above. Where the thaw reaches a wedge of ice, the meltwater drains and the road drops. "
+      "The hollow fills with a pond, which thaws the ground further. Snowbanks do harm too, by keeping the winter's cold out."
+    </p>
+    <p>
+      "The bus pays best if no hollow is deeper than 20 cm, and turns back at one over 60 cm. "
+      "The climate warms for thirty years. Can you keep the road open that long?"
+    </p>
+    <ul class="legend">
+      for swatch in Swatch.all { <li class="swatch-{swatch.name}">{swatch.label}</li> }
+    </ul>
+    <dl class="stats ledger">
+      <div><dt>"Ice drained"</dt><dd>{area(ledger.drained)}</dd></div>
+      <div><dt>"Ground settled"</dt><dd>{area(ledger.settled)}</dd></div>
+      <div><dt>"Soil lost"</dt><dd>{area(ledger.soil_lost)}</dd></div>
+    </dl>
+    <shortcuts.Sheet class="wide-only" commands={commands.commands}/>
+    <footer><button class="primary" on.click={session.show_help(false)}>"Back to the road"</button></footer>
+  </dialog.Dialog>
+}
