@@ -46,7 +46,7 @@ main > footer { bottom: 12px; flex-direction: column; align-items: center; }
 
 .help { width: min(38rem, 100vw - 24px); max-width: none; user-select: text; }
 .help p { color: inherit; }
-.help .shortcuts { grid-template-columns: 1fr auto 1fr auto; font-size: 0.85rem; }
+.help .shortcuts { columns: 2; column-gap: 2rem; font-size: 0.85rem; }
 .legend { display: flex; flex-wrap: wrap; gap: 4px 16px; padding: 0; list-style: none; font-size: 0.85rem; }
 .legend li { display: flex; gap: 6px; align-items: center; margin: 0; }
 .legend li::before { content: ""; width: 14px; height: 14px; border-radius: 3px; background: var(--swatch); }
@@ -55,3 +55,7 @@ main > footer { bottom: 12px; flex-direction: column; align-items: center; }
 .swatch-ice { --swatch: #aee0f2; }
 .swatch-meltwater { --swatch: #14708c; }
 .swatch-foam { --swatch: #ff7fae; }
+
+.heat-scale { display: flex; gap: 8px; align-items: center; padding: 3px 12px; font-size: 0.8rem; white-space: nowrap; pointer-events: none; }
+.heat-scale strong { min-width: 8rem; text-align: end; font-variant-numeric: tabular-nums; }
+.ramp { width: 7rem; height: 9px; border-radius: 5px; background: linear-gradient(90deg, #1b1464, #2278d4 43%, #a8e6f0 72%, #ffe9a0 73%, #e0381e); }

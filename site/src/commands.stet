@@ -5,7 +5,7 @@ import widgets/shortcuts { Command }
 import ./session
 import ./tools { Tool }
 
-pub type Action = choose(Tool) | pause | hurry | start_over | help
+pub type Action = choose(Tool) | pause | hurry | heat | start_over | help
 
 pub const commands: List<Command<Action>> = [
   Command { id: :choose(:gravel), label: "Gravel", keys: "1" },
@@ -14,6 +14,7 @@ pub const commands: List<Command<Action>> = [
   Command { id: :choose(:plow), label: "Plow", keys: "4" },
   Command { id: :pause, label: "Pause", keys: "p" },
   Command { id: :hurry, label: "Fast forward", keys: "f" },
+  Command { id: :heat, label: "Temperatures", keys: "t" },
   Command { id: :start_over, label: "New road", keys: "n" },
   Command { id: :help, label: "How it works", keys: "?" },
 ]
@@ -23,6 +24,7 @@ pub fn run(chosen: Action) {
     :choose(tool) => session.choose(tool)
     :pause => session.toggle_pace(:paused)
     :hurry => session.toggle_pace(:fast)
+    :heat => session.toggle_heat()
     :start_over => ask_to_start_over()
     :help => session.show_help(true)
   }
@@ -44,6 +46,7 @@ pub view Controls() {
   <div class="controls panel" role="group" aria-label="Controls">
     <Control does={:pause} is_on={session.pace == :paused}><Icon name={icons.pause}/></Control>
     <Control does={:hurry} is_on={session.pace == :fast}><Icon name={icons.fast_forward}/></Control>
+    <Control does={:heat} is_on={session.shows_heat}><Icon name={icons.thermometer}/></Control>
     <Control does={:start_over}><Icon name={icons.rotate_ccw}/></Control>
     <Control does={:help}><Icon name={icons.info}/></Control>
   </div>

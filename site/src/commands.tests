@@ -1,5 +1,5 @@
 import test_tabs { css, wait }
-import ./page_helpers { drag, open_page, reading }
+import ./page_helpers { color_at, drag, draw, is_ice, open_page, point_at, reading }
 
 with test_tabs
 
@@ -55,7 +55,21 @@ test "the world outlasts the loss of the GPU" {
   wait(9s)
   tab.lose_gpu()
   wait(10s)
-  page_helpers.draw(tab)
+  draw(tab)
   expect reading(tab, ".funds dd") == "$34,000"
-  expect page_helpers.is_ice(page_helpers.color_at(tab, 17.0, 3.0))
+  expect is_ice(color_at(tab, 17.0, 3.0))
+}
+
+test "the view of temperatures shows thawed ground warm and frozen ground cold, and reads them out" {
+  set_time_limit(4m)
+  tab = open_page()
+  tab.press("t")
+  draw(tab)
+  (thawed, frozen) = (color_at(tab, 2.0, 0.6), color_at(tab, 2.0, 6.0))
+  expect thawed.r > 180 and thawed.r > thawed.b + 40 and frozen.b > 180 and frozen.b > frozen.r + 50
+  expect reading(tab, ".heat-scale strong") == "Point at the ground"
+
+  point_at(tab, 2.0, 9.0)
+  wait(100ms)
+  expect reading(tab, ".heat-scale strong") == "Here -3.0 °C"
 }

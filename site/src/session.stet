@@ -28,6 +28,7 @@ pub var has_gpu: Bool? = none
 pub var status: Status? = none
 pub var tool = Tool.gravel
 pub var pace = Pace.normal
+pub var shows_heat = false
 pub var shows_help = false
 
 pub fn show_on(canvas: HTMLCanvasElement) { @screen = canvas }
@@ -35,6 +36,8 @@ pub fn show_on(canvas: HTMLCanvasElement) { @screen = canvas }
 pub fn choose(chosen: Tool) { @tool = chosen }
 
 pub fn toggle_pace(chosen: Pace) { @pace = if @pace == chosen { :normal } else { chosen } }
+
+pub fn toggle_heat() { @shows_heat = not @shows_heat }
 
 pub fn show_help(is_shown: Bool) { @shows_help = is_shown }
 
@@ -108,7 +111,7 @@ task play {
     world.work(seconds)
     if not @shows_help { world.advance(seconds * @pace.speed) }
     for news in world.take_news() { announce(news) }
-    picture.draw(canvas, world, camera.view(), @tool)
+    picture.draw(canvas, world, camera.view(), @tool, @shows_heat)
     @status = Status.of(world)
   }
 }

@@ -2,6 +2,7 @@
 import ./bus { Ride }
 import ./climate { Month }
 import ./ground { Ground }
+import ./road { place_at }
 import ./works { Refusal }
 import ./world { World }
 
@@ -28,6 +29,7 @@ pub data Status {
   is_bus_waiting: Bool,
   refusal: Refusal?,
   ledger: Ledger,
+  celsius_at_pointer: F32?,
 }
 
 pub fn Status.of(world: World) -> Status {
@@ -41,5 +43,16 @@ pub fn Status.of(world: World) -> Status {
     is_bus_waiting: world.bus?.gear == :waiting,
     refusal: world.crew.refusal,
     ledger: Ledger.of(world.road.ground),
+    celsius_at_pointer: celsius_at_pointer(world),
   }
+}
+
+// The temperature of the ground under the pointer, to a tenth of a degree.
+fn celsius_at_pointer(world: World) -> F32? {
+  at = try world.crew.pointer
+  if at.y < world.road.y_at(at.x) { return none }
+
+  place = place_at(at.x)
+  layer = world.road.ground.columns[place].layers[world.road.depth_at(place, at.y)]
+  F32(layer.temperature() / 100) / 10
 }

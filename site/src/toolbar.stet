@@ -34,6 +34,7 @@ fn price(tool: Tool) -> Text {
 
 pub view Toolbar(status: Status) {
   <footer>
+    if session.shows_heat { <HeatScale celsius={status.celsius_at_pointer}/> }
     <p
       class="advice"
       class.urgent={status.refusal is not none or status.is_bus_waiting}
@@ -66,4 +67,13 @@ pub view Toolbar(status: Status) {
       }
     </div>
   </footer>
+}
+
+view HeatScale(celsius: F32?) {
+  <div class="heat-scale panel">
+    <span>"-16 °C"</span>
+    <span class="ramp"></span>
+    <span>"6 °C"</span>
+    <strong>if celsius is some(degrees) { "Here {degrees.to_fixed(1)} °C" } else { "Point at the ground" }</strong>
+  </div>
 }

@@ -1,6 +1,7 @@
 // The ground on the cut face: soil that's warm brown when it's thawed and slate blue when it's
 // frozen, with ice and meltwater in it.
 import shading { Rgb, Vec2, mix, noise, saturate, smoothstep, srgb, vec2 }
+import ./heat
 import ./scene { Scene, from_spot, rough, scatter }
 import ./terrain { Cell, Sample, bedrock_y }
 
@@ -18,6 +19,7 @@ pub fn color(scene: Scene, at: Vec2, cells: [Cell]) -> Rgb {
   // Reading the ground a little to one side gives the wedges ragged edges.
   ragged = (rough(at * vec2(0.5, 1.1)) - 0.5) * smoothstep(1.0, 3.0, at.y) * 0.7
   sample = terrain.sample(cells, at + vec2(ragged, 0))
+  if scene.shows_heat and at.y < bedrock_y { return heat.color(sample.cell) }
 
   // Patterns are drawn where the earth first lay, so they bend as it sinks.
   origin = vec2(at.x, sample.layers * 0.3)

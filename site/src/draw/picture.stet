@@ -19,9 +19,9 @@ import ./terrain { Strip }
 import ./tundra
 import ./wildlife
 
-pub fn draw(canvas: HTMLCanvasElement, world: World, view: Camera2d, tool: Tool) {
+pub fn draw(canvas: HTMLCanvasElement, world: World, view: Camera2d, tool: Tool, shows_heat: Bool) {
   frame = Frame.new(canvas)
-  scene = Scene(world, view, frame.width)
+  scene = Scene(world, view, frame.width, shows_heat)
   strips = terrain.strips(world.road)
   (gpu_strips, gpu_cells) = (gpu.Buffer.of(strips), gpu.Buffer.of(terrain.cells(world.road)))
   frame.render_to_screen(black, (edit pass) => {

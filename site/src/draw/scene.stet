@@ -17,9 +17,10 @@ pub data Scene {
   sun: F32,
   storm: F32,
   snow: F32,
+  shows_heat: Bool,
 }
 
-pub fn Scene.new(world: World, view: Camera2d, pixels_across: Int) -> Scene {
+pub fn Scene.new(world: World, view: Camera2d, pixels_across: Int, shows_heat: Bool) -> Scene {
   (date, weather) = (world.road.date, world.road.date.weather())
   Scene {
     view,
@@ -31,6 +32,7 @@ pub fn Scene.new(world: World, view: Camera2d, pixels_across: Int) -> Scene {
     sun: weather.sun,
     storm: weather.storm,
     snow: saturate(world.tundra.snow / 0.06),
+    shows_heat,
   }
 }
 
