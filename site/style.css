@@ -59,3 +59,19 @@ main > footer { bottom: 12px; flex-direction: column; align-items: center; }
 .heat-scale { display: flex; gap: 8px; align-items: center; padding: 3px 12px; font-size: 0.8rem; white-space: nowrap; pointer-events: none; }
 .heat-scale strong { min-width: 8rem; text-align: end; font-variant-numeric: tabular-nums; }
 .ramp { width: 7rem; height: 9px; border-radius: 5px; background: linear-gradient(90deg, #1b1464, #2278d4 43%, #a8e6f0 72%, #ffe9a0 73%, #e0381e); }
+
+canvas.looking { cursor: grab; }
+
+@media (max-width: 720px) {
+  main > header, main > footer { left: 6px; right: 6px; }
+  .controls { flex-direction: column; }
+  .tools { gap: 0; }
+  .tools button { flex-direction: column; justify-content: start; gap: 2px; padding: 6px; font-size: 0.72rem; text-align: center; }
+  .tools small { font-size: 0.62rem; }
+  .toasts { --toasts-inset: 130px 60px auto 6px; }
+}
+
+@media (max-height: 480px) {
+  .dashboard { padding: 4px 12px 6px; }
+  .dashboard h1 { display: none; }
+}

@@ -7,6 +7,7 @@ import widgets/tooltips
 import ./commands { Controls }
 import ./dashboard { Dashboard }
 import ./help { Help }
+import ./input
 import ./session
 import ./toolbar { Toolbar }
 
@@ -17,12 +18,14 @@ view Page() {
     <canvas
       role="img"
       aria-label="A road across the tundra, cut open to show the frozen ground and its wedges of ice."
+      class.looking={input.tool is none}
       on.mount={session.show_on(element)}
-      on.pointerdown={session.press(event)}
-      on.pointermove={session.move(event)}
-      on.pointerup={session.lift(event)}
-      on.pointercancel={session.leave()}
-      on.pointerleave={session.leave()}
+      on.pointerdown={input.press(event)}
+      on.pointermove={input.move(event)}
+      on.pointerup={input.lift(event)}
+      on.pointercancel={input.leave(event)}
+      on.pointerleave={input.leave(event)}
+      on.wheel={input.turn_wheel(event)}
     ></canvas>
     if session.has_gpu == false {
       <p class="no-gpu panel">"This page needs WebGPU."</p>

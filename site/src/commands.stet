@@ -2,16 +2,18 @@
 import icons { Icon }
 import widgets/dialog
 import widgets/shortcuts { Command }
+import ./input
 import ./session
 import ./tools { Tool }
 
-pub type Action = choose(Tool) | pause | hurry | heat | start_over | help
+pub type Action = choose(Tool?) | pause | hurry | heat | start_over | help
 
 pub const commands: List<Command<Action>> = [
   Command { id: :choose(:gravel), label: "Gravel", keys: "1" },
   Command { id: :choose(:insulation), label: "Insulation", keys: "2" },
   Command { id: :choose(:pipe), label: "Cooling pipe", keys: "3" },
   Command { id: :choose(:plow), label: "Plow", keys: "4" },
+  Command { id: :choose(none), label: "Look", keys: "5" },
   Command { id: :pause, label: "Pause", keys: "p" },
   Command { id: :hurry, label: "Fast forward", keys: "f" },
   Command { id: :heat, label: "Temperatures", keys: "t" },
@@ -21,7 +23,7 @@ pub const commands: List<Command<Action>> = [
 
 pub fn run(chosen: Action) {
   match chosen {
-    :choose(tool) => session.choose(tool)
+    :choose(tool) => input.choose(tool)
     :pause => session.toggle_pace(:paused)
     :hurry => session.toggle_pace(:fast)
     :heat => session.toggle_heat()

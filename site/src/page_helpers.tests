@@ -3,16 +3,20 @@ import test_tabs { BrowserTab, TestColor, css, open_blank_tab, wait }
 
 const pixels_per_meter = 25.0
 
-// The window shows the whole road, which runs across its middle.
 pub fn open_page() -> BrowserTab {
   tab = open_blank_tab()
+  visit_page(tab)
+  tab
+}
+
+// The window shows the whole road, which runs across its middle.
+pub fn visit_page(tab: BrowserTab) {
   tab.add_gpu()
   tab.resize(900, 600)
   tab.set_frame_rate(10)
   tab.set_gpu_drawing(false)
   tab.visit("/")
   wait(200ms)
-  tab
 }
 
 // Drawing is slow in a test, so it's only turned on for a look.

@@ -1,5 +1,6 @@
 // The tools along the bottom of the page, and a line of advice about the one in hand.
 import icons { Icon }
+import ./input
 import ./layer
 import ./notices { dollars }
 import ./session
@@ -44,8 +45,10 @@ pub view Toolbar(status: Status) {
         {excuse(why)}
       } else if status.is_bus_waiting {
         "The bus can't get through. Fill the hollow with gravel before September."
+      } else if input.tool is some(tool) {
+        {advice(tool)}
       } else {
-        {advice(session.tool)}
+        "Drag to look around. Pinch or scroll to zoom."
       }
     </p>
     <div class="tools panel" role="group" aria-label="Tools">
@@ -53,8 +56,8 @@ pub view Toolbar(status: Status) {
         <button
           class="ghost"
           aria-label={tool.label}
-          aria-pressed={session.tool == tool}
-          on.click={session.choose(tool)}
+          aria-pressed={input.tool == tool}
+          on.click={input.choose(tool)}
         >
           match tool {
             :gravel => <Icon name={icons.shovel}/>
@@ -65,6 +68,9 @@ pub view Toolbar(status: Status) {
           <span>{tool.label}<small>{price(tool)}</small></span>
         </button>
       }
+      <button class="ghost" aria-label="Look" aria-pressed={input.tool is none} on.click={input.choose(none)}>
+        <Icon name={icons.hand}/><span>"Look"</span>
+      </button>
     </div>
   </footer>
 }

@@ -1,0 +1,64 @@
+import test_tabs { css, open_blank_tab, wait }
+import ./page_helpers { color_at, drag, draw, is_frozen_soil, is_ice, open_page, reading }
+
+with test_tabs
+
+test "two fingers zoom in, and then the Look tool drags the view without spending" {
+  set_time_limit(4m)
+  tab = open_blank_tab()
+  tab.add_touch_screen()
+  page_helpers.visit_page(tab)
+  tab.click("Cooling pipe")
+
+  // This doubles the size of the picture. The places below are named by what was there before.
+  tab.finger_down(css("canvas"), 400.0, 300.0)
+  wait(100ms)
+  tab.finger_down(css("canvas"), 500.0, 300.0, finger: 2)
+  tab.finger_move(css("canvas"), 350.0, 300.0)
+  tab.finger_move(css("canvas"), 550.0, 300.0, finger: 2)
+  tab.finger_up()
+  tab.finger_up(finger: 2)
+  draw(tab)
+  expect is_ice(color_at(tab, 14.8, 4.0)) and is_frozen_soil(color_at(tab, 24.4, 7.0))
+
+  tab.click("Look")
+  drag(tab, (16.4, 2.0), (24.4, 2.0))
+  draw(tab)
+  expect is_ice(color_at(tab, 24.4, 7.0)) and reading(tab, ".funds dd") == "$30,000"
+}
+
+test "a tap and a long press each sink one pipe" {
+  set_time_limit(4m)
+  tab = open_blank_tab()
+  tab.add_touch_screen()
+  page_helpers.visit_page(tab)
+  tab.click("Cooling pipe")
+  for (x, time) in [(200.0, 10ms), (600.0, 1s)] {
+    tab.finger_down(css("canvas"), x, 380.0)
+    wait(time)
+    tab.finger_up()
+    wait(300ms)
+  }
+
+  expect reading(tab, ".funds dd") == "$6,000"
+  expect reading(tab, ".advice").starts_with("Press in the ground")
+}
+
+test "the controls fit a phone" {
+  set_time_limit(4m)
+  tab = open_page()
+  tab.resize(360, 740)
+  tab.press("t")
+  wait(200ms)
+  boxes = tab.bounding_boxes(css(".panel"))
+  expect boxes.size == 4
+  for k, box in boxes {
+    expect 0.0 <= box.x and box.x + box.width <= 360.0 and box.y + box.height <= 740.0
+    expect not boxes[..k].any(other => other.overlaps(box))
+  }
+}
+
+test "random clicks and keys never break the page" {
+  set_time_limit(4m)
+  open_page().run_random_steps(40)
+}
