@@ -14,7 +14,12 @@ import ./toolbar { Toolbar }
 view Page() {
   var listener = shortcuts.Listener()
 
-  <main class="dark" on.keydown={if @listener.press(event, commands.commands) is some(chosen) { commands.run(chosen) }}>
+  <main
+    class="dark"
+    on.keydown={
+      if @listener.press(event, commands.commands) is some(chosen) { commands.run(chosen) }
+    }
+  >
     <canvas
       role="img"
       aria-label="A road across the tundra, cut open to show the frozen ground and its wedges of ice."

@@ -52,9 +52,9 @@ test "the dashboard follows the calendar, and the new year adds a grant to the f
   set_time_limit(4m)
   tab = open_page()
   expect reading(tab, ".dashboard dt") == "Year 1 | Air | Funds"
-  expect reading(tab, ".dashboard dd") == "July | 10 °C | $30,000"
+  expect reading(tab, ".dashboard dd") == "July | 10 °C | $75,000"
 
   wait(23s)
   expect reading(tab, ".date dt") == "Year 2" and reading(tab, ".date dd") == "January"
-  expect reading(tab, ".air dd").starts_with("-2") and reading(tab, ".funds dd") == "$39,000"
+  expect reading(tab, ".air dd").starts_with("-2") and reading(tab, ".funds dd") == "$83,000"
 }

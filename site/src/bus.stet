@@ -24,7 +24,7 @@ const worst_passable_sag_mm = 600
 const squeeze_mm_per_second: F32 = 300.0
 
 pub table Ride | fares: Size {
-  smooth       | 9_000
+  smooth       | 8_000
   bumpy        | 4_000
   turned_back  | 0
 }

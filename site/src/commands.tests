@@ -10,7 +10,7 @@ test "a pause stops the calendar but not the crew, and fast forward is four time
   wait(8s)
   tab.press("3")
   drag(tab, (5.0, 3.0), (5.0, 3.0))
-  expect reading(tab, ".date dd") == "July" and reading(tab, ".funds dd") == "$18,000"
+  expect reading(tab, ".date dd") == "July" and reading(tab, ".funds dd") == "$66,000"
 
   tab.press("f")
   wait(5750ms)
@@ -26,12 +26,12 @@ test "a new road is only started if that's confirmed" {
   tab.click("New road")
   tab.click("Cancel")
   wait(200ms)
-  expect reading(tab, ".funds dd") == "$34,000"
+  expect reading(tab, ".funds dd") == "$79,000"
 
   tab.click("New road")
   tab.click("Start over")
   wait(200ms)
-  expect reading(tab, ".dashboard dd") == "July | 10 °C | $30,000"
+  expect reading(tab, ".dashboard dd") == "July | 10 °C | $75,000"
     and tab.count(css(".marks li")) == 0
 }
 
@@ -56,7 +56,7 @@ test "the world outlasts the loss of the GPU" {
   tab.lose_gpu()
   wait(10s)
   draw(tab)
-  expect reading(tab, ".funds dd") == "$34,000"
+  expect reading(tab, ".funds dd") == "$79,000"
   expect is_ice(color_at(tab, 17.0, 3.0))
 }
 

@@ -9,6 +9,10 @@ const wet_gravel_resistance: F32 = 0.9
 const foam_resistance: F32 = 7.0
 const snow_resistance: F32 = 7.0
 
+// Any gravel under this much lies in the groundwater, which carries heat straight through it. So
+// patching a hollow doesn't stop it from sinking.
+const most_useful_gravel_mm = 550
+
 // How many degrees the midsummer sun adds to bare gravel, and to the dark water of a pond.
 const sun_on_gravel: F32 = 1.0
 const sun_on_water: F32 = 5.0
@@ -42,7 +46,9 @@ pub fn Cover.heat_into(self, soil_temperature: Int, weather: Weather) -> Int {
 
   // Heat also has to cross half of that layer, to reach its middle.
   var resistance = 0.15
-    + meters(@gravel_mm) * mix(dry_gravel_resistance, wet_gravel_resistance, wetness)
+    + meters(min(@gravel_mm, most_useful_gravel_mm)) * mix(
+      dry_gravel_resistance, wet_gravel_resistance, wetness,
+    )
     + meters(@boards * board_mm) * foam_resistance
   var celsius = weather.celsius
   if @pond_ice > 0 and @pond > @pond_ice {

@@ -8,10 +8,11 @@ test "a snowbank keeps the winter's cold out of the soil" {
   expect 0 < loss_under_snow < loss / 8
 }
 
-test "gravel slows the summer's heat, and insulation slows it far more" {
-  thicker = Cover { gravel_mm: 600 }.heat_into(0, july)
+test "gravel slows the summer's heat up to a point, and insulation slows it far more" {
+  thicker = Cover { gravel_mm: 550 }.heat_into(0, july)
   insulated = Cover { ..bare, boards: 1 }.heat_into(0, july)
-  expect (bare.heat_into(0, july), thicker, insulated) == (821, 702, 472)
+  expect (bare.heat_into(0, july), thicker, insulated) == (821, 757, 472)
+  expect Cover { gravel_mm: 2_000 }.heat_into(0, july) == thicker
 }
 
 test "a pond warms the soil in summer, and in winter too until it freezes to its bed" {

@@ -14,7 +14,7 @@ pub view Dashboard(status: Status) {
       <div class="air"><dt>"Air"</dt><dd>"{status.celsius} °C"</dd></div>
       <div class="funds"><dt>"Funds"</dt><dd>{dollars(status.funds)}</dd></div>
     </dl>
-    <Record rides={status.rides}/>
+    <Record rides={status.rides} crossings={status.crossings}/>
   </section>
 }
 
@@ -24,12 +24,12 @@ table mark_label(ride: Ride) -> Str {
   :turned_back => "Turned back"
 }
 
-view Record(rides: [Ride]) {
+view Record(rides: [Ride], crossings: Int) {
   <p class="record">
     if rides.is_empty() {
       "Keep the road level for the summer bus."
     } else {
-      "The bus got through in {rides.count(ride => ride != :turned_back)} of {rides.size.with_noun("summer", "summers")}."
+      "The bus got through in {crossings} of {rides.size.with_noun("summer", "summers")}."
     }
   </p>
   <ol class="marks">

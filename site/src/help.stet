@@ -7,11 +7,11 @@ import ./session
 import ./status { Ledger }
 
 table Swatch | label: Str {
-  thawed | "Thawed soil"
-  frozen | "Frozen soil"
-  ice | "Ice"
-  meltwater | "Meltwater"
-  foam | "Insulation"
+  thawed     | "Thawed soil"
+  frozen     | "Frozen soil"
+  ice        | "Ice"
+  meltwater  | "Meltwater"
+  foam       | "Insulation"
 }
 
 // The ground counts in millimeters of one column.
@@ -37,6 +37,8 @@ pub view Help(ledger: Ledger) {
       <div><dt>"Soil lost"</dt><dd>{area(ledger.soil_lost)}</dd></div>
     </dl>
     <shortcuts.Sheet class="wide-only" commands={commands.commands}/>
-    <footer><button class="primary" on.click={session.show_help(false)}>"Back to the road"</button></footer>
+    <footer>
+      <button class="primary" on.click={session.show_help(false)}>"Back to the road"</button>
+    </footer>
   </dialog.Dialog>
 }

@@ -24,7 +24,7 @@ test "two fingers zoom in, and then the Look tool drags the view without spendin
   tab.click("Look")
   drag(tab, (16.4, 2.0), (24.4, 2.0))
   draw(tab)
-  expect is_ice(color_at(tab, 24.4, 7.0)) and reading(tab, ".funds dd") == "$30,000"
+  expect is_ice(color_at(tab, 24.4, 7.0)) and reading(tab, ".funds dd") == "$75,000"
 }
 
 test "a tap and a long press each sink one pipe" {
@@ -40,7 +40,7 @@ test "a tap and a long press each sink one pipe" {
     wait(300ms)
   }
 
-  expect reading(tab, ".funds dd") == "$6,000"
+  expect reading(tab, ".funds dd") == "$57,000"
   expect reading(tab, ".advice").starts_with("Press in the ground")
 }
 

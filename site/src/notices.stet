@@ -1,6 +1,6 @@
 // Tells the player the world's news.
 import widgets/toasts
-import ./world { News, tusk_fares }
+import ./world { News, summers_to_last, tusk_fares }
 
 pub fn dollars(amount: Int) -> Text { "${amount.with_commas()}" }
 
@@ -10,6 +10,10 @@ pub fn announce(news: News) {
       toasts.show("A smooth ride. Fares bring in {dollars(fares)}.", kind: :success)
     :trip(:bumpy, fares) => toasts.show("A bumpy ride. Fares bring in only {dollars(fares)}.")
     :trip(:turned_back, _) => toasts.show("The bus turned back, so there are no fares this year.")
+    :anniversary(crossings) => toasts.show(
+      "The road has seen {summers_to_last} summers, and the bus got through in {crossings} of them.",
+      duration: 0s,
+    )
     :tusk_found => toasts.show(
       "The thaw has brought up a mammoth tusk. Sightseers will pay {dollars(tusk_fares)} more a summer."
     )

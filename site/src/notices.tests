@@ -26,7 +26,7 @@ test "a hollow that's filled in time gives a smooth ride" {
   tab = open_page()
   drag(tab, (24.4, -2.0), (24.4, -2.0), time: 1s)
   wait(7s)
-  expect tab.is_visible("A smooth ride. Fares bring in $9,000.")
+  expect tab.is_visible("A smooth ride. Fares bring in $8,000.")
 }
 
 test "in the second summer the bus waits at the hollow, and then turns back" {
@@ -54,7 +54,7 @@ test "a tusk leaves the frozen ground and stands out of the road, while the skel
 
   wait(41s)
   expect tab.is_visible(
-    "The thaw has brought up a mammoth tusk. Sightseers will pay $1,000 more a summer."
+    "The thaw has brought up a mammoth tusk. Sightseers will pay $500 more a summer."
   )
 
   wait(9s)

@@ -13,9 +13,9 @@ import ./world { World }
 const longest_frame_ms = 100.0
 
 pub table Pace | speed: F32 {
-  paused | 0
-  normal | 1
-  fast | 4
+  paused       | 0
+  normal       | 1
+  fast         | 4
 }
 
 var screen: HTMLCanvasElement? = none
@@ -27,7 +27,9 @@ pub var shows_help = false
 
 pub fn show_on(canvas: HTMLCanvasElement) { @screen = canvas }
 
-pub fn toggle_pace(chosen: Pace) { @pace = if @pace == chosen { :normal } else { chosen } }
+pub fn toggle_pace(chosen: Pace) {
+  @pace = if @pace == chosen { :normal } else { chosen }
+}
 
 pub fn toggle_heat() { @shows_heat = not @shows_heat }
 

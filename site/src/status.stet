@@ -26,6 +26,7 @@ pub data Status {
   celsius: Int,
   funds: Int,
   rides: List<Ride>,
+  crossings: Int,
   is_bus_waiting: Bool,
   refusal: Refusal?,
   ledger: Ledger,
@@ -40,6 +41,7 @@ pub fn Status.of(world: World) -> Status {
     celsius: date.weather().celsius.round().to_int_clamped(),
     funds: world.funds,
     rides: world.rides,
+    crossings: world.crossings(),
     is_bus_waiting: world.bus?.gear == :waiting,
     refusal: world.crew.refusal,
     ledger: Ledger.of(world.road.ground),

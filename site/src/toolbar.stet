@@ -68,7 +68,12 @@ pub view Toolbar(status: Status) {
           <span>{tool.label}<small>{price(tool)}</small></span>
         </button>
       }
-      <button class="ghost" aria-label="Look" aria-pressed={input.tool is none} on.click={input.choose(none)}>
+      <button
+        class="ghost"
+        aria-label="Look"
+        aria-pressed={input.tool is none}
+        on.click={input.choose(none)}
+      >
         <Icon name={icons.hand}/><span>"Look"</span>
       </button>
     </div>
@@ -80,6 +85,8 @@ view HeatScale(celsius: F32?) {
     <span>"-16 °C"</span>
     <span class="ramp"></span>
     <span>"6 °C"</span>
-    <strong>if celsius is some(degrees) { "Here {degrees.to_fixed(1)} °C" } else { "Point at the ground" }</strong>
+    <strong>
+      if celsius is some(degrees) { "Here {degrees.to_fixed(1)} °C" } else { "Point at the ground" }
+    </strong>
   </div>
 }

@@ -8,7 +8,7 @@ with test_tabs
 test "each tool shows its price" {
   set_time_limit(4m)
   tab = open_page()
-  expect reading(tab, ".tools small") == "$10,000 a m² | $2,000 a meter | $12,000 each | Free"
+  expect reading(tab, ".tools small") == "$20,000 a m² | $1,500 a meter | $9,000 each | Free"
 }
 
 test "gravel fills the hollow, and the pond beside the road stays" {
@@ -17,7 +17,7 @@ test "gravel fills the hollow, and the pond beside the road stays" {
   drag(tab, (24.4, -2.0), (24.4, -2.0), time: 1s)
   draw(tab)
   expect is_gravel(color_at(tab, 24.4, 0.3)) and is_water(color_at(tab, 24.4, -0.8))
-  expect reading(tab, ".funds dd") != "$30,000"
+  expect reading(tab, ".funds dd") != "$75,000"
   expect reading(tab, ".advice") == "Hold over a hollow to fill it level."
 }
 
@@ -26,7 +26,7 @@ test "gravel on a level road costs nothing, and the page says why for a while" {
   tab = open_page()
   drag(tab, (2.0, 0.0), (2.0, 0.0))
   expect reading(tab, ".advice") == "The road is already level there."
-  expect reading(tab, ".funds dd") == "$30,000"
+  expect reading(tab, ".funds dd") == "$75,000"
 
   wait(4s)
   expect reading(tab, ".advice") == "Hold over a hollow to fill it level."
@@ -40,7 +40,7 @@ test "insulation shows pink under the gravel, where it was dragged" {
   draw(tab)
   foam = color_at(tab, 2.0, 0.44)
   expect foam.r > 200 and foam.g < 150 and foam.b > foam.g
-  expect is_gravel(color_at(tab, 5.0, 0.44)) and reading(tab, ".funds dd") == "$24,000"
+  expect is_gravel(color_at(tab, 5.0, 0.44)) and reading(tab, ".funds dd") == "$70,500"
 }
 
 test "a pipe goes where it's put, and glows with cold only in winter" {
@@ -49,7 +49,7 @@ test "a pipe goes where it's put, and glows with cold only in winter" {
   tab.click("Cooling pipe")
   drag(tab, (2.85, 4.1), (20.0, 4.1))
   draw(tab)
-  expect reading(tab, ".funds dd") == "$18,000"
+  expect reading(tab, ".funds dd") == "$66,000"
   (cap, beside_end) = (color_at(tab, 2.85, -3.35), color_at(tab, 3.25, 4.1))
   expect cap.r > 200 and cap.b < 100 and beside_end.b < 160
 
@@ -58,12 +58,12 @@ test "a pipe goes where it's put, and glows with cold only in winter" {
   expect color_at(tab, 3.25, 4.1).b > 200
 }
 
-test "the money runs out after two pipes" {
+test "the money runs out after eight pipes" {
   set_time_limit(4m)
   tab = open_page()
   tab.click("Cooling pipe")
-  for x in [5.0, 10.0, 15.0] { drag(tab, (x, 3.0), (x, 3.0)) }
-  expect reading(tab, ".funds dd") == "$6,000"
+  for k in 1..=9 { drag(tab, (F64(k) * 3.0, 3.0), (F64(k) * 3.0, 3.0)) }
+  expect reading(tab, ".funds dd") == "$3,000"
   expect reading(tab, ".advice") == "There isn't enough money. More comes each year."
 }
 

@@ -31,7 +31,7 @@ test "leveling a hollow takes as much gravel as there was ice that drained" {
   drag(:gravel, 23.3, 23.3, edit road, edit funds)
   drag(:gravel, 25.5, 25.5, edit road, edit funds)
   expect road.profile().all(height => height == 0.0)
-  expect road.ground.drained > 2_000 and funds == 30_000 - road.ground.drained * 3
+  expect road.ground.drained > 2_000 and funds == 30_000 - road.ground.drained * 6
 }
 
 test "a quick drag insulates every column on the way, one board deep" {
@@ -42,7 +42,7 @@ test "a quick drag insulates every column on the way, one board deep" {
   }
 
   drag(:insulation, middle_of(15), middle_of(15), edit road, edit funds)
-  expect road.covers[15].boards == 2 and funds == 30_000 - 16 * 600
+  expect road.covers[15].boards == 2 and funds == 30_000 - 16 * 450
 }
 
 test "a stroke sinks one pipe, down to the pointer" {

@@ -5,9 +5,9 @@ import ./ground { Place }
 import ./pipe { Pipe }
 
 // Gravel is priced by the millimeter in one column, and a board covers one column.
-pub const gravel_price = 3
-pub const board_price = 600
-pub const pipe_price = 12_000
+pub const gravel_price = 6
+pub const board_price = 450
+pub const pipe_price = 9_000
 
 // Pipes need this many columns between them, for their fins.
 const pipe_spacing = 4

@@ -17,13 +17,16 @@ const winter_ticks_per_second: F32 = 56.0
 // The bus's springs need steps as short as this.
 const longest_step: F32 = 1.0 / 60.0
 
-const first_funds = 30_000
-const yearly_grant = 5_000
+// The player's goal, after which the world goes on.
+pub const summers_to_last = 30
+
+const first_funds = 75_000
+const yearly_grant = 4_000
 
 // Sightseers pay this much more for each tusk that has been found.
-pub const tusk_fares = 1_000
+pub const tusk_fares = 500
 
-pub type News = trip(ride: Ride, fares: Int) | tusk_found
+pub type News = trip(ride: Ride, fares: Int) | tusk_found | anniversary(crossings: Int)
 
 // `rides` has one for each summer so far. `tundra` is the open country beside the road, where
 // nobody plows. `time` is in seconds.
@@ -94,8 +97,12 @@ fn World.drive_bus(edit self, seconds: F32) {
     @funds += fares
     @rides.push(ride)
     @news.push(:trip(ride, fares))
+    if @rides.size == summers_to_last { @news.push(:anniversary(@crossings())) }
   }
 }
+
+// In how many summers the bus has got through.
+pub fn World.crossings(self) -> Int { @rides.count(ride => ride != :turned_back) }
 
 // Returns what has happened since the last call.
 pub fn World.take_news(edit self) -> List<News> { replace(edit @news, []) }

@@ -20,18 +20,36 @@ test "on a road that's left alone, the bus has one bumpy summer and then turns b
   var world = World(1)
   run_until(edit world, 3, :january)
   expect world.rides == [:bumpy, :turned_back, :turned_back] and world.bus is none
-  expect world.funds == 30_000 + 4_000 + 3 * 5_000
+  expect world.funds == 75_000 + 4_000 + 3 * 4_000
 }
 
-test "a road that's leveled each spring stays open, and pays for its gravel" {
+test "gravel alone keeps the road open for some years, until the money runs out" {
+  set_time_limit(4m)
   var world = World(1)
-  for year in 1..=6 {
+  for year in 1..=26 {
     level_road(edit world)
     run_until(edit world, year, :june)
   }
 
-  expect world.rides.size == 6 and not world.rides.has(:turned_back)
-  expect world.rides[0] == :smooth and world.funds > 30_000
+  expect world.rides[..6].all(ride => ride == :smooth) and world.rides.last() == :turned_back
+}
+
+test "with a pipe in each wedge as well, the road stays open for thirty summers" {
+  set_time_limit(4m)
+  var world = World(1)
+  for year in 1..=30 {
+    level_road(edit world)
+    for wedge in geology.wedges(1) {
+      world.point(vec2(wedge.middle * 0.3, 2.5))
+      world.start_work(:pipe)
+      world.stop_work()
+    }
+
+    run_until(edit world, year, :june)
+  }
+
+  expect world.road.pipes.size == 5 and not world.rides.has(:turned_back)
+  expect world.take_news().last() == :anniversary(30)
 }
 
 test "any road opens with a pond, and with the bus on its way" {
@@ -48,7 +66,7 @@ test "a tusk comes up in the second summer, and raises the fares only if the bus
   level_road(edit open)
   run_until(edit open, 2, :january)
   run_until(edit closed, 2, :january)
-  expect open.take_news().last() == :trip(:smooth, 10_000)
+  expect open.take_news().last() == :trip(:smooth, 8_500)
   expect closed.take_news() == [:trip(:bumpy, 4_000), :tusk_found, :trip(:turned_back, 0)]
 }
 

@@ -19,7 +19,13 @@ import ./terrain { Strip }
 import ./tundra
 import ./wildlife
 
-pub fn draw(canvas: HTMLCanvasElement, world: World, view: Camera2d, tool: Tool?, shows_heat: Bool) {
+pub fn draw(
+  canvas: HTMLCanvasElement,
+  world: World,
+  view: Camera2d,
+  tool: Tool?,
+  shows_heat: Bool,
+) {
   frame = Frame.new(canvas)
   scene = Scene(world, view, frame.width, shows_heat)
   strips = terrain.strips(world.road)
@@ -61,6 +67,9 @@ fn foreground(scene: Scene, world: World, strips: [Strip], tool: Tool?) -> Sketc
   for pipe in world.road.pipes { pipes.add(edit sketch, scene, world.road, pipe) }
   air.add_spray(edit sketch, scene, world.spray)
   air.add_storm(edit sketch, scene, strips)
-  if world.crew.pointer is some(at) and tool is some(in_hand) { cursor.add(edit sketch, world.road, strips, in_hand, at) }
+  if world.crew.pointer is some(at) and tool is some(in_hand) {
+    cursor.add(edit sketch, world.road, strips, in_hand, at)
+  }
+
   sketch
 }
