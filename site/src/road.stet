@@ -83,6 +83,8 @@ pub fn Road.middle_of_layer(self, place: Place, depth: Depth) -> F32 {
 }
 
 pub fn Road.tick(edit self) {
+  claim @ground.at_first == old @ground.at_first
+
   @date.ticks += 1
   (weather, profile) = (@date.weather(), @profile())
   for place in 0..column_count { @expose(place, weather, profile[place]) }

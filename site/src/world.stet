@@ -59,6 +59,9 @@ pub fn World.new(seed: u32) -> World {
 }
 
 pub fn World.advance(edit self, seconds: F32) {
+  // The ground's rules go on being measured from the day that the road was built.
+  claim @road.ground.at_first == old @road.ground.at_first
+
   steps = (seconds / longest_step).ceil().to_int_clamped()
   for _ in 0..steps { @step(seconds / F32(steps)) }
 }
@@ -122,6 +125,9 @@ pub fn World.stop_work(edit self) {
 
 // The crew and the spray keep their own time, whatever the calendar does.
 pub fn World.work(edit self, seconds: F32) {
+  // No tool adds, removes or warms any earth.
+  claim @road.ground == old @road.ground
+
   @spray.step(seconds)
   @crew.work(seconds, edit @road, edit @funds, edit @spray)
 }
