@@ -58,3 +58,16 @@ test "the dashboard follows the calendar, and the new year adds a grant to the f
   expect reading(tab, ".date dt") == "Year 2" and reading(tab, ".date dd") == "January"
   expect reading(tab, ".air dd").starts_with("-2") and reading(tab, ".funds dd") == "$83,000"
 }
+
+test "meltwater gathers on top of a wedge in August, and a year later a second pond has opened" {
+  set_time_limit(4m)
+  tab = open_page()
+  wait(8s)
+  draw(tab)
+  pocket = color_at(tab, 24.4, 2.1)
+  expect is_water(pocket) and pocket.r < 60 and not is_water(color_at(tab, 17.2, -0.1))
+
+  wait(42s)
+  draw(tab)
+  expect is_water(color_at(tab, 17.2, -0.1)) and is_thawed_soil(color_at(tab, 24.4, 2.1))
+}
