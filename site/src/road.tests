@@ -65,3 +65,11 @@ test "a pipe makes no difference in summer" {
   run_months(edit cooled, 3)
   expect cooled.ground == bare.ground
 }
+
+test "soil slumps from the sides of a hollow into its middle" {
+  var (road, wedge) = new_road()
+  soil_at_first = road.ground.columns.map(column => column.soil())
+  run_months(edit road, 4 * 12)
+  expect road.ground.columns[wedge].soil() > soil_at_first[wedge] + 100
+  expect road.ground.columns[wedge + 6].soil() < soil_at_first[wedge + 6]
+}
