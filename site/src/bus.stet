@@ -55,7 +55,7 @@ pub fn Bus.new() -> Bus { Bus {} }
 pub fn Bus.step(edit self, seconds: F32, edit road: Road) -> Ride? {
   @choose_gear(road)
   @speed = mix(@speed, @wanted_speed(road), seconds * 7)
-  @x += @speed * seconds
+  @roll_to(@x + @speed * seconds, road)
   @rear.follow(road.y_at(@x - axle_offset), seconds)
   @front.follow(road.y_at(@x + axle_offset), seconds)
   for place in @wheel_places() {
@@ -85,16 +85,29 @@ pub fn Bus.kick_up(self, edit spray: Spray, road: Road) {
 
 fn Bus.wheel_places(self) -> [Place; 2] { [place_at(@x - axle_offset), place_at(@x + axle_offset)] }
 
+// Whether there's no hollow that's too deep, from the rear wheels to `x`.
+fn Bus.is_clear_to(self, x: F32, road: Road) -> Bool {
+  for place in place_at(@x - axle_offset)..=place_at(x) {
+    if road.sag_mm(place) > worst_passable_sag_mm { return false }
+  }
+
+  true
+}
+
 // The driver waits at a hollow that's too deep, in case it's mended, and gives up in September.
 fn Bus.choose_gear(edit self, road: Road) {
   if @gear == :reversing { return }
 
-  @gear = :driving
-  for place in place_at(@x + axle_offset)..=place_at(@x + axle_offset + look_ahead) {
-    if road.sag_mm(place) > worst_passable_sag_mm {
-      @gear = if road.date.month() is :june | :july | :august { :waiting } else { :reversing }
-    }
+  if @is_clear_to(@x + axle_offset + look_ahead, road) {
+    @gear = :driving
+  } else {
+    @gear = if road.date.month() is :june | :july | :august { :waiting } else { :reversing }
   }
+}
+
+// The road can give way under the bus, or too near it for the brakes. Then it stops dead.
+fn Bus.roll_to(edit self, x: F32, road: Road) {
+  if x < @x or @is_clear_to(x + axle_offset, road) { @x = x } else { @speed = 0 }
 }
 
 fn Bus.wanted_speed(self, road: Road) -> F32 {

@@ -58,3 +58,43 @@ test "the bus's weight squeezes out meltwater, and the road drops" {
   _ = drive(edit bus, edit road, 20)
   expect road.sag_mm(57) > 20
 }
+
+// Drives until the front wheels are at `x`, and then takes gravel away to leave a 601 mm hollow.
+fn give_way_when_front_is_at(x: F32, edit bus: Bus, edit road: Road) {
+  while bus.x + axle_offset < x { _ = bus.step(1.0 / 60.0, edit road) }
+  road.covers[57].gravel_mm -= 601 - road.sag_mm(57)
+}
+
+// The hollow is from 17.1 m to 17.4 m. It opens too near to brake for, under the front wheels,
+// between the axles, and under the rear wheels.
+const fronts: [F32; 4] = [16.9, 17.15, 18.5, 20.35]
+
+test "a hollow that passes 60 cm under the bus stops it, until it's filled" {
+  var road = road_with_hollow(0), bus = Bus()
+  give_way_when_front_is_at(fronts[each(0..4)], edit bus, edit road)
+  front = bus.x + axle_offset
+  expect drive(edit bus, edit road, 20) is none
+  expect bus.gear == :waiting and bus.x + axle_offset <= max(front, 17.1)
+
+  road.covers[57].gravel_mm += 1
+  expect drive(edit bus, edit road, 20) == :bumpy
+}
+
+test "a hollow that passes 60 cm under the bus in September turns it back" {
+  var road = road_with_hollow(0, month: :september), bus = Bus()
+  give_way_when_front_is_at(fronts[each(0..4)], edit bus, edit road)
+  expect drive(edit bus, edit road, 20) == :turned_back
+}
+
+test "a hollow that opens behind the rear wheels doesn't matter" {
+  var road = road_with_hollow(0), bus = Bus()
+  give_way_when_front_is_at(20.65, edit bus, edit road)
+  expect drive(edit bus, edit road, 20) == :smooth
+}
+
+test "the bus is stopped by a hollow that its own weight takes past 60 cm" {
+  var road = road_with_hollow(598), bus = Bus()
+  for depth in 0..12 { road.ground.warm(57, depth, 45_000) }
+  expect drive(edit bus, edit road, 20) is none
+  expect bus.gear == :waiting and place_at(bus.x + axle_offset) == 57 and road.sag_mm(57) > 600
+}

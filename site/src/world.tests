@@ -1,4 +1,7 @@
 import shading { vec2 }
+import ./ground { column_count }
+import ./road { middle_of, place_at }
+import ./works
 
 fn run_until(edit world: World, year: Int, month: climate.Month) {
   while world.road.date.ticks < Date.first_of(year, month).ticks { world.advance(0.1) }
@@ -80,4 +83,37 @@ test "the bus splashes through a pond, and the crew's gravel falls where it's la
   world.start_work(:gravel)
   stones = world.spray.bits.filter(bit => bit.stuff == :gravel)
   expect not stones.is_empty() and stones.all(bit => 22.0 < bit.at.x < 27.0)
+}
+
+// Clicks gravel into the deepest hollow, until that's only just passable.
+fn patch_road(edit world: World) {
+  while world.funds >= works.gravel_price {
+    deepest = List.filled_by(column_count, place => place).max_by(place => world.road.sag_mm(place))
+      else return
+    if world.road.sag_mm(deepest) <= 600 { return }
+
+    world.point(vec2(middle_of(deepest), 0))
+    world.start_work(:gravel)
+    world.stop_work()
+  }
+}
+
+// The rear wheels once went through 667 mm in the sixth summer, and the bus still paid.
+test "on a road that's only patched while the bus waits, no wheel rolls on in a hollow over 60 cm" {
+  set_time_limit(4m)
+  var world = World(4), stops_in_a_hollow = 0
+  while world.rides.size < 6 {
+    if world.bus?.gear == :waiting { patch_road(edit world) }
+    (was, profile) = (copy world.bus, world.road.profile())
+    world.advance(1.0 / 60.0)
+    (some(from), some(to)) = (was, world.bus) else continue
+
+    wheels = [from.x - 1.6, from.x + 1.6, to.x - 1.6, to.x + 1.6]
+    if wheels.any(x => profile[place_at(x)] < -0.6) {
+      expect to.x <= from.x
+      stops_in_a_hollow += 1
+    }
+  }
+
+  expect stops_in_a_hollow > 0 and world.rides[..5].all(ride => ride == :bumpy)
 }
