@@ -49,10 +49,41 @@ pub type Bus {
   worst_sag_mm: Int = 0,
 }
 
-pub fn Bus.new() -> Bus { Bus {} }
+pub fn Bus.new() -> Bus {
+  claim result.x + axle_offset < 0 and result.gear == :driving and result.worst_sag_mm == 0
+
+  Bus {}
+}
+
+// The claims spell out their depths, so that they don't share a slip with the constants above.
+spec fn is_passable(road: Road, from: F32, to: F32) -> Bool {
+  every place in place_at(from)..=place_at(to) { road.sag_mm(place) <= 600 }
+}
 
 // Returns how the trip went, once it's over. A step should be no more than a sixtieth of a second.
 pub fn Bus.step(edit self, seconds: F32, edit road: Road) -> Ride? {
+  spec rear_was = old @x - axle_offset
+  spec front_was = old @x + axle_offset
+
+  // It never goes forward into a hollow that's deeper than 60 cm, nor through one, nor out of one.
+  claim if @x > old @x { is_passable(old road, rear_was, @x + axle_offset) }
+
+  // Only such a hollow makes the driver stop, and nobody gives up before September.
+  claim (@gear == :driving)
+    == (old @gear != :reversing and is_passable(old road, rear_was, front_was + look_ahead))
+  claim if @gear == :reversing and old @gear != :reversing {
+    old road.date.month() is not :june | :july | :august
+  }
+
+  // It pays only once it has left the far end, and in full only if no wheel dropped over 20 cm.
+  claim if result is some(:smooth | :bumpy) { @x >= length_meters + out_of_sight }
+  claim if result == :turned_back { @gear == :reversing }
+  claim if result is some(:smooth | :bumpy) { (result == :smooth) == (@worst_sag_mm <= 200) }
+  claim @worst_sag_mm == max(
+    old @worst_sag_mm,
+    max(road.sag_mm(place_at(@x - axle_offset)), road.sag_mm(place_at(@x + axle_offset))),
+  )
+
   @choose_gear(road)
   @speed = mix(@speed, @wanted_speed(road), seconds * 7)
   @roll_to(@x + @speed * seconds, road)
@@ -64,8 +95,11 @@ pub fn Bus.step(edit self, seconds: F32, edit road: Road) -> Ride? {
   }
 
   if @gear == :reversing and @x < -out_of_sight { return :turned_back }
-  if @x < length_meters + out_of_sight { return none }
-  if @worst_sag_mm <= worst_smooth_sag_mm { :smooth } else { :bumpy }
+  if @x >= length_meters + out_of_sight {
+    return if @worst_sag_mm <= worst_smooth_sag_mm { :smooth } else { :bumpy }
+  }
+
+  none
 }
 
 // The wheels splash through water, and raise dust where it's dry.
