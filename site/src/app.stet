@@ -8,8 +8,13 @@ import ./commands { Controls }
 import ./dashboard { Dashboard }
 import ./help { Help }
 import ./input
+import ./pipe { Pipe }
+import ./road { Road }
 import ./session
 import ./toolbar { Toolbar }
+
+// Only the road's tick runs a pipe, so what it claims about the air holds for the whole page.
+claim never uses Pipe.cool except [Road.tick]
 
 view Page() {
   var listener = shortcuts.Listener()

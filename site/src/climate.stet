@@ -75,4 +75,8 @@ fn first_snows(months: F32) -> F32 {
 }
 
 // Converts to the thousandths of a degree that the ground is kept in.
-pub fn thousandths(celsius: F32) -> Int { (celsius * 1000).to_int_clamped(-100_000, 100_000) }
+pub fn thousandths(celsius: F32) -> Int {
+  claim if -100 <= celsius <= 100 { (F64(result) - F64(celsius) * 1000).abs() < 1.1 }
+
+  (celsius * 1000).to_int_clamped(-100_000, 100_000)
+}

@@ -83,7 +83,16 @@ pub fn Road.middle_of_layer(self, place: Place, depth: Depth) -> F32 {
 }
 
 pub fn Road.tick(edit self) {
+  spec air = climate.thousandths(Date { ticks: old @date.ticks + 1 }.weather().celsius)
+
   claim @ground.at_first == old @ground.at_first
+  claim @date.ticks == old @date.ticks + 1
+
+  // Each pipe runs once, in the air of the new date, and no other code here can act as a pipe.
+  claim before Pipe.cool(_, _, given_air) { given_air == air }
+  claim before Pipe.cool(pipe, _, _) { pipe == (old @pipes)[Pipe.cool.calls.size] }
+  claim Pipe.cool.calls.size == old @pipes.size
+  claim never uses Ground.warm except [Pipe.cool, Road.expose, conduction.spread_heat]
 
   @date.ticks += 1
   (weather, profile) = (@date.weather(), @profile())

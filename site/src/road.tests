@@ -73,3 +73,33 @@ test "soil slumps from the sides of a hollow into its middle" {
   expect road.ground.columns[wedge].soil() > soil_at_first[wedge] + 100
   expect road.ground.columns[wedge + 6].soil() < soil_at_first[wedge + 6]
 }
+
+// Each tick is run twice from the same road, with the pipe and without it.
+test "through a year, a pipe makes a difference just when the air is freezing and colder than its end" {
+  set_time_limit(2m)
+  var (road, wedge) = new_road()
+  pipe = Pipe { place: wedge, depth: each(5, 16) }
+  road.pipes.push(pipe)
+  var ticks_at_work = 0, idle_ticks_in_a_frost = 0
+  for _ in 0..climate.ticks_per_year + climate.ticks_per_month {
+    var without = Road { ..road, pipes: [] }
+    end = pipe.end(road.ground).temperature()
+    road.tick()
+    without.tick()
+
+    air = (road.date.weather().celsius * 1000).to_int_clamped()
+    if air < 0 and air < end {
+      expect total_heat(road) < total_heat(without)
+      ticks_at_work += 1
+    } else {
+      expect road.ground == without.ground
+      if air < 0 { idle_ticks_in_a_frost += 1 }
+    }
+  }
+
+  expect ticks_at_work > 500 and idle_ticks_in_a_frost > 50
+}
+
+fn total_heat(road: Road) -> Int {
+  road.ground.columns.sum(column => column.layers.sum(layer => layer.heat))
+}
