@@ -65,6 +65,8 @@ pub fn Bus.step(edit self, seconds: F32, edit road: Road) -> Ride? {
   spec rear_was = old @x - axle_offset
   spec front_was = old @x + axle_offset
 
+  claim road.has_only_aged(old road) and road.date == old road.date
+
   // It never goes forward into a hollow that's deeper than 60 cm, nor through one, nor out of one.
   claim if @x > old @x { is_passable(old road, rear_was, @x + axle_offset) }
 

@@ -8,6 +8,7 @@ pub const layer_count = 32
 pub type Depth = Int where 0 <= it < layer_count
 
 pub type Column { pub readonly layers: List<Layer> } where layers.size == layer_count
+  claim every method { @follows(old self) }
 
 pub fn Column.new(take layers: List<Layer>) -> Column {
   require layers.size == layer_count
@@ -27,6 +28,11 @@ pub fn Column.meltwater(self) -> Int { @layers.sum(layer => layer.meltwater()) }
 // How many layers have thawed, from the surface down to the first that hasn't.
 pub fn Column.thawed_layers(self) -> Int {
   @layers.find_where(layer => not layer.is_thawed()) else layer_count
+}
+
+// No layer has more ice than it had.
+pub spec fn Column.follows(self, earlier: Column) -> Bool {
+  every depth in 0..layer_count { @layers[depth].ice <= earlier.layers[depth].ice }
 }
 
 pub fn Column.warm(edit self, depth: Depth, heat: Int) {

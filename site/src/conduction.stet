@@ -8,7 +8,7 @@ fn flow(from: Int, to: Int) -> Int { (from - to) / 5 }
 
 // Runs one tick. No heat crosses the surface, the bedrock or the two ends.
 pub fn spread_heat(edit ground: Ground) {
-  claim ground.at_first == old ground.at_first and ground.drained == old ground.drained
+  claim ground.follows(old ground) and ground.drained == old ground.drained
 
   before = temperatures(ground)
   for place in 0..column_count {

@@ -40,6 +40,10 @@ pub fn meters(mm: Int) -> F32 { F32(mm) / 1000 }
 // The thickness of the gravel and the insulation together.
 pub fn Cover.built_mm(self) -> Int { @gravel_mm + @boards * board_mm }
 
+pub spec fn Cover.has_works_of(self, other: Cover) -> Bool {
+  @gravel_mm == other.gravel_mm and @boards == other.boards
+}
+
 // The heat that reaches the top layer of soil in a tick. It's negative if the soil loses heat.
 pub fn Cover.heat_into(self, soil_temperature: Int, weather: Weather) -> Int {
   wetness = smoothstep(0, 0.2, @pond)

@@ -23,6 +23,15 @@ pub type Ground {
   claim @columns.sum(column => column.ice()) == @at_first.ice - @drained
   // The ground has settled by exactly the volume that has drained.
   claim @columns.sum(column => column.height()) == @at_first.volume - @drained
+  claim every method { @follows(old self) }
+
+// This is the same ground at a later time: it's measured from the same survey, and none of the ice
+// that has drained has come back, in any layer.
+pub spec fn Ground.follows(self, earlier: Ground) -> Bool {
+  @at_first == earlier.at_first
+    and @drained >= earlier.drained
+    and every place in 0..column_count { @columns[place].follows(earlier.columns[place]) }
+}
 
 pub fn Ground.new(take columns: List<Column>) -> Ground {
   require columns.size == column_count

@@ -20,6 +20,8 @@ pub type IceMm = Int where 0 <= it <= layer_mm
 // `heat` is 0 for a layer that's frozen through at 0 °C. More heat first thaws the soil, then melts
 // the ice, and only then raises the temperature.
 pub type Layer { pub readonly soil: SoilMm, pub readonly ice: IceMm, pub readonly heat: Int }
+  // Ice never comes back, and only what has melted can go.
+  claim every method { 0 <= old @ice - @ice <= old @meltwater() }
 
 // A frozen layer, in which soil fills whatever the ice doesn't.
 pub fn Layer.frozen(ice: IceMm, temperature: Int) -> Layer {

@@ -6,6 +6,8 @@ pub const brim: F32 = -0.16
 
 // Runs one tick. `beds` has the height of the gravel in each column, in meters above level.
 pub fn flow(edit covers: [Cover], beds: [F32]) {
+  claim every place, cover in covers { cover.has_works_of((old covers)[place]) }
+
   // A pass only carries water far in its own direction, so there's one each way.
   for left in 0..covers.size - 1 { level_pair(edit covers, beds, left) }
   for left in reverse 0..covers.size - 1 { level_pair(edit covers, beds, left) }

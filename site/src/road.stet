@@ -82,10 +82,18 @@ pub fn Road.middle_of_layer(self, place: Place, depth: Depth) -> F32 {
   meters(level_mm - layers[depth..].sum(layer => layer.thickness()) + layers[depth].thickness() / 2)
 }
 
+// All that time and traffic have to leave alone: the ground follows on from what it was, and the
+// player's gravel, boards and pipes are just as they were.
+pub spec fn Road.has_only_aged(self, earlier: Road) -> Bool {
+  @ground.follows(earlier.ground)
+    and @pipes == earlier.pipes
+    and every place in 0..column_count { @covers[place].has_works_of(earlier.covers[place]) }
+}
+
 pub fn Road.tick(edit self) {
   spec air = climate.thousandths(Date { ticks: old @date.ticks + 1 }.weather().celsius)
 
-  claim @ground.at_first == old @ground.at_first
+  claim @has_only_aged(old self)
   claim @date.ticks == old @date.ticks + 1
 
   // Each pipe runs once, in the air of the new date, and no other code here can act as a pipe.
@@ -128,6 +136,8 @@ fn Road.seep(edit self) {
 
 // Meltwater that leaves the ground comes up as pond water.
 pub fn Road.drain(edit self, place: Place, most_mm: Size) {
+  claim @has_only_aged(old self) and @date == old @date
+
   @covers[place].pond += meters(@ground.drain(place, most_mm))
 }
 

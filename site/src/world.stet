@@ -59,14 +59,16 @@ pub fn World.new(seed: u32) -> World {
 }
 
 pub fn World.advance(edit self, seconds: F32) {
-  // The ground's rules go on being measured from the day that the road was built.
-  claim @road.ground.at_first == old @road.ground.at_first
+  // Time brings no ice back, and leaves the player's gravel, boards and pipes alone.
+  claim @road.has_only_aged(old @road)
 
   steps = (seconds / longest_step).ceil().to_int_clamped()
   for _ in 0..steps { @step(seconds / F32(steps)) }
 }
 
 fn World.step(edit self, seconds: F32) {
+  claim @road.has_only_aged(old @road)
+
   @time += F64(seconds)
   @drive_bus(seconds)
 
@@ -80,6 +82,8 @@ fn World.step(edit self, seconds: F32) {
 }
 
 fn World.tick(edit self) {
+  claim @road.has_only_aged(old @road)
+
   @road.tick()
   @tundra.endure(@road.date.weather(), 1.5)
   for edit tusk in @tusks {
@@ -92,6 +96,8 @@ fn World.tick(edit self) {
 }
 
 fn World.drive_bus(edit self, seconds: F32) {
+  claim @road.has_only_aged(old @road)
+
   if edit @bus is some(bus) {
     ride = bus.step(seconds, edit @road) else return
     @bus = none
