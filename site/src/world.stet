@@ -58,16 +58,44 @@ pub fn World.new(seed: u32) -> World {
   world
 }
 
+spec fn listed_fares(ride: Ride) -> Int {
+  match ride {
+    :smooth => 8_000
+    :bumpy => 4_000
+    :turned_back => 0
+  }
+}
+
+spec fn World.tusks_found(self) -> Int { @tusks.count(tusk => tusk.is_found) }
+
+// The money that has come in since `earlier` is $4,000 for each new year, the fares of each ride,
+// and $500 for each tusk that had been found when a bus got through.
+spec fn World.has_earned_since(self, earlier: World) -> Bool {
+  grants = 4_000 * (@road.date.year() - earlier.road.date.year())
+  fares = @rides.sum(listed_fares) - earlier.rides.sum(listed_fares)
+  crossings = @crossings() - earlier.crossings()
+  from_tusks = @funds - earlier.funds - grants - fares
+
+  @rides.starts_with(earlier.rides)
+    and @road.date.ticks >= earlier.road.date.ticks
+    and @tusks_found() >= earlier.tusks_found()
+    and crossings >= 0
+    and 500 * earlier.tusks_found() * crossings <= from_tusks <= 500 * @tusks_found() * crossings
+}
+
 pub fn World.advance(edit self, seconds: F32) {
-  // Time brings no ice back, and leaves the player's gravel, boards and pipes alone.
+  // Time brings no ice back, leaves the player's gravel, boards and pipes alone, and takes no
+  // money.
   claim @road.has_only_aged(old @road)
+  claim @has_earned_since(old self)
+  claim @funds >= old @funds
 
   steps = (seconds / longest_step).ceil().to_int_clamped()
   for _ in 0..steps { @step(seconds / F32(steps)) }
 }
 
 fn World.step(edit self, seconds: F32) {
-  claim @road.has_only_aged(old @road)
+  claim @road.has_only_aged(old @road) and @has_earned_since(old self)
 
   @time += F64(seconds)
   @drive_bus(seconds)
@@ -82,7 +110,7 @@ fn World.step(edit self, seconds: F32) {
 }
 
 fn World.tick(edit self) {
-  claim @road.has_only_aged(old @road)
+  claim @road.has_only_aged(old @road) and @has_earned_since(old self)
 
   @road.tick()
   @tundra.endure(@road.date.weather(), 1.5)
@@ -96,7 +124,14 @@ fn World.tick(edit self) {
 }
 
 fn World.drive_bus(edit self, seconds: F32) {
-  claim @road.has_only_aged(old @road)
+  claim @road.has_only_aged(old @road) and @has_earned_since(old self)
+
+  // A ride goes on the record only as the bus's step ends it, and the player is told what it paid.
+  claim if @rides.size > old @rides.size {
+    any Bus.step(_, _, _) returned some(ride) {
+      @rides == old @rides + [ride] and @news.has(:trip(ride, @funds - old @funds))
+    }
+  }
 
   if edit @bus is some(bus) {
     ride = bus.step(seconds, edit @road) else return
