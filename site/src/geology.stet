@@ -47,6 +47,9 @@ fn ice_at(seed: u32, all_wedges: [Wedge], place: Place, depth: Depth) -> IceMm {
 
 // Level ground that's frozen through, at this many thousandths of a degree.
 pub fn frozen_ground(seed: u32, temperature: Int) -> Ground {
+  claim result.drained == 0
+  claim every column in result.columns { column.height() == layer_count * layer_mm }
+
   all_wedges = wedges(seed)
   Ground(List.filled_by(column_count, place => {
     Column(List.filled_by(layer_count, depth => {

@@ -39,6 +39,9 @@ pub fn place_at(x: F32) -> Place { (x / column_meters).to_int_clamped(0, column_
 pub fn middle_of(place: Int) -> F32 { (F32(place) + 0.5) * column_meters }
 
 pub fn Road.new(seed: u32, date: Date) -> Road {
+  claim every place in 0..column_count { result.sag_mm(place) == 0 }
+  claim result.is_down_by_what_drained()
+
   Road {
     ground: geology.frozen_ground(seed, first_temperature),
     covers: List.filled(column_count, Cover { gravel_mm: first_gravel_mm }),
@@ -52,8 +55,27 @@ pub fn Road.sag_mm(self, place: Place) -> Int {
   level_mm - @ground.columns[place].height() - @covers[place].built_mm()
 }
 
+// All of the road's hollows, added up.
+pub spec fn Road.total_sag_mm(self) -> Int {
+  claim result
+    == column_count * level_mm
+      - @ground.columns.sum(column => column.height())
+      - @covers.sum(cover => cover.built_mm())
+
+  range_list(0, column_count).sum(place => @sag_mm(place))
+}
+
+// The road is below level by just the ice that has drained, less what the player has laid on it.
+pub spec fn Road.is_down_by_what_drained(self) -> Bool {
+  laid_mm = @covers.sum(cover => cover.gravel_mm + cover.boards * 100) - column_count * 500
+  @total_sag_mm() == @ground.drained - laid_mm
+}
+
 // The top of the gravel in each column, in meters above level.
 pub fn Road.profile(self) -> List<F32> {
+  claim result.size == column_count
+  claim every place in 0..column_count { result[place] == -meters(@sag_mm(place)) }
+
   List.filled_by(column_count, place => -meters(@sag_mm(place)))
 }
 
@@ -88,6 +110,20 @@ pub spec fn Road.has_only_aged(self, earlier: Road) -> Bool {
   @ground.follows(earlier.ground)
     and @pipes == earlier.pipes
     and every place in 0..column_count { @covers[place].has_works_of(earlier.covers[place]) }
+}
+
+// However long it ages, the road drops by just the ice that drains. A column drops by the ice that
+// it has lost, and by the soil that has slumped off it.
+pub proof fn drops_by_what_drains(earlier: Road, later: Road) {
+  require later.has_only_aged(earlier)
+
+  claim later.total_sag_mm() - earlier.total_sag_mm()
+    == later.ground.drained - earlier.ground.drained
+  claim every place, column in later.ground.columns {
+    was = earlier.ground.columns[place]
+    later.sag_mm(place) - earlier.sag_mm(place)
+      == was.ice() - column.ice() + was.soil() - column.soil()
+  }
 }
 
 pub fn Road.tick(edit self) {
@@ -138,6 +174,12 @@ fn Road.seep(edit self) {
 pub fn Road.drain(edit self, place: Place, most_mm: Size) {
   claim @has_only_aged(old self) and @date == old @date
 
+  // The road drops by just what drained, and only there.
+  claim every other in 0..column_count {
+    @sag_mm(other) - (old self).sag_mm(other)
+      == if other == place { @ground.drained - old @ground.drained } else { 0 }
+  }
+
   @covers[place].pond += meters(@ground.drain(place, most_mm))
 }
 
@@ -155,6 +197,8 @@ fn Road.slump(edit self) {
 // Melts and drains the top of a wedge, as if a summer had already been at it. The thaw is deepest
 // in the middle.
 pub fn Road.start_hollow(edit self, wedge: Wedge) {
+  claim @has_only_aged(old self) and @date == old @date
+
   for place in 0..column_count {
     nearness = 1 - ((F32(place) - wedge.middle) / (wedge.half_width + 1)).powi(2)
     if nearness <= 0 { continue }

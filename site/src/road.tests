@@ -103,3 +103,11 @@ test "through a year, a pipe makes a difference just when the air is freezing an
 fn total_heat(road: Road) -> Int {
   road.ground.columns.sum(column => column.layers.sum(layer => layer.heat))
 }
+
+test "each column is 30 cm of the road, and beyond an end the nearest one counts" {
+  for place in 0..120 {
+    expect place_at(F32(place) * 0.3 + 0.01) == place == place_at(F32(place) * 0.3 + 0.29)
+  }
+
+  expect place_at(-5.1) == 0 and place_at(41.1) == 119
+}

@@ -44,6 +44,7 @@ pub type World {
   news: List<News> = [],
   ticks_due: F32 = 0.0,
 }
+  claim @road.is_down_by_what_drained()
 
 // The world opens in July, when one wedge has already begun to give way.
 pub fn World.new(seed: u32) -> World {

@@ -25,6 +25,10 @@ pub data Cell { top: F32, bottom: F32, ice: F32, melted: F32, thawed: F32, celsi
 pub Cell is vector
 
 pub fn strips(road: Road) -> List<Strip> {
+  // The picture gets the same road as the bus does.
+  claim result.size == column_count
+  claim every place in 0..column_count { result[place].road == meters(road.sag_mm(place)) }
+
   List.filled_by(column_count, place => {
     cover = road.covers[place]
     top = meters(road.sag_mm(place))
