@@ -1,7 +1,7 @@
 // The player's tools, which turn a stroke of the pointer into works on the road.
 import shading { Vec2 }
 import ./column { Depth }
-import ./cover { most_boards }
+import ./cover { Cover, most_boards }
 import ./ground { Place, column_count }
 import ./road { Road, place_at }
 import ./works { Refusal }
@@ -38,6 +38,40 @@ pub fn pipe_depth_at(road: Road, at: Vec2) -> Depth {
 // The columns that were changed, and the last reason why any other wasn't.
 pub data Progress { changed: List<Place> = [], refusal: Refusal? = none }
 
+// What the gravel, boards and pipes in a road would cost. A board takes the place of some gravel,
+// which isn't refunded.
+pub spec fn worth(road: Road) -> Int {
+  road.covers.sum(cover => cover.built_mm() * 6 + cover.boards * 450) + road.pipes.size * 9_000
+}
+
+// What holds for any tool: the earth and the date stay as they were, nothing that was built is
+// taken away, and no column is raised above level.
+pub spec fn is_fair_work(before: Road, after: Road) -> Bool {
+  after.ground == before.ground
+    and after.date == before.date
+    and after.pipes.starts_with(before.pipes)
+    and every place in 0..column_count {
+      after.covers[place].boards >= before.covers[place].boards
+        and min(before.sag_mm(place), 0) <= after.sag_mm(place) <= before.sag_mm(place)
+    }
+}
+
+// Each tool changes only what it's for. Gravel also pushes the water out of a hollow.
+pub spec fn Tool.keeps_to_its_job(self, before: Road, after: Road) -> Bool {
+  (self == :pipe or after.pipes == before.pipes)
+    and every place in 0..column_count { @may_change(before.covers[place], after.covers[place]) }
+}
+
+spec fn Tool.may_change(self, was: Cover, now: Cover) -> Bool {
+  match self {
+    :gravel => now.boards == was.boards and identical(now.snow, was.snow)
+    :insulation => now.built_mm() == was.built_mm()
+      and identical(now, Cover { ..was, gravel_mm: now.gravel_mm, boards: now.boards })
+    :pipe => identical(now, was)
+    :plow => identical(now, Cover { ..was, snow: now.snow })
+  }
+}
+
 // Works on every column that the pointer has crossed since the last call.
 pub fn Stroke.extend(
   edit self,
@@ -46,6 +80,18 @@ pub fn Stroke.extend(
   edit road: Road,
   edit funds: Size,
 ) -> Progress {
+  claim @tool == old @tool and @tool.keeps_to_its_job(old road, road)
+  claim is_fair_work(old road, road)
+  claim old funds - funds == worth(road) - worth(old road)
+
+  // It touches no column that's out of the tool's reach.
+  claim every place in 0..column_count {
+    place_at(min(old @at.x, to.x)) - @tool.reach
+        <= place
+        <= place_at(max(old @at.x, to.x)) + @tool.reach
+      or identical(road.covers[place], (old road).covers[place])
+  }
+
   (from, is_new) = (replace(edit @at, to), replace(edit @is_new, false))
   var progress = Progress {}
   if @tool == :pipe and not is_new { return progress }

@@ -62,3 +62,19 @@ test "no stroke moves the earth, makes a hump or makes money" (
   expect road.ground == road_with_a_hollow().ground and funds <= money
   expect road.profile().all(height => height <= 0.0)
 }
+
+test "a pipe goes no shallower and no deeper than the drill allows" {
+  road = road_with_a_hollow()
+  depths = [F32(-8.0), 2.1, 2.4, 5.2, 5.4, 30.0].map(y => pipe_depth_at(road, vec2(3.0, y)))
+  expect depths == [5, 5, 6, 15, 16, 16]
+}
+
+test "the plow clears the snow within its reach for nothing, and leaves the ice under it" {
+  var road = road_with_a_hollow(), funds: Size = 0
+  snowy = Cover { gravel_mm: 400, boards: 1, pond: 0.2, pond_ice: 0.1, snow: 0.5 }
+  road.covers.fill(snowy)
+  drag(:plow, middle_of(20), middle_of(30), edit road, edit funds)
+  for place, cover in road.covers {
+    expect cover == (if 16 <= place <= 34 { Cover { ..snowy, snow: 0.0 } } else { snowy })
+  }
+}

@@ -22,6 +22,9 @@ pub fn lay_gravel(edit cover: Cover, edit funds: Size, sag_mm: Int, most_mm: Siz
   claim cover.built_mm() == old cover.built_mm() + (if fails { 0 } else { laid })
   claim funds == old funds - (cover.gravel_mm - old cover.gravel_mm) * gravel_price
 
+  claim cover.boards == old cover.boards and identical(cover.snow, old cover.snow)
+  claim if fails { identical(cover, old cover) }
+
   // Gravel never makes a hump.
   claim cover.built_mm() - old cover.built_mm() <= max(sag_mm, 0)
 
@@ -39,6 +42,8 @@ pub fn lay_board(edit cover: Cover, edit funds: Size) {
   claim cover.built_mm() == old cover.built_mm()
   claim cover.boards == old cover.boards + (if fails { 0 } else { 1 })
   claim funds == old funds - (if fails { 0 } else { board_price })
+  claim identical(cover, Cover { ..old cover, gravel_mm: cover.gravel_mm, boards: cover.boards })
+  claim fails == (old cover.boards == 2 or old cover.gravel_mm < 100 or old funds < board_price)
 
   if cover.boards == most_boards or cover.gravel_mm < board_mm { fail Refusal.fully_insulated }
   if funds < board_price { fail Refusal.no_money }
@@ -54,6 +59,8 @@ pub fn has_room_for_pipe(pipes: [Pipe], place: Place) -> Bool {
 pub fn sink_pipe(edit pipes: List<Pipe>, edit funds: Size, place: Place, depth: Depth) {
   claim pipes == if fails { old pipes } else { old pipes + [Pipe { place, depth }] }
   claim funds == old funds - (if fails { 0 } else { pipe_price })
+  claim fails
+    == (old funds < pipe_price or any pipe in old pipes { place - 4 < pipe.place < place + 4 })
 
   if not has_room_for_pipe(pipes, place) { fail Refusal.too_near_a_pipe }
   if funds < pipe_price { fail Refusal.no_money }
@@ -63,6 +70,10 @@ pub fn sink_pipe(edit pipes: List<Pipe>, edit funds: Size, place: Place, depth: 
 
 // Plowing is free.
 pub fn plow(edit cover: Cover) {
+  // It clears all of the snow, and changes nothing else.
+  claim cover.snow == 0 and identical(cover, Cover { ..old cover, snow: cover.snow })
+  claim fails == (old cover.snow == 0)
+
   if cover.snow == 0 { fail Refusal.no_snow }
   cover.snow = 0.0
 }

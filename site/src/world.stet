@@ -45,6 +45,13 @@ pub type World {
   ticks_due: F32 = 0.0,
 }
   claim @road.is_down_by_what_drained()
+  // Apart from the passing of time, nothing adds, removes or warms any earth, or makes a hump, and
+  // the player pays for just what's built.
+  claim every method except [advance, step, tick, drive_bus] {
+    tools.is_fair_work(old @road, @road)
+      and old @funds - @funds == tools.worth(@road) - tools.worth(old @road)
+      and @rides == old @rides
+  }
 
 // The world opens in July, when one wedge has already begun to give way.
 pub fn World.new(seed: u32) -> World {
@@ -167,8 +174,11 @@ pub fn World.stop_work(edit self) {
 
 // The crew and the spray keep their own time, whatever the calendar does.
 pub fn World.work(edit self, seconds: F32) {
-  // No tool adds, removes or warms any earth.
-  claim @road.ground == old @road.ground
+  // Only the tool that's being held down does anything.
+  claim match old @crew.stroke {
+    some(stroke) => stroke.tool.keeps_to_its_job(old @road, @road)
+    none => identical(@road, old @road)
+  }
 
   @spray.step(seconds)
   @crew.work(seconds, edit @road, edit @funds, edit @spray)
