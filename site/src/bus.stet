@@ -70,11 +70,11 @@ pub fn Bus.step(edit self, seconds: F32, edit road: Road) -> Ride? {
   // It never goes forward into a hollow that's deeper than 60 cm, nor through one, nor out of one.
   claim if @x > old @x { is_passable(old road, rear_was, @x + axle_offset) }
 
-  // Only such a hollow makes the driver stop, and nobody gives up before September.
+  // Only such a hollow makes the driver stop, and the wait lasts just until September.
   claim (@gear == :driving)
     == (old @gear != :reversing and is_passable(old road, rear_was, front_was + look_ahead))
-  claim if @gear == :reversing and old @gear != :reversing {
-    old road.date.month() is not :june | :july | :august
+  claim if @gear != :driving and old @gear != :reversing {
+    (@gear == :waiting) == (old road.date.month() is :june | :july | :august)
   }
 
   // It pays only once it has left the far end, and in full only if no wheel dropped over 20 cm.

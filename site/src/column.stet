@@ -55,6 +55,11 @@ pub fn Column.drain(edit self, most: Size) -> Size {
     (old @layers)[depth].ice - @layers[depth].ice <= (old @layers)[depth].meltwater()
   }
 
+  // Some water gets out just when there's a pocket with nothing frozen above it.
+  claim (result > 0)
+    == (most > 0 and any depth in 0..old @thawed_layers() { (old @layers)[depth].meltwater() > 0 })
+  claim every depth in old @thawed_layers()..layer_count { @layers[depth] == (old @layers)[depth] }
+
   depth = @layers.find_where(layer => not layer.is_thawed() or layer.meltwater() > 0) else return 0
   @layers[depth].drain(most)
 }

@@ -156,6 +156,9 @@ pub fn Road.tick(edit self) {
 }
 
 fn Road.expose(edit self, place: Place, weather: Weather, height: F32) {
+  // The weather reaches only the top layer, so this can't do a pipe's job.
+  claim before Ground.warm(_, warmed, depth, _) { warmed == place and depth == 0 }
+
   edit cover = @covers[place]
   hollow = -(height + cover.pond + cover.snow)
   cover.endure(weather, @drifts[place] + snowbanks.hollow_drift(hollow))
