@@ -117,3 +117,36 @@ test "on a road that's only patched while the bus waits, no wheel rolls on in a 
 
   expect stops_in_a_hollow > 0 and world.rides[..5].all(ride => ride == :bumpy)
 }
+
+// A place is in fifths of a meter, and may be off the road. Time is in tenths of a second.
+type Move = point(x: u8, y: i8) | leave | press(Tool) | lift | wait(tenths: u8)
+
+test "whatever the player does, the water stays sound, a press buys one pipe at most, and each summer has one ride" (
+  seed: u32,
+  moves: [Move; 16],
+) {
+  set_time_limit(4m)
+  var world = World(seed)
+  world.point(vec2(24.0, 2.0))
+  for move in moves {
+    pipes = world.road.pipes.size
+    match move {
+      :point(x, y) => world.point(vec2(F32(x) / 5 - 7, F32(y) / 5))
+      :leave => world.point(none)
+      :press(tool) => world.start_work(tool)
+      :lift => world.stop_work()
+      :wait(tenths) => for _ in 0..tenths {
+        world.work(0.1)
+        world.advance(0.1)
+      }
+    }
+
+    expect world.road.pipes.size <= pipes + (if move == :press(:pipe) { 1 } else { 0 })
+    expect world.road.covers.all(cover => 0.0 <= cover.pond_ice <= cover.pond < 10.0)
+    expect world.road.covers.all(cover => 0.0 <= cover.snow < 10.0)
+
+    // The bus sets out on the 20th of June, which is 191 days before the year ends.
+    set_out = (world.road.date.ticks + 191 * 4) / climate.ticks_per_year
+    expect world.rides.size + (if world.bus is none { 0 } else { 1 }) == set_out
+  }
+}
