@@ -98,3 +98,16 @@ test "the bus is stopped by a hollow that its own weight takes past 60 cm" {
   expect drive(edit bus, edit road, 20) is none
   expect bus.gear == :waiting and place_at(bus.x + axle_offset) == 57 and road.sag_mm(57) > 600
 }
+
+test "a bus that has stopped rests on the road under each axle" {
+  var road = road_with_hollow(0), bus = Bus()
+  for place in 0..57 { road.covers[place].gravel_mm -= place * 8 }
+  road.covers[57].gravel_mm -= 700
+  _ = drive(edit bus, edit road, 20)
+
+  // The road falls by 8 mm in each 30 cm, from the middle of the first column.
+  (rear, front) = (bus.x - 1.6 - 0.15, bus.x + 1.6 - 0.15)
+  expect bus.gear == :waiting and 15.0 < front < 16.8
+  expect bus.rear.at.is_near(rear / 0.3 * 0.008, 0.001)
+  expect bus.front.at.is_near(front / 0.3 * 0.008, 0.001)
+}

@@ -12,7 +12,12 @@ test "thawed ground lifts a tusk until it stands out of the road, and it's found
   for depth in 0..8 { road.ground.warm(30, depth, 45_000) }
   var tusk = Tusk { place: 30, depth: 2.0, curls_left: true }, finds = 0
   for _ in 0..2_000 {
-    if tusk.heave(road) { finds += 1 }
+    if tusk.heave(road) {
+      finds += 1
+
+      // Its tip is then 40 cm above the gravel.
+      expect (tusk.root_y(road) - 1.5).is_near(-0.4, 0.01)
+    }
   }
 
   expect finds == 1 and tusk.root_y(road).is_near(0.25, 0.01)

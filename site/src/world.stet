@@ -163,11 +163,16 @@ pub fn World.point(edit self, at: Vec2?) { @crew.point(at) }
 
 // A click may begin and end between two frames, so the work starts at once.
 pub fn World.start_work(edit self, tool: Tool) {
+  claim if old @crew.pointer is not none { @crew.stroke?.tool == tool }
+  claim if old @crew.pointer is not none { tool.keeps_to_its_job(old @road, @road) }
+
   @crew.start(tool, @road)
   @work(0)
 }
 
 pub fn World.stop_work(edit self) {
+  claim @crew.stroke is none
+
   @work(0)
   @crew.stop()
 }
@@ -179,6 +184,8 @@ pub fn World.work(edit self, seconds: F32) {
     some(stroke) => stroke.tool.keeps_to_its_job(old @road, @road)
     none => identical(@road, old @road)
   }
+
+  claim @crew.stroke?.tool == (old @crew.stroke)?.tool
 
   @spray.step(seconds)
   @crew.work(seconds, edit @road, edit @funds, edit @spray)

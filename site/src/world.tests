@@ -53,6 +53,9 @@ test "with a pipe in each wedge as well, the road stays open for thirty summers"
 
   expect world.road.pipes.size == 5 and not world.rides.has(:turned_back)
   expect world.take_news().last() == :anniversary(30)
+
+  run_until(edit world, 31, :june)
+  expect world.rides.size == 31 and not world.take_news().any(news => news is :anniversary(_))
 }
 
 test "any road opens with a pond, and with the bus on its way" {

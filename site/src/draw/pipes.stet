@@ -32,6 +32,11 @@ pub fn add_idle(edit sketch: Sketch, road: Road, pipe: Pipe) {
 
 // How hard the pipe is working, from 0.0 to 1.0.
 fn effort(scene: Scene, road: Road, pipe: Pipe) -> F32 {
+  spec air = climate.thousandths(scene.celsius)
+
+  // It's only drawn at work while the rule lets it work.
+  claim if result > 0 { air < 0 and air < pipe.end(road.ground).temperature() }
+
   carried = heat_carried(climate.thousandths(scene.celsius), pipe.end(road.ground).temperature())
   saturate(F32(carried) / 3000)
 }

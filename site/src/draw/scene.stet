@@ -21,6 +21,8 @@ pub data Scene {
 }
 
 pub fn Scene.new(world: World, view: Camera2d, pixels_across: Int, shows_heat: Bool) -> Scene {
+  claim identical(result.celsius, world.road.date.weather().celsius)
+
   (date, weather) = (world.road.date, world.road.date.weather())
   Scene {
     view,

@@ -41,6 +41,11 @@ test "the picture's layers reach from the gravel to the bedrock, with no gap bet
       expect cell.top.is_near(y, 0.0001)
       y += F32(layer.soil + layer.ice) / 1000
       expect cell.bottom.is_near(y, 0.0001)
+
+      // A pipe is drawn down to the middle of its layer, and a press there picks that layer.
+      middle = road.middle_of_layer(place, depth)
+      expect middle.is_near((cell.top + cell.bottom) / 2, 0.001)
+      expect road.depth_at(place, middle) == depth
     }
 
     expect y.is_near(bedrock_y, 0.0001)
