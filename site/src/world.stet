@@ -119,6 +119,7 @@ fn World.step(edit self, seconds: F32) {
 
 fn World.tick(edit self) {
   claim @road.has_only_aged(old @road) and @has_earned_since(old self)
+  claim @rides == old @rides
 
   @road.tick()
   @tundra.endure(@road.date.weather(), 1.5)
@@ -134,7 +135,9 @@ fn World.tick(edit self) {
 fn World.drive_bus(edit self, seconds: F32) {
   claim @road.has_only_aged(old @road) and @has_earned_since(old self)
 
-  // A ride goes on the record only as the bus's step ends it, and the player is told what it paid.
+  // The bus drives on the real road. A ride goes on the record only as the bus's step ends it, and
+  // the player is told what it paid.
+  claim before Bus.step(_, _, driven) { identical(driven, old @road) }
   claim if @rides.size > old @rides.size {
     any Bus.step(_, _, _) returned some(ride) {
       @rides == old @rides + [ride] and @news.has(:trip(ride, @funds - old @funds))
