@@ -78,3 +78,12 @@ test "the plow clears the snow within its reach for nothing, and leaves the ice 
     expect cover == (if 16 <= place <= 34 { Cover { ..snowy, snow: 0.0 } } else { snowy })
   }
 }
+
+test "a click of gravel reports work only at the bottom of the hollow, where the gravel went" {
+  var road = road_with_a_hollow(), funds: Size = 30_000
+  at = vec2(middle_of(81), 0.0)
+  var stroke = Stroke(:gravel, at, road)
+  progress = stroke.extend(at, 0.0, edit road, edit funds)
+  expect road.sag_mm(77) > 0 and road.covers[77].gravel_mm == 500
+  expect progress.changed == [78, 79, 80, 81, 82, 83]
+}
