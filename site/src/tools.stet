@@ -92,6 +92,13 @@ pub fn Stroke.extend(
       or identical(road.covers[place], (old road).covers[place])
   }
 
+  // On the surface, it reports work just where something was built or cleared.
+  claim if @tool != :pipe {
+    every place in 0..column_count {
+      result.changed.has(place) != identical(road.covers[place], (old road).covers[place])
+    }
+  }
+
   (from, is_new) = (replace(edit @at, to), replace(edit @is_new, false))
   var progress = Progress {}
   if @tool == :pipe and not is_new { return progress }
@@ -110,6 +117,14 @@ pub fn Stroke.extend(
   }
 
   for place in first..=last {
+    invariant if @tool != :pipe {
+      every other in 0..column_count {
+        progress.changed.has(other) != identical(road.covers[other], (old road).covers[other])
+      }
+    }
+
+    invariant every done in progress.changed { done < place }
+
     @work_on(place, fill_to_mm, edit road, edit funds) catch refusal {
       // Running out of money matters more than finding nothing to do.
       if progress.refusal != :no_money { progress.refusal = refusal }
