@@ -141,7 +141,8 @@ fn Stroke.work_on(self, place: Place, fill_to_mm: Int, edit road: Road, edit fun
   match @tool {
     :gravel => {
       sag_mm = road.sag_mm(place)
-      works.lay_gravel(edit road.covers[place], edit funds, sag_mm, max(sag_mm - fill_to_mm, 0))
+      if sag_mm <= fill_to_mm { fail Refusal.already_level }
+      works.lay_gravel(edit road.covers[place], edit funds, sag_mm, sag_mm - fill_to_mm)
     }
     :insulation => {
       if road.covers[place].boards >= @boards { fail Refusal.fully_insulated }
