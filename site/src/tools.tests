@@ -87,3 +87,12 @@ test "a click of gravel reports work only at the bottom of the hollow, where the
   expect road.sag_mm(77) > 0 and road.covers[77].gravel_mm == 500
   expect progress.changed == [78, 79, 80, 81, 82, 83]
 }
+
+test "the last of the money goes to the bottom of the hollow" {
+  var road = road_with_a_hollow(), funds: Size = 600
+  expect [79, 80, 81, 82, 83].map(place => road.sag_mm(place)) == [394, 423, 429, 412, 371]
+
+  drag(:gravel, middle_of(81), middle_of(81), edit road, edit funds)
+  expect [79, 80, 81, 82, 83].map(place => road.sag_mm(place)) == [389, 389, 390, 390, 371]
+  expect funds == 0
+}
