@@ -96,3 +96,17 @@ test "the last of the money goes to the bottom of the hollow" {
   expect [79, 80, 81, 82, 83].map(place => road.sag_mm(place)) == [389, 389, 390, 390, 371]
   expect funds == 0
 }
+
+test "whatever the hollow and the money, gravel rises level from the bottom until either is used up" (
+  hollow: [u8; 13],
+  money: u16,
+) {
+  var road = Road(1, Date.first_of(0, :may)), funds: Size = money % 10_000
+  for k, sag_mm in hollow { road.covers[44 + k].gravel_mm -= sag_mm }
+  drag(:gravel, middle_of(50), middle_of(50), edit road, edit funds)
+
+  sags = List.filled_by(13, k => road.sag_mm(44 + k))
+  deepest = sags.max() else 0
+  for k, sag_mm in sags { expect sag_mm == hollow[k] or sag_mm >= deepest - 1 }
+  expect deepest == 0 or funds < 6
+}
