@@ -106,15 +106,12 @@ pub fn Stroke.extend(
   first = max(place_at(min(from.x, to.x)) - @tool.reach, 0)
   last = min(place_at(max(from.x, to.x)) + @tool.reach, column_count - 1)
 
-  // Gravel finds the lowest spot, and fills the hollow from there up.
   pour_seconds = if is_new { max(seconds, shortest_pour_seconds) } else { seconds }
-  var fill_to_mm = 0
-  for place in first..=last {
-    fill_to_mm = max(
-      fill_to_mm,
-      road.sag_mm(place) - (pour_seconds * pour_mm_per_second).to_int_clamped(1, 10_000),
-    )
-  }
+  fill_to_mm = fill_level(
+    List.filled_by(last + 1 - first, k => road.sag_mm(first + k)),
+    (pour_seconds * pour_mm_per_second).to_int_clamped(1, 10_000),
+    funds / works.gravel_price,
+  )
 
   for place in first..=last {
     invariant if @tool != :pipe {
@@ -135,6 +132,22 @@ pub fn Stroke.extend(
   }
 
   progress
+}
+
+// Gravel finds the lowest spot, and fills the hollow from there up, by as much as `rise_mm`. This
+// is the sag that it fills to. It stops at a level that the money covers in every column, or the
+// first columns would take it all. What's left over goes on the next millimeter.
+fn fill_level(sags: [Int], rise_mm: Int, affordable_mm: Int) -> Int {
+  claim result >= 0
+
+  deepest = sags.max() else 0
+  var level = max(deepest - 1, 0)
+  while level > max(deepest - rise_mm, 0)
+      and sags.sum(sag => max(sag - (level - 1), 0)) <= affordable_mm {
+    level -= 1
+  }
+
+  level
 }
 
 fn Stroke.work_on(self, place: Place, fill_to_mm: Int, edit road: Road, edit funds: Size) {
