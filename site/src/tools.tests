@@ -110,3 +110,21 @@ test "whatever the hollow and the money, gravel rises level from the bottom unti
   for k, sag_mm in sags { expect sag_mm == hollow[k] or sag_mm >= deepest - 1 }
   expect deepest == 0 or funds < 6
 }
+
+fn boards_along(road: Road, first: Place, last: Place) -> List<Int> {
+  road.covers[first..=last].map(cover => Int(cover.boards))
+}
+
+test "a second pass adds a layer of insulation, even if it starts on bare road" {
+  var road = road_with_a_hollow(), funds: Size = 30_000
+  drag(:insulation, middle_of(13), middle_of(14), edit road, edit funds)
+  drag(:insulation, middle_of(10), middle_of(17), edit road, edit funds)
+  expect boards_along(road, 8, 19) == [0, 1, 1, 1, 2, 2, 2, 2, 1, 1, 1, 0]
+}
+
+test "a first pass lays one layer of insulation, even if it starts on a board" {
+  var road = road_with_a_hollow(), funds: Size = 30_000
+  drag(:insulation, middle_of(10), middle_of(10), edit road, edit funds)
+  drag(:insulation, middle_of(11), middle_of(17), edit road, edit funds)
+  expect boards_along(road, 8, 19) == [0, 1, 2, 2, 1, 1, 1, 1, 1, 1, 1, 0]
+}
