@@ -128,3 +128,24 @@ test "a first pass lays one layer of insulation, even if it starts on a board" {
   drag(:insulation, middle_of(11), middle_of(17), edit road, edit funds)
   expect boards_along(road, 8, 19) == [0, 1, 2, 2, 1, 1, 1, 1, 1, 1, 1, 0]
 }
+
+type Stop = Int where 1 <= it <= 14
+
+test "whatever lay there and however the pointer wanders, a stroke adds one board to each column in reach" (
+  boards: [cover.Boards; 16],
+  start: Stop,
+  stops: List<Stop>,
+) {
+  var road = Road(1, Date.first_of(0, :may)), funds: Size = 30_000
+  for place, count in boards { road.covers[place].boards = count }
+  var stroke = Stroke(:insulation, vec2(middle_of(start), 0.0), road)
+  path = [start] + stops
+  for stop in path {
+    _ = stroke.extend(vec2(middle_of(stop), 0.0), 0.1, edit road, edit funds)
+  }
+
+  for place, count in boards {
+    is_reached = path.any(stop => stop <= place + 1) and path.any(stop => stop >= place - 1)
+    expect road.covers[place].boards == (if is_reached { min(count + 1, 2) } else { count })
+  }
+}
