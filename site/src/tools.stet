@@ -1,7 +1,7 @@
 // The player's tools, which turn a stroke of the pointer into works on the road.
 import shading { Vec2 }
 import ./column { Depth }
-import ./cover { Cover, most_boards }
+import ./cover { Boards, Cover }
 import ./ground { Place, column_count }
 import ./road { Road, place_at }
 import ./works { Refusal }
@@ -22,12 +22,17 @@ const shortest_pour_seconds: F32 = 0.1
 const shallowest_pipe = 5
 const deepest_pipe = 16
 
-// One press of the pointer. `at` is where it was last seen. Insulation is laid up to `boards` deep,
-// so that going over the same spot again doesn't spend more.
-pub type Stroke { pub readonly tool: Tool, at: Vec2, boards: Int, is_new: Bool = true }
+// One press of the pointer. `at` is where it was last seen. It adds one board to what each column
+// had at first, so that lingering over a spot doesn't spend more.
+pub type Stroke {
+  pub readonly tool: Tool,
+  at: Vec2,
+  boards_at_first: List<Boards>,
+  is_new: Bool = true,
+} where boards_at_first.size == column_count
 
 pub fn Stroke.new(tool: Tool, at: Vec2, road: Road) -> Stroke {
-  Stroke { tool, at, boards: min(road.covers[place_at(at.x)].boards + 1, most_boards) }
+  Stroke { tool, at, boards_at_first: road.covers.map(cover => cover.boards) }
 }
 
 // A pipe goes down to where the pointer is, as far as the drill allows.
@@ -158,7 +163,7 @@ fn Stroke.work_on(self, place: Place, fill_to_mm: Int, edit road: Road, edit fun
       works.lay_gravel(edit road.covers[place], edit funds, sag_mm, sag_mm - fill_to_mm)
     }
     :insulation => {
-      if road.covers[place].boards >= @boards { fail Refusal.fully_insulated }
+      if road.covers[place].boards > @boards_at_first[place] { fail Refusal.fully_insulated }
       works.lay_board(edit road.covers[place], edit funds)
     }
     :pipe => {
