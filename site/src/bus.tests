@@ -111,3 +111,22 @@ test "a bus that has stopped rests on the road under each axle" {
   expect bus.rear.at.is_near(rear / 0.3 * 0.008, 0.001)
   expect bus.front.at.is_near(front / 0.3 * 0.008, 0.001)
 }
+
+test "the bus drives into sight before it waits at a hollow in the first column" {
+  var road = Road(1, Date.first_of(0, :july)), bus = Bus()
+  road.covers[0].gravel_mm = 0
+  for depth in 0..32 { road.ground.warm(0, depth, 45_000) }
+  for _ in 0..32 { road.drain(0, 601 - road.sag_mm(0)) }
+  for depth in 0..32 { road.ground.warm(0, depth, -45_000) }
+  expect road.sag_mm(0) == 601 and drive(edit bus, edit road, 20) is none
+
+  // Its nose is a meter ahead of the front wheels.
+  expect bus.gear == :waiting and -1.0 < bus.x + axle_offset < 0.0
+}
+
+test "a hollow that opens in the last column, once the bus has left the road, doesn't matter" {
+  var road = Road(1, Date.first_of(0, :july)), bus = Bus()
+  while bus.x - axle_offset < 36.1 { _ = bus.step(1.0 / 60.0, edit road) }
+  road.covers[119].gravel_mm -= 201
+  expect drive(edit bus, edit road, 20) == :smooth
+}
