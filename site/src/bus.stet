@@ -1,6 +1,6 @@
 // The bus, which tries the road once each summer. It drives from left to right.
 import shading { mix, smoothstep, vec2 }
-import ./ground { Place }
+import ./ground { Place, column_count }
 import ./road { Road, length_meters, place_at }
 import ./spray { Spray }
 
@@ -46,7 +46,7 @@ pub type Bus {
   pub readonly gear: Gear = :driving,
   pub readonly rear: Spring = Spring {},
   pub readonly front: Spring = Spring {},
-  worst_sag_mm: Int = 0,
+  worst_sag_mm: Size = 0,
 }
 
 pub fn Bus.new() -> Bus {
@@ -55,9 +55,16 @@ pub fn Bus.new() -> Bus {
   Bus {}
 }
 
-// The claims spell out their depths, so that they don't share a slip with the constants above.
+// The claims spell out their measures, so that they don't share a slip with the constants above.
+// There are no hollows beyond the ends of the road.
 spec fn is_passable(road: Road, from: F32, to: F32) -> Bool {
-  every place in place_at(from)..=place_at(to) { road.sag_mm(place) <= 600 }
+  to < 0 or from >= 36 or every place in place_at(from)..=place_at(to) { road.sag_mm(place) <= 600 }
+}
+
+spec fn is_over(x: F32, place: Int) -> Bool { 0 <= x < 36 and place_at(x) == place }
+
+spec fn drop_mm(road: Road, x: F32) -> Int {
+  if 0 <= x < 36 { road.sag_mm(place_at(x)) } else { 0 }
 }
 
 // Returns how the trip went, once it's over. A step should be no more than a sixtieth of a second.
@@ -81,10 +88,15 @@ pub fn Bus.step(edit self, seconds: F32, edit road: Road) -> Ride? {
   claim if result is some(:smooth | :bumpy) { @x >= length_meters + out_of_sight }
   claim if result == :turned_back { @gear == :reversing }
   claim if result is some(:smooth | :bumpy) { (result == :smooth) == (@worst_sag_mm <= 200) }
-  claim @worst_sag_mm == max(
-    old @worst_sag_mm,
-    max(road.sag_mm(place_at(@x - axle_offset)), road.sag_mm(place_at(@x + axle_offset))),
-  )
+  claim @worst_sag_mm
+    == max(old @worst_sag_mm, max(drop_mm(road, @x - axle_offset), drop_mm(road, @x + axle_offset)))
+
+  // Its weight bears only on the columns that its wheels are over.
+  claim every place in 0..column_count {
+    is_over(@x - axle_offset, place)
+      or is_over(@x + axle_offset, place)
+      or road.sag_mm(place) == (old road).sag_mm(place)
+  }
 
   @choose_gear(road)
   @speed = mix(@speed, @wanted_speed(road), seconds * 7)
