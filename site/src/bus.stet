@@ -103,7 +103,8 @@ pub fn Bus.step(edit self, seconds: F32, edit road: Road) -> Ride? {
   @roll_to(@x + @speed * seconds, road)
   @rear.follow(road.y_at(@x - axle_offset), seconds)
   @front.follow(road.y_at(@x + axle_offset), seconds)
-  for place in @wheel_places() {
+  for wheel_x in @wheels() {
+    place = place_under(wheel_x) else continue
     road.drain(place, (squeeze_mm_per_second * seconds).to_int_clamped(1, 100))
     @worst_sag_mm = max(@worst_sag_mm, road.sag_mm(place))
   }
@@ -120,8 +121,9 @@ pub fn Bus.step(edit self, seconds: F32, edit road: Road) -> Ride? {
 pub fn Bus.kick_up(self, edit spray: Spray, road: Road) {
   if @speed.abs() < 1 { return }
 
-  for x in [@x - axle_offset, @x + axle_offset] {
-    pond = road.covers[place_at(x)].pond
+  for x in @wheels() {
+    place = place_under(x) else continue
+    pond = road.covers[place].pond
     at = vec2(x, road.y_at(x) - pond - 0.25)
     if pond > 0.03 {
       for side in [F32(-0.5), 0.4, 1.2] { spray.throw(:water, at, vec2(@speed * side, -4), 0.6) }
@@ -131,10 +133,16 @@ pub fn Bus.kick_up(self, edit spray: Spray, road: Road) {
   }
 }
 
-fn Bus.wheel_places(self) -> [Place; 2] { [place_at(@x - axle_offset), place_at(@x + axle_offset)] }
+fn Bus.wheels(self) -> [F32; 2] { [@x - axle_offset, @x + axle_offset] }
+
+fn place_under(x: F32) -> Place? {
+  if 0 <= x < length_meters { place_at(x) } else { none }
+}
 
 // Whether there's no hollow that's too deep, from the rear wheels to `x`.
 fn Bus.is_clear_to(self, x: F32, road: Road) -> Bool {
+  if x < 0 or @x - axle_offset >= length_meters { return true }
+
   for place in place_at(@x - axle_offset)..=place_at(x) {
     if road.sag_mm(place) > worst_passable_sag_mm { return false }
   }
