@@ -26,3 +26,15 @@ test "thawed ground lifts a tusk until it stands out of the road, and it's found
 test "every tusk starts out under the soil" (seed: u32) {
   expect buried(seed).all(tusk => tusk.depth > height and not tusk.is_found)
 }
+
+// The deepest tusk's tip is 2.2 m below level, in the layers from the fifth down.
+test "a tusk stays where it's frozen in, while the soil above it slumps away" {
+  var road = Road(1, Date.first_of(0, :may)), tusk = buried(1)[3]
+  for depth in 0..3 {
+    for place in [tusk.place, tusk.place + 1] { road.ground.warm(place, depth, 45_000) }
+    road.ground.slump(tusk.place, depth, :right, 200)
+  }
+
+  _ = tusk.heave(road)
+  expect road.sag_mm(tusk.place) == 600 and tusk.root_y(road).is_near(3.7, 0.001)
+}
