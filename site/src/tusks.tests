@@ -1,4 +1,5 @@
 import ./climate { Date }
+import ./column
 
 test "frozen ground holds a tusk fast" {
   road = Road(1, Date.first_of(0, :may))
@@ -37,4 +38,49 @@ test "a tusk stays where it's frozen in, while the soil above it slumps away" {
 
   _ = tusk.heave(road)
   expect road.sag_mm(tusk.place) == 600 and tusk.root_y(road).is_near(3.7, 0.001)
+}
+
+// Some ice drains from a layer, and then some of its soil slides off, or a neighbor's slides on.
+data Upset { depth: column.Depth, drained: u8, slid: i8 }
+
+fn upset(edit road: Road, place: Place, change: Upset) {
+  for depth in 0..=change.depth {
+    for near in [place, place + 1] { road.ground.warm(near, depth, 100_000) }
+  }
+
+  road.drain(place, change.drained)
+  road.ground.slump(
+    place,
+    change.depth,
+    if change.slid > 0 { :right } else { :left },
+    Int(change.slid).abs(),
+  )
+}
+
+test "whatever happens to the thawed ground above a tusk, the frozen ground holds it where it was" (
+  seed: u32,
+  changes: [Upset; 4],
+) {
+  for k in 0..4 {
+    var road = Road(seed, Date.first_of(0, :may)), tusk = buried(seed)[k]
+    root_y = tusk.root_y(road)
+    frozen_from = road.depth_at(tusk.place, root_y - height * 0.65)
+    for change in changes {
+      upset(edit road, tusk.place, Upset { ..change, depth: change.depth % frozen_from })
+      _ = tusk.heave(road)
+      expect tusk.root_y(road).is_near(root_y, 0.001)
+    }
+  }
+}
+
+test "whatever happens to the ground under a tusk that has come up, it keeps its footing" (
+  changes: [Upset; 4],
+) {
+  var road = Road(1, Date.first_of(0, :may)), tusk = buried(1)[3]
+  upset(edit road, tusk.place, Upset { depth: 31, drained: 0, slid: 0 })
+  for _ in 0..2_000 { _ = tusk.heave(road) }
+  for change in changes {
+    upset(edit road, tusk.place, change)
+    expect (tusk.root_y(road) - meters(road.sag_mm(tusk.place))).is_near(0.25, 0.01)
+  }
 }
