@@ -98,6 +98,11 @@ pub fn Road.depth_at(self, place: Place, y: F32) -> Depth {
   layer_count - 1
 }
 
+// How many meters below level the top of a layer is.
+pub fn Road.top_of_layer(self, place: Place, depth: Depth) -> F32 {
+  meters(level_mm - @ground.columns[place].layers[depth..].sum(layer => layer.thickness()))
+}
+
 // How many meters below level the middle of a layer is.
 pub fn Road.middle_of_layer(self, place: Place, depth: Depth) -> F32 {
   layers = @ground.columns[place].layers

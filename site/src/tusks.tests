@@ -1,17 +1,17 @@
 import ./climate { Date }
-import ./column
 
 test "frozen ground holds a tusk fast" {
   road = Road(1, Date.first_of(0, :may))
-  var tusk = Tusk { place: 30, depth: 2.0, curls_left: true }
+  var tusk = Tusk(30, 2.0, true)
+  root_y = tusk.root_y(road)
   for _ in 0..1_000 { expect not tusk.heave(road) }
-  expect tusk.depth == 2.0
+  expect tusk.root_y(road) == root_y and root_y.is_near(2.5, 0.001)
 }
 
 test "thawed ground lifts a tusk until it stands out of the road, and it's found once" {
   var road = Road(1, Date.first_of(0, :may))
   for depth in 0..8 { road.ground.warm(30, depth, 45_000) }
-  var tusk = Tusk { place: 30, depth: 2.0, curls_left: true }, finds = 0
+  var tusk = Tusk(30, 2.0, true), finds = 0
   for _ in 0..2_000 {
     if tusk.heave(road) {
       finds += 1
@@ -25,7 +25,8 @@ test "thawed ground lifts a tusk until it stands out of the road, and it's found
 }
 
 test "every tusk starts out under the soil" (seed: u32) {
-  expect buried(seed).all(tusk => tusk.depth > height and not tusk.is_found)
+  road = Road(seed, Date.first_of(0, :may))
+  expect buried(seed).all(tusk => tusk.root_y(road) - height > 0.5 and not tusk.is_found)
 }
 
 // The deepest tusk's tip is 2.2 m below level, in the layers from the fifth down.
@@ -41,7 +42,7 @@ test "a tusk stays where it's frozen in, while the soil above it slumps away" {
 }
 
 // Some ice drains from a layer, and then some of its soil slides off, or a neighbor's slides on.
-data Upset { depth: column.Depth, drained: u8, slid: i8 }
+data Upset { depth: Depth, drained: u8, slid: i8 }
 
 fn upset(edit road: Road, place: Place, change: Upset) {
   for depth in 0..=change.depth {
