@@ -62,3 +62,15 @@ test "random clicks and keys never break the page" {
   set_time_limit(4m)
   open_page().run_random_steps(40)
 }
+
+test "a drag spends nothing more once Look has been chosen" {
+  set_time_limit(4m)
+  tab = open_page()
+  tab.press("2")
+  page_helpers.point_at(tab, 3.15, 0.0)
+  tab.pointer_down()
+  tab.press("5")
+  page_helpers.point_at(tab, 15.0, 0.0)
+  wait(200ms)
+  expect reading(tab, ".funds dd") == "$73,650"
+}
