@@ -74,3 +74,27 @@ test "a drag spends nothing more once Look has been chosen" {
   wait(200ms)
   expect reading(tab, ".funds dd") == "$73,650"
 }
+
+// Each drag starts on level road, and goes on over a hollow that could take gravel or boards.
+test "whichever tool is put down for whichever other, the drag that began with it does no more" {
+  set_time_limit(4m)
+  tab = open_page()
+  tab.press("p")
+  for held in 1..=5 {
+    for chosen in 1..=5 {
+      if chosen == held { continue }
+
+      tab.press("{held}")
+      page_helpers.point_at(tab, F64(chosen) * 2.0, 0.0)
+      tab.pointer_down()
+      wait(100ms)
+      funds = reading(tab, ".funds dd")
+      tab.press("{chosen}")
+      page_helpers.point_at(tab, 24.4, 0.0)
+      wait(100ms)
+      tab.pointer_up()
+      wait(100ms)
+      expect reading(tab, ".funds dd") == funds
+    }
+  }
+}
