@@ -17,7 +17,10 @@ pub var tool: Tool? = :gravel
 var orders: List<Order> = []
 var pointers = gestures.Pointers.new()
 
-pub fn choose(chosen: Tool?) { @tool = chosen }
+pub fn choose(chosen: Tool?) {
+  if chosen != @tool { stop_work() }
+  @tool = chosen
+}
 
 pub fn send(order: Order) { @orders.push(order) }
 
@@ -27,15 +30,11 @@ pub fn press(event: PointerEvent) {
   if event.button != 0 { return }
 
   @pointers.press(event)
-  send(:stop_work)
+  stop_work()
   point_at(event)
-  if @pointers.count() > 1 {
-    start_unless_pinching.stop()
-  } else if event.touch {
-    start_unless_pinching()
-  } else {
-    start_work()
-  }
+  if @pointers.count() > 1 { return }
+
+  if event.touch { start_unless_pinching() } else { start_work() }
 }
 
 // The first finger of a pinch mustn't spend any money, so it waits a moment for a second.
@@ -50,6 +49,11 @@ fn start_work() {
   if @tool is some(in_hand) { send(:start_work(in_hand)) }
 }
 
+fn stop_work() {
+  start_unless_pinching.stop()
+  send(:stop_work)
+}
+
 // Two fingers move the view, whatever is in hand.
 pub fn move(event: PointerEvent) {
   if @pointers.move(event) is some(motion) and (@tool is none or motion.pointer_count > 1) {
@@ -62,25 +66,20 @@ pub fn move(event: PointerEvent) {
 pub fn lift(event: PointerEvent) {
   @pointers.lift(event)
   point_at(event)
-  if start_unless_pinching.running {
-    start_unless_pinching.stop()
-    start_work()
-  }
-
-  send(:stop_work)
+  if start_unless_pinching.running { start_work() }
+  stop_work()
 }
 
 pub fn leave(event: PointerEvent) {
   @pointers.cancel(event)
-  start_unless_pinching.stop()
-  send(:stop_work)
+  stop_work()
   send(:point(none))
 }
 
 // A stroke ends first, or the road would slide under it and be worked on by accident.
 pub fn turn_wheel(event: PointerEvent) {
   event.prevent_default()
-  send(:stop_work)
+  stop_work()
   drag_view(event, gestures.wheel(event, always_zooms: true))
   point_at(event)
 }
