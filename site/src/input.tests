@@ -1,13 +1,18 @@
-import test_tabs { css, open_blank_tab, wait }
+import test_tabs { BrowserTab, css, open_blank_tab, wait }
 import ./page_helpers { color_at, drag, draw, is_frozen_soil, is_ice, open_page, reading }
 
 with test_tabs
 
-test "two fingers zoom in, and then the Look tool drags the view without spending" {
-  set_time_limit(4m)
+fn open_touch_page() -> BrowserTab {
   tab = open_blank_tab()
   tab.add_touch_screen()
   page_helpers.visit_page(tab)
+  tab
+}
+
+test "two fingers zoom in, and then the Look tool drags the view without spending" {
+  set_time_limit(4m)
+  tab = open_touch_page()
   tab.click("Cooling pipe")
 
   // This doubles the size of the picture. The places below are named by what was there before.
@@ -29,9 +34,7 @@ test "two fingers zoom in, and then the Look tool drags the view without spendin
 
 test "a tap and a long press each sink one pipe" {
   set_time_limit(4m)
-  tab = open_blank_tab()
-  tab.add_touch_screen()
-  page_helpers.visit_page(tab)
+  tab = open_touch_page()
   tab.click("Cooling pipe")
   for (x, time) in [(200.0, 10ms), (600.0, 1s)] {
     tab.finger_down(css("canvas"), x, 380.0)
@@ -97,4 +100,22 @@ test "whichever tool is put down for whichever other, the drag that began with i
       expect reading(tab, ".funds dd") == funds
     }
   }
+}
+
+// A finger goes down, moves 3 m to the right after a while, and lifts after another.
+fn swipe(tab: BrowserTab, from_pixel: F64, before_moving: Duration, after_moving: Duration) {
+  tab.finger_down(css("canvas"), from_pixel, 380.0)
+  wait(before_moving)
+  tab.finger_move(css("canvas"), from_pixel + 75.0, 380.0)
+  wait(after_moving)
+  tab.finger_up()
+  wait(300ms)
+}
+
+test "a finger that moves at once insulates all 13 columns that it passes" {
+  set_time_limit(4m)
+  tab = open_touch_page()
+  tab.click("Insulation")
+  swipe(tab, 78.0, 50ms, 300ms)
+  expect reading(tab, ".funds dd") == "$69,150"
 }
