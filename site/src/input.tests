@@ -119,3 +119,23 @@ test "a finger that moves at once insulates all 13 columns that it passes" {
   swipe(tab, 78.0, 50ms, 300ms)
   expect reading(tab, ".funds dd") == "$69,150"
 }
+
+test "however soon a finger moves or lifts, its stroke starts where it went down" {
+  set_time_limit(4m)
+  tab = open_touch_page()
+  tab.press("p")
+  var funds = 75_000
+  for k, (before_moving, after_moving) in [(10ms, 10ms), (100ms, 300ms), (300ms, 10ms)] {
+    from_pixel = 78.0 + F64(k) * 225.0
+    tab.press("2")
+    swipe(tab, from_pixel, before_moving, after_moving)
+    tab.press("3")
+    swipe(tab, from_pixel, before_moving, after_moving)
+    funds -= 13 * 450 + 9_000
+
+    // A second pipe is refused only if the first is there.
+    drag(tab, (from_pixel / 25.0, 3.0), (from_pixel / 25.0, 3.0))
+    expect reading(tab, ".advice") == "That's too near another pipe."
+    expect reading(tab, ".funds dd") == "${funds.with_commas()}"
+  }
+}
