@@ -17,6 +17,10 @@ pub var tool: Tool? = :gravel
 var orders: List<Order> = []
 var pointers = gestures.Pointers.new()
 
+// Where the pointer was last seen, and where it was last pressed.
+var spot = vec2(0.5, 0.5)
+var pressed_at = vec2(0.5, 0.5)
+
 pub fn choose(chosen: Tool?) {
   if chosen != @tool { stop_work() }
   @tool = chosen
@@ -34,6 +38,7 @@ pub fn press(event: PointerEvent) {
   point_at(event)
   if @pointers.count() > 1 { return }
 
+  @pressed_at = @spot
   if event.touch { start_unless_pinching() } else { start_work() }
 }
 
@@ -45,8 +50,12 @@ action start_unless_pinching() {
   start_work()
 }
 
+// A finger may have moved while it waited, so the stroke goes back for the part that it missed.
 fn start_work() {
-  if @tool is some(in_hand) { send(:start_work(in_hand)) }
+  in_hand = @tool else return
+  send(:point(@pressed_at))
+  send(:start_work(in_hand))
+  send(:point(@spot))
 }
 
 fn stop_work() {
@@ -84,7 +93,10 @@ pub fn turn_wheel(event: PointerEvent) {
   point_at(event)
 }
 
-fn point_at(event: PointerEvent) { send(:point(in_window(event, event.x, event.y))) }
+fn point_at(event: PointerEvent) {
+  @spot = in_window(event, event.x, event.y)
+  send(:point(@spot))
+}
 
 fn drag_view(event: PointerEvent, motion: Motion) {
   from = in_window(event, motion.x - motion.dx, motion.y - motion.dy)
