@@ -73,3 +73,12 @@ test "the view of temperatures shows thawed ground warm and frozen ground cold, 
   wait(100ms)
   expect reading(tab, ".heat-scale strong") == "Here -3.0 °C"
 }
+
+test "holding P down leaves the world paused" {
+  set_time_limit(4m)
+  tab = open_page()
+  tab.key_down("p")
+  tab.key_repeat("p")
+  tab.key_up("p")
+  expect tab.attribute("Pause", "aria-pressed") == "true"
+}
