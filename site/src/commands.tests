@@ -82,3 +82,16 @@ test "holding P down leaves the world paused" {
   tab.key_up("p")
   expect tab.attribute("Pause", "aria-pressed") == "true"
 }
+
+test "whichever key is held down, its repeats switch nothing on or off" {
+  set_time_limit(4m)
+  tab = open_page()
+  for command in commands {
+    tab.key_down(command.keys)
+    pressed = tab.texts(css("[aria-pressed=true]"))
+    tab.key_repeat(command.keys)
+    tab.key_up(command.keys)
+    expect tab.texts(css("[aria-pressed=true]")) == pressed
+    tab.press("escape")
+  }
+}
