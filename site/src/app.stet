@@ -22,7 +22,8 @@ view Page() {
   <main
     class="dark"
     on.keydown={
-      if @listener.press(event, commands.commands) is some(chosen) { commands.run(chosen) }
+      chosen = @listener.press(event, commands.commands) else return
+      if not event.repeat { commands.run(chosen) }
     }
   >
     <canvas
