@@ -95,3 +95,15 @@ test "whichever key is held down, its repeats switch nothing on or off" {
     tab.press("escape")
   }
 }
+
+test "a new road that's confirmed while the GPU is away is there when it comes back" {
+  set_time_limit(4m)
+  tab = open_page()
+  wait(9s)
+  tab.click("New road")
+  tab.lose_gpu()
+  wait(200ms)
+  tab.click("Start over")
+  wait(8s)
+  expect reading(tab, ".funds dd") == "$75,000" and tab.count(css(".marks li")) == 0
+}
