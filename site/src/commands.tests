@@ -107,3 +107,22 @@ test "a new road that's confirmed while the GPU is away is there when it comes b
   wait(8s)
   expect reading(tab, ".funds dd") == "$75,000" and tab.count(css(".marks li")) == 0
 }
+
+// The GPU goes for a second, and the page looks for it every two.
+test "whenever the GPU goes, a confirmed new road replaces the old one" {
+  set_time_limit(4m)
+  tab = open_page()
+  tab.press("3")
+  for step_before_loss in 0..3 {
+    drag(tab, (5.0, 3.0), (5.0, 3.0))
+    expect reading(tab, ".funds dd") == "$66,000"
+
+    if step_before_loss == 0 { tab.lose_gpu(missing_for: 1s) }
+    tab.press("n")
+    if step_before_loss == 1 { tab.lose_gpu(missing_for: 1s) }
+    tab.click("Start over")
+    if step_before_loss == 2 { tab.lose_gpu(missing_for: 1s) }
+    wait(3s)
+    expect reading(tab, ".funds dd") == "$75,000"
+  }
+}
