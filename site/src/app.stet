@@ -16,6 +16,9 @@ import ./toolbar { Toolbar }
 // Only the road's tick runs a pipe, so what it claims about the air holds for the whole page.
 claim never uses Pipe.cool except [Road.tick]
 
+// A road is only given up once the player has said so.
+claim before session.start_over() { dialog.confirm returned true }
+
 view Page() {
   var listener = shortcuts.Listener()
 

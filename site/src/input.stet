@@ -9,7 +9,6 @@ pub type Order =
   | start_work(Tool)
   | stop_work
   | drag_view(from: Vec2, to: Vec2, scale: F32)
-  | start_over
 
 // With no tool in hand, dragging moves the view.
 pub var tool: Tool? = :gravel
@@ -26,7 +25,7 @@ pub fn choose(chosen: Tool?) {
   @tool = chosen
 }
 
-pub fn send(order: Order) { @orders.push(order) }
+fn send(order: Order) { @orders.push(order) }
 
 pub fn take_orders() -> List<Order> { replace(edit @orders, []) }
 

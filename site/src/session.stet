@@ -19,6 +19,7 @@ pub table Pace | speed: F32 {
 }
 
 var screen: HTMLCanvasElement? = none
+var seed: u32 = 1
 pub var has_gpu: Bool? = none
 pub var status: Status? = none
 pub var pace = Pace.normal
@@ -37,7 +38,7 @@ pub fn show_help(is_shown: Bool) { @shows_help = is_shown }
 
 pub fn start_over() {
   @pace = :normal
-  input.send(:start_over)
+  @seed +%= 1
 }
 
 fn obey(order: Order, edit world: World, edit camera: Camera) {
@@ -49,7 +50,6 @@ fn obey(order: Order, edit world: World, edit camera: Camera) {
     }
     :stop_work => world.stop_work()
     :drag_view(from, to, scale) => camera.drag(from, to, scale)
-    :start_over => (world, camera) = (World(world.seed +% 1), Camera())
   }
 }
 
@@ -69,8 +69,9 @@ task find_gpu {
 // The world keeps nothing on the GPU, so it outlasts the loss of one.
 task play {
   run while @screen is some(canvas)
+  restart on @seed
 
-  var world = World(1), camera = Camera()
+  var world = World(@seed), camera = Camera()
   var last_frame = await Window.next_frame()
   loop {
     now = await Window.next_frame()
