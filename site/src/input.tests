@@ -139,3 +139,22 @@ test "however soon a finger moves or lifts, its stroke starts where it went down
     expect reading(tab, ".funds dd") == "${funds.with_commas()}"
   }
 }
+
+fn press_times(tab: BrowserTab, key: Str, count: Int) {
+  tab.key_down(key)
+  for _ in 1..count { tab.key_repeat(key) }
+  tab.key_up(key)
+  wait(100ms)
+}
+
+// The crosshair starts in the middle of the window, and each press moves it by 60 cm.
+test "a player with only a keyboard fills the first hollow, and gets a smooth ride" {
+  set_time_limit(4m)
+  tab = open_page()
+  press_times(tab, "right", 11)
+  tab.key_down("space")
+  wait(1s)
+  tab.key_up("space")
+  wait(7s)
+  expect tab.attribute(css(".marks li"), "aria-label") == "Year 1: Smooth"
+}
