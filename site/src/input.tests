@@ -147,7 +147,7 @@ fn press_times(tab: BrowserTab, key: Str, count: Int) {
   wait(100ms)
 }
 
-// The crosshair starts in the middle of the window, and each press moves it by 60 cm.
+// The crosshair starts in the middle of the window, and each press moves it by a 64th of that.
 test "a player with only a keyboard fills the first hollow, and gets a smooth ride" {
   set_time_limit(4m)
   tab = open_page()
@@ -157,4 +157,39 @@ test "a player with only a keyboard fills the first hollow, and gets a smooth ri
   tab.key_up("space")
   wait(7s)
   expect tab.attribute(css(".marks li"), "aria-label") == "Year 1: Smooth"
+}
+
+fn open_paused_in_january() -> BrowserTab {
+  tab = open_page()
+  tab.press("f")
+  wait(6s)
+  tab.press("p")
+  tab
+}
+
+// Two windows play the same road. In each, a tool goes from 21.9 m to 24.2 m, at 3 m down.
+test "each tool does from the keyboard just what it does from the mouse" {
+  set_time_limit(4m)
+  (by_mouse, by_keys) = (open_paused_in_january(), open_paused_in_january())
+  press_times(by_keys, "down", 8)
+  press_times(by_keys, "right", 11)
+
+  // The second plow finds the snow gone, and Look does nothing.
+  for key in ["1", "2", "3", "4", "4", "5"] {
+    by_mouse.press(key)
+    drag(by_mouse, (21.96, 3.0), (24.2, 3.0), time: 1s)
+
+    by_keys.press(key)
+    press_times(by_keys, "left", 4)
+    by_keys.key_down("space")
+    by_keys.key_repeat("space")
+    press_times(by_keys, "right", 4)
+    wait(1s)
+    by_keys.key_up("space")
+    wait(100ms)
+    expect reading(by_keys, ".funds dd, .advice") == reading(by_mouse, ".funds dd, .advice")
+  }
+
+  for tab in [by_mouse, by_keys] { tab.press("t") }
+  expect reading(by_keys, ".heat-scale strong") == reading(by_mouse, ".heat-scale strong")
 }
