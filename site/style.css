@@ -45,8 +45,10 @@ main > footer { bottom: 12px; flex-direction: column; align-items: center; }
 .controls button { color: inherit; }
 
 .help { width: min(38rem, 100vw - 24px); max-width: none; user-select: text; }
+.help h2 { outline: none; }
+.help footer { position: sticky; bottom: 0; }
 .help p { color: inherit; }
-.help .shortcuts { columns: 2; column-gap: 2rem; font-size: 0.85rem; }
+.help .shortcuts { columns: 3; column-gap: 1.5rem; font-size: 0.85rem; }
 .legend { display: flex; flex-wrap: wrap; gap: 4px 16px; padding: 0; list-style: none; font-size: 0.85rem; }
 .legend li { display: flex; gap: 6px; align-items: center; margin: 0; }
 .legend li::before { content: ""; width: 14px; height: 14px; border-radius: 3px; background: var(--swatch); }
@@ -61,6 +63,10 @@ main > footer { bottom: 12px; flex-direction: column; align-items: center; }
 .ramp { width: 7rem; height: 9px; border-radius: 5px; background: linear-gradient(90deg, #1b1464, #2278d4 43%, #a8e6f0 72%, #ffe9a0 73%, #e0381e); }
 
 canvas.looking { cursor: grab; }
+canvas:focus-visible { outline: 2px solid rgb(247 205 106 / 0.6); outline-offset: -2px; }
+
+/* It's drawn over the panels, so that it can't be lost behind one. */
+.crosshair { position: fixed; z-index: 1; width: 16px; height: 16px; translate: -50% -50%; border: 2px solid #fff; border-radius: 50%; box-shadow: 0 0 0 2px #0c1226; pointer-events: none; }
 
 @media (max-width: 720px) {
   main > header, main > footer { left: 6px; right: 6px; }

@@ -16,8 +16,8 @@ import ./toolbar { Toolbar }
 // Only the road's tick runs a pipe, so what it claims about the air holds for the whole page.
 claim never uses Pipe.cool except [Road.tick]
 
-// A road is only given up once the player has said so.
-claim before session.start_over() { dialog.confirm returned true }
+// A road is only given up by the action that asks first.
+claim never uses session.start_over except [commands.ask_to_start_over]
 
 view Page() {
   var listener = shortcuts.Listener()
@@ -26,11 +26,13 @@ view Page() {
     class="dark"
     on.keydown={
       chosen = @listener.press(event, commands.commands) else return
-      if not event.repeat { commands.run(chosen) }
+      if not event.repeat or chosen.repeats() { commands.run(chosen) }
     }
   >
     <canvas
-      role="img"
+      id="road"
+      role="application"
+      tabindex="0"
       aria-label="A road across the tundra, cut open to show the frozen ground and its wedges of ice."
       class.looking={input.tool is none}
       on.mount={session.show_on(element)}
@@ -40,7 +42,13 @@ view Page() {
       on.pointercancel={input.leave(event)}
       on.pointerleave={input.leave(event)}
       on.wheel={input.turn_wheel(event)}
+      on.keydown={input.press_key(event)}
+      on.keyup={input.lift_key(event)}
+      on.blur={input.stop_work()}
     ></canvas>
+    if input.crosshair is some(at) {
+      <div class="crosshair" style.left="{at.x * 100}%" style.top="{at.y * 100}%"></div>
+    }
     if session.has_gpu == false {
       <p class="no-gpu panel">"This page needs WebGPU."</p>
     } else if session.status is some(status) {

@@ -2,11 +2,19 @@
 import icons { Icon }
 import widgets/dialog
 import widgets/shortcuts { Command }
-import ./input
+import ./input { Direction }
 import ./session
 import ./tools { Tool }
 
-pub type Action = choose(Tool?) | pause | hurry | heat | start_over | help
+pub type Action =
+  | choose(Tool?)
+  | steer(Direction)
+  | zoom(is_closer: Bool)
+  | pause
+  | hurry
+  | heat
+  | start_over
+  | help
 
 pub const commands: List<Command<Action>> = [
   Command { id: :choose(:gravel), label: "Gravel", keys: "1" },
@@ -14,6 +22,12 @@ pub const commands: List<Command<Action>> = [
   Command { id: :choose(:pipe), label: "Cooling pipe", keys: "3" },
   Command { id: :choose(:plow), label: "Plow", keys: "4" },
   Command { id: :choose(none), label: "Look", keys: "5" },
+  Command { id: :zoom(true), label: "Zoom in", keys: "plus" },
+  Command { id: :zoom(false), label: "Zoom out", keys: "-" },
+  Command { id: :steer(:left), label: "Aim left", keys: "left" },
+  Command { id: :steer(:right), label: "Aim right", keys: "right" },
+  Command { id: :steer(:up), label: "Aim up", keys: "up" },
+  Command { id: :steer(:down), label: "Aim down", keys: "down" },
   Command { id: :pause, label: "Pause", keys: "p" },
   Command { id: :hurry, label: "Fast forward", keys: "f" },
   Command { id: :heat, label: "Temperatures", keys: "t" },
@@ -21,9 +35,17 @@ pub const commands: List<Command<Action>> = [
   Command { id: :help, label: "How it works", keys: "?" },
 ]
 
+// Whether it goes on for as long as its key is held.
+pub fn Action.repeats(self) -> Bool { self is :steer(_) | :zoom(_) }
+
 pub fn run(chosen: Action) {
+  // Space uses the tool only while the canvas has the focus, since it also presses a button.
+  if chosen is :steer(_) | :zoom(_) { Window.focus("road") }
+
   match chosen {
     :choose(tool) => input.choose(tool)
+    :steer(direction) => input.steer(direction)
+    :zoom(is_closer) => input.zoom(is_closer)
     :pause => session.toggle_pace(:paused)
     :hurry => session.toggle_pace(:fast)
     :heat => session.toggle_heat()
@@ -32,7 +54,7 @@ pub fn run(chosen: Action) {
   }
 }
 
-action ask_to_start_over() {
+pub action ask_to_start_over() {
   skip if running
 
   if await dialog.confirm(

@@ -87,10 +87,11 @@ test "whichever key is held down, its repeats switch nothing on or off" {
   set_time_limit(4m)
   tab = open_page()
   for command in commands {
-    tab.key_down(command.keys)
+    key = command.keys.replace("plus", "+")
+    tab.key_down(key)
     pressed = tab.texts(css("[aria-pressed=true]"))
-    tab.key_repeat(command.keys)
-    tab.key_up(command.keys)
+    tab.key_repeat(key)
+    tab.key_up(key)
     expect tab.texts(css("[aria-pressed=true]")) == pressed
     tab.press("escape")
   }

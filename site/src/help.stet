@@ -19,7 +19,8 @@ fn area(column_mm: Int) -> Text { "{(F64(column_mm * layer_mm) / 1_000_000).to_f
 
 pub view Help(ledger: Ledger) {
   <dialog.Dialog class="help" aria-label="How it works" on.close={session.show_help(false)}>
-    <h2>"How it works"</h2>
+    // With the focus here, a short window shows the top of the help first.
+    <h2 tabindex="-1" autofocus>"How it works"</h2>
     <p>
       "Each summer thaws the ground from above. Where the thaw reaches a wedge of ice, the meltwater drains and the road drops. "
       "The hollow fills with a pond, which thaws the ground further. Snowbanks do harm too, by keeping the winter's cold out."
@@ -36,6 +37,9 @@ pub view Help(ledger: Ledger) {
       <div><dt>"Ground settled"</dt><dd>{area(ledger.settled)}</dd></div>
       <div><dt>"Soil lost"</dt><dd>{area(ledger.soil_lost)}</dd></div>
     </dl>
+    <p class="wide-only">
+      "Without a mouse, aim with the arrow keys, and hold Space to use the tool."
+    </p>
     <shortcuts.Sheet class="wide-only" commands={commands.commands}/>
     <footer>
       <button class="primary" on.click={session.show_help(false)}>"Back to the road"</button>

@@ -1,4 +1,4 @@
-// Turns the pointer's events on the canvas into orders, which wait here for the next frame.
+// Turns what the pointer and the keys do on the canvas into orders, which wait for the next frame.
 import shading { Vec2, vec2 }
 import extra/gestures { Motion }
 import ./tools { Tool }
@@ -10,6 +10,17 @@ pub type Order =
   | stop_work
   | drag_view(from: Vec2, to: Vec2, scale: F32)
 
+pub table Direction | x: F32 | y: F32 {
+  left              | -1     | 0
+  right             | 1      | 0
+  up                | 0      | -1
+  down              | 0      | 1
+}
+
+// How much of the window an arrow key moves the crosshair by, and how much a key zooms.
+const key_step: F32 = 1.0 / 64.0
+const key_zoom: F32 = 1.25
+
 // With no tool in hand, dragging moves the view.
 pub var tool: Tool? = :gravel
 
@@ -19,6 +30,10 @@ var pointers = gestures.Pointers.new()
 // Where the pointer was last seen, and where it was last pressed.
 var spot = vec2(0.5, 0.5)
 var pressed_at = vec2(0.5, 0.5)
+
+// The keys move the same spot as the pointer does, and a crosshair then shows where it is.
+var is_on_keys = false
+pub live crosshair: Vec2? = if @is_on_keys { @spot } else { none }
 
 pub fn choose(chosen: Tool?) {
   if chosen != @tool { stop_work() }
@@ -57,7 +72,7 @@ fn start_work() {
   send(:point(@spot))
 }
 
-fn stop_work() {
+pub fn stop_work() {
   start_unless_pinching.stop()
   send(:stop_work)
 }
@@ -92,9 +107,43 @@ pub fn turn_wheel(event: PointerEvent) {
   point_at(event)
 }
 
-fn point_at(event: PointerEvent) {
-  @spot = in_window(event, event.x, event.y)
-  send(:point(@spot))
+// At the edge of the window, the view moves instead of the crosshair.
+pub fn steer(direction: Direction) {
+  wanted = @spot + vec2(direction.x, direction.y) * key_step
+  inside = wanted.map(share => share.clamp(key_step, 1 - key_step))
+  if inside != wanted { send(:drag_view(wanted, inside, 1)) }
+  aim(inside, by_keys: true)
+}
+
+pub fn zoom(is_closer: Bool) {
+  stop_work()
+  send(:drag_view(@spot, @spot, if is_closer { key_zoom } else { 1 / key_zoom }))
+  aim(@spot, by_keys: true)
+}
+
+// Space spends nothing until the crosshair has shown where.
+pub fn press_key(event: KeyEvent) {
+  if event.key != " " or event.repeat { return }
+
+  if @is_on_keys {
+    @pressed_at = @spot
+    start_work()
+  } else {
+    aim(@spot, by_keys: true)
+  }
+}
+
+pub fn lift_key(event: KeyEvent) {
+  if event.key == " " { stop_work() }
+}
+
+fn point_at(event: PointerEvent) { aim(in_window(event, event.x, event.y)) }
+
+// A stroke doesn't pass between the keys and the pointer, which may be far apart.
+fn aim(at: Vec2, by_keys: Bool = false) {
+  if by_keys != @is_on_keys { stop_work() }
+  (@spot, @is_on_keys) = (at, by_keys)
+  send(:point(at))
 }
 
 fn drag_view(event: PointerEvent, motion: Motion) {

@@ -159,7 +159,7 @@ test "a player with only a keyboard fills the first hollow, and gets a smooth ri
   expect tab.attribute(css(".marks li"), "aria-label") == "Year 1: Smooth"
 }
 
-fn open_paused_in_january() -> BrowserTab {
+fn open_paused_in_winter() -> BrowserTab {
   tab = open_page()
   tab.press("f")
   wait(6s)
@@ -170,12 +170,12 @@ fn open_paused_in_january() -> BrowserTab {
 // Two windows play the same road. In each, a tool goes from 21.9 m to 24.2 m, at 3 m down.
 test "each tool does from the keyboard just what it does from the mouse" {
   set_time_limit(4m)
-  (by_mouse, by_keys) = (open_paused_in_january(), open_paused_in_january())
+  (by_mouse, by_keys) = (open_paused_in_winter(), open_paused_in_winter())
   press_times(by_keys, "down", 8)
   press_times(by_keys, "right", 11)
 
-  // The second plow finds the snow gone, and Look does nothing.
-  for key in ["1", "2", "3", "4", "4", "5"] {
+  // Look does nothing, and the second plow finds the snow gone.
+  for key in ["5", "1", "2", "3", "4", "4"] {
     by_mouse.press(key)
     drag(by_mouse, (21.96, 3.0), (24.2, 3.0), time: 1s)
 
@@ -192,4 +192,47 @@ test "each tool does from the keyboard just what it does from the mouse" {
 
   for tab in [by_mouse, by_keys] { tab.press("t") }
   expect reading(by_keys, ".heat-scale strong") == reading(by_mouse, ".heat-scale strong")
+}
+
+test "Space spends nothing before the crosshair shows, nor once a dialog or the mouse takes over" {
+  set_time_limit(4m)
+  tab = open_page()
+  tab.press("2")
+  tab.focus(css("canvas"))
+  tab.press("space")
+  wait(100ms)
+  expect reading(tab, ".funds dd") == "$75,000" and tab.count(css(".crosshair")) == 1
+
+  // Space is let go in the help, where the canvas doesn't hear it.
+  tab.key_down("space")
+  tab.press("?")
+  tab.key_up("space")
+  tab.press("escape")
+  press_times(tab, "right", 5)
+  expect reading(tab, ".funds dd") == "$73,650"
+
+  tab.key_down("space")
+  page_helpers.point_at(tab, 2.0, 0.0)
+  wait(100ms)
+  expect reading(tab, ".funds dd") == "$72,300" and tab.count(css(".crosshair")) == 0
+}
+
+test "the keys zoom in, and the view moves when the crosshair reaches its edge" {
+  set_time_limit(4m)
+  tab = open_page()
+  tab.press("p")
+
+  // This nearly doubles the size of the picture. Places are named by what was there before.
+  press_times(tab, "+", 3)
+  draw(tab)
+  expect is_ice(color_at(tab, 14.8, 4.0)) and is_frozen_soil(color_at(tab, 24.4, 7.0))
+
+  // The wedge that's 24.4 m along comes to the middle.
+  press_times(tab, "right", 31 + 22)
+  draw(tab)
+  expect is_ice(color_at(tab, 18.0, 7.0)) and is_frozen_soil(color_at(tab, 14.0, 7.0))
+
+  press_times(tab, "-", 3)
+  draw(tab)
+  expect is_ice(color_at(tab, 24.4, 4.0)) and is_frozen_soil(color_at(tab, 2.0, 3.0))
 }
