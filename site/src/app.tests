@@ -71,3 +71,15 @@ test "meltwater gathers on top of a wedge in August, and a year later a second p
   draw(tab)
   expect is_water(color_at(tab, 17.2, -0.1)) and is_thawed_soil(color_at(tab, 24.4, 2.1))
 }
+
+test "the browser asks before a reload, once anything has been built" {
+  set_time_limit(4m)
+  tab = open_page()
+  for asked, key in ["5", "1", "2", "3"] {
+    tab.press(key)
+    page_helpers.drag(tab, (24.4, 3.0), (24.4, 3.0))
+    tab.reload()
+    wait(200ms)
+    expect tab.browser_messages().count(message => message == "Leave site?") == asked
+  }
+}
