@@ -55,6 +55,12 @@ pub fn Road.sag_mm(self, place: Place) -> Int {
   level_mm - @ground.columns[place].height() - @covers[place].built_mm()
 }
 
+// Whether the player has built anything.
+pub fn Road.has_works(self) -> Bool {
+  not @pipes.is_empty()
+    or @covers.any(cover => cover.gravel_mm > first_gravel_mm or cover.boards > 0)
+}
+
 // All of the road's hollows, added up.
 pub spec fn Road.total_sag_mm(self) -> Int {
   claim result

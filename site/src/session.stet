@@ -2,6 +2,7 @@
 import browser
 import gpu
 import graphics
+import router
 import ./camera { Camera }
 import ./draw/picture
 import ./input { Order }
@@ -64,6 +65,13 @@ task find_gpu {
 
     await sleep(2s)
   }
+}
+
+// Nothing is saved, so a reload would lose what the player has built.
+task guard_works {
+  run while @status?.has_works == true
+
+  await router.ask_before_leaving("Leave this road? It will be lost.")
 }
 
 // The world keeps nothing on the GPU, so it outlasts the loss of one.

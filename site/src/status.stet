@@ -27,6 +27,7 @@ pub data Status {
   funds: Int,
   rides: List<Ride>,
   crossings: Int,
+  has_works: Bool,
   is_bus_waiting: Bool,
   refusal: Refusal?,
   ledger: Ledger,
@@ -42,6 +43,7 @@ pub fn Status.of(world: World) -> Status {
     funds: world.funds,
     rides: world.rides,
     crossings: world.crossings(),
+    has_works: world.road.has_works(),
     is_bus_waiting: world.bus?.gear == :waiting,
     refusal: world.crew.refusal,
     ledger: Ledger.of(world.road.ground),
