@@ -8,13 +8,19 @@ import ./commands { Controls }
 import ./dashboard { Dashboard }
 import ./help { Help }
 import ./input
+import ./layer { Layer }
 import ./pipe { Pipe }
 import ./road { Road }
 import ./session
 import ./toolbar { Toolbar }
+import ./world { World }
 
 // Only the road's tick runs a pipe, so what it claims about the air holds for the whole page.
 claim never uses Pipe.cool except [Road.tick]
+
+// Once a road is open, only that tick warms or chills the ground, so no other code can act as a
+// pipe, or melt ice in order to drain it.
+claim never uses Layer.warm except [Road.tick, World.new]
 
 // A road is only given up by the action that asks first.
 claim never uses session.start_over except [commands.ask_to_start_over]

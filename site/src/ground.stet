@@ -60,6 +60,12 @@ pub fn Ground.drain(edit self, place: Place, most: Size) -> Size {
     other == place or @columns[other] == (old @columns)[other]
   }
 
+  // It takes only ice that had already melted, from above the first frozen layer.
+  claim every depth, was in (old @columns)[place].layers {
+    was.ice - @columns[place].layers[depth].ice
+      <= if depth < (old @columns)[place].thawed_layers() { was.meltwater() } else { 0 }
+  }
+
   water = @columns[place].drain(most)
   @drained += water
   water

@@ -6,7 +6,7 @@ import ./conduction
 import ./cover { Cover, meters }
 import ./geology { Wedge }
 import ./ground { Ground, Place, column_count }
-import ./layer { layer_mm }
+import ./layer { Layer, layer_mm }
 import ./pipe { Pipe }
 import ./ponds
 import ./snowbanks
@@ -147,7 +147,7 @@ pub fn Road.tick(edit self) {
   claim before Pipe.cool(_, _, given_air) { given_air == air }
   claim before Pipe.cool(pipe, _, _) { pipe == (old @pipes)[Pipe.cool.calls.size] }
   claim Pipe.cool.calls.size == old @pipes.size
-  claim never uses Ground.warm except [Pipe.cool, Road.expose, conduction.spread_heat]
+  claim never uses Layer.warm except [Pipe.cool, Road.expose, conduction.spread_heat]
 
   @date.ticks += 1
   (weather, profile) = (@date.weather(), @profile())
