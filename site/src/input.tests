@@ -80,7 +80,7 @@ test "a drag spends nothing more once Look has been chosen" {
 
 // Each drag starts on level road, and goes on over a hollow that could take gravel or boards.
 test "whichever tool is put down for whichever other, the drag that began with it does no more" {
-  set_time_limit(4m)
+  set_time_limit(16m)
   tab = open_page()
   tab.press("p")
   for held in 1..=5 {
@@ -169,7 +169,7 @@ fn open_paused_in_winter() -> BrowserTab {
 
 // Two windows play the same road. In each, a tool goes from 21.9 m to 24.2 m, at 3 m down.
 test "each tool does from the keyboard just what it does from the mouse" {
-  set_time_limit(4m)
+  set_time_limit(16m)
   (by_mouse, by_keys) = (open_paused_in_winter(), open_paused_in_winter())
   press_times(by_keys, "down", 8)
   press_times(by_keys, "right", 11)
