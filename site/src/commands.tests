@@ -1,4 +1,4 @@
-import test_tabs { css, wait }
+import test_tabs { becomes_true, css, wait }
 import ./page_helpers { color_at, drag, draw, is_ice, open_page, point_at, reading }
 
 with test_tabs
@@ -125,5 +125,38 @@ test "whenever the GPU goes, a confirmed new road replaces the old one" {
     if step_before_loss == 2 { tab.lose_gpu(missing_for: 1s) }
     wait(3s)
     expect reading(tab, ".funds dd") == "$75,000"
+  }
+}
+
+test "the waiting bus can still be helped through after ten seconds of thought about a new road" {
+  set_time_limit(4m)
+  tab = open_page()
+  wait(45s)
+  tab.click("New road")
+  wait(10s)
+  expect reading(tab, ".date dt, .date dd, .funds dd") == "Year 2 | August | $83,000"
+  expect reading(tab, ".record") == "The bus got through in 1 of 1 summer."
+
+  tab.click("Cancel")
+  drag(tab, (24.0, 0.0), (24.0, 0.0), time: 1s)
+  expect becomes_true(8s, () => tab.is_visible("A bumpy ride. Fares bring in only $4,500."))
+  expect reading(tab, ".record") == "The bus got through in 2 of 2 summers."
+}
+
+test "Escape from New road goes on at the pace that the world had" {
+  set_time_limit(4m)
+  tab = open_page()
+  for (pace, month_later) in [("Pause", "July"), ("Fast forward", "August")] {
+    tab.click(pace)
+    tab.click("New road")
+    wait(20s)
+    expect reading(tab, ".date dt, .date dd") == "Year 1 | July"
+
+    tab.press("escape")
+    wait(200ms)
+    expect reading(tab, ".date dd") == "July" and tab.attribute(pace, "aria-pressed") == "true"
+
+    wait(2s)
+    expect reading(tab, ".date dd") == month_later
   }
 }
