@@ -160,3 +160,31 @@ test "Escape from New road goes on at the pace that the world had" {
     expect reading(tab, ".date dd") == month_later
   }
 }
+
+// A finger holds Gravel on the hollow as each key is pressed, since the crew has a time of its own.
+test "whichever command opens a dialog, nothing happens behind it, and no time is made up after" {
+  set_time_limit(4m)
+  tab = page_helpers.open_touch_page()
+  var dialogs = 0
+  for command in commands {
+    tab.reload()
+    wait(200ms)
+    tab.finger_down(css("canvas"), 610.0, 300.0)
+    wait(200ms)
+    tab.press(command.keys.replace("plus", "+"))
+    if tab.count(css("dialog")) > 0 {
+      dialogs += 1
+      before = reading(tab, ".dashboard")
+      wait(10s)
+      expect reading(tab, ".dashboard") == before
+
+      tab.press("escape")
+      wait(200ms)
+      expect reading(tab, ".date dd") == "July"
+    }
+
+    tab.finger_up()
+  }
+
+  expect dialogs >= 2
+}

@@ -1,14 +1,9 @@
-import test_tabs { BrowserTab, css, open_blank_tab, wait }
-import ./page_helpers { color_at, drag, draw, is_frozen_soil, is_ice, open_page, reading }
+import test_tabs { BrowserTab, css, wait }
+import ./page_helpers {
+  color_at, drag, draw, is_frozen_soil, is_ice, open_page, open_touch_page, reading,
+}
 
 with test_tabs
-
-fn open_touch_page() -> BrowserTab {
-  tab = open_blank_tab()
-  tab.add_touch_screen()
-  page_helpers.visit_page(tab)
-  tab
-}
 
 test "two fingers zoom in, and then the Look tool drags the view without spending" {
   set_time_limit(4m)

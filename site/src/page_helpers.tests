@@ -9,6 +9,13 @@ pub fn open_page() -> BrowserTab {
   tab
 }
 
+pub fn open_touch_page() -> BrowserTab {
+  tab = open_blank_tab()
+  tab.add_touch_screen()
+  visit_page(tab)
+  tab
+}
+
 // The window shows the whole road, which runs across its middle.
 pub fn visit_page(tab: BrowserTab) {
   tab.add_gpu()
