@@ -4,6 +4,7 @@ import gpu
 import graphics
 import router
 import ./camera { Camera }
+import ./commands
 import ./draw/picture
 import ./input { Order }
 import ./notices { announce }
@@ -26,6 +27,7 @@ pub var status: Status? = none
 pub var pace = Pace.normal
 pub var shows_heat = false
 pub var shows_help = false
+live is_behind_dialog = @shows_help or commands.ask_to_start_over.running
 
 pub fn show_on(canvas: HTMLCanvasElement) { @screen = canvas }
 
@@ -94,8 +96,11 @@ task play {
     }
 
     for order in orders { obey(order, edit world, edit camera) }
-    world.work(seconds)
-    if not @shows_help { world.advance(seconds * @pace.speed) }
+    if not @is_behind_dialog {
+      world.work(seconds)
+      world.advance(seconds * @pace.speed)
+    }
+
     for news in world.take_news() { announce(news) }
     @status = Status.of(world)
 
