@@ -16,10 +16,18 @@ pub fn open_touch_page() -> BrowserTab {
   tab
 }
 
-// The window shows the whole road, which runs across its middle.
-pub fn visit_page(tab: BrowserTab) {
+// It shows 12.5 m of the road, so its places are in pixels.
+pub fn open_phone() -> BrowserTab {
+  tab = open_blank_tab()
+  tab.add_touch_screen()
+  visit_page(tab, width: 390, height: 780)
+  tab
+}
+
+// The usual window shows the whole road, which runs across its middle.
+fn visit_page(tab: BrowserTab, width: Int = 900, height: Int = 600) {
   tab.add_gpu()
-  tab.resize(900, 600)
+  tab.resize(width, height)
   tab.set_frame_rate(10)
   tab.set_gpu_drawing(false)
   tab.visit("/")
@@ -40,6 +48,13 @@ pub fn color_at(tab: BrowserTab, x: F64, y: F64) -> TestColor {
 // The colors at evenly spaced points on a level line.
 pub fn colors_along(tab: BrowserTab, from: F64, to: F64, y: F64, count: Int) -> List<TestColor> {
   List.filled_by(count, k => color_at(tab, from + (to - from) * F64(k) / F64(count), y))
+}
+
+// Where a phone shows ice 3.5 m down, as a # for each ten pixels. That changes if the view moves.
+pub fn wedges_on_phone(tab: BrowserTab) -> Text {
+  draw(tab)
+  colors = List.filled_by(39, k => tab.color_at(css("canvas"), F64(k) * 10.0 + 5.0, 500.0))
+  colors.map(color => if is_ice(color) { "#" } else { "." }).join("")
 }
 
 pub fn is_ice(color: TestColor) -> Bool { color.b > 190 and color.g > 160 and color.b > color.r }
