@@ -10,6 +10,7 @@ import ./help { Help }
 import ./input
 import ./layer { Layer }
 import ./pipe { Pipe }
+import ./presses
 import ./road { Road }
 import ./session
 import ./toolbar { Toolbar }
@@ -30,7 +31,13 @@ view Page() {
 
   <main
     class="dark"
+    on.pointerdown={presses.press(event)}
+    on.pointerup={presses.lift(event)}
+    on.pointercancel={presses.lift(event)}
+    on.pointerleave={presses.lift(event)}
+    on.keyup={presses.lift_key(event)}
     on.keydown={
+      presses.press_key(event)
       chosen = @listener.press(event, commands.commands) else return
       if not event.repeat or chosen.repeats() { commands.run(chosen) }
     }

@@ -14,7 +14,12 @@ pub type Camera {
   zoom: F32 = 1.0,
   center: Vec2 = vec2(length_meters / 2, 0),
   follows_bus: Bool = true,
+  is_held: Bool = false,
 }
+  // While it's held, only the player moves it.
+  claim every method except [drag, resize, keep_in_bounds] {
+    if old @is_held { identical(@view(), old @view()) }
+  }
 
 pub fn Camera.new() -> Camera { Camera {} }
 
@@ -38,14 +43,20 @@ pub fn Camera.drag(edit self, from: Vec2, to: Vec2, scale: F32) {
   held = @place_at(from)
   @zoom = (@zoom * scale).clamp(1, most_zoom)
   @center += held - @place_at(to)
-  @hold_still()
+  @stop_following()
   @keep_in_bounds()
 }
 
-pub fn Camera.hold_still(edit self) { @follows_bus = false }
+pub fn Camera.stop_following(edit self) { @follows_bus = false }
+
+pub fn Camera.set_held(edit self, is_held: Bool) {
+  claim @is_held == is_held
+
+  @is_held = is_held
+}
 
 pub fn Camera.follow(edit self, bus_x: F32?, seconds: F32) {
-  if not @follows_bus { return }
+  if @is_held or not @follows_bus { return }
 
   // It looks a little ahead of the bus, and goes back to the middle once that has gone.
   goal = bus_x.map(x => x + 3.5) else length_meters / 2

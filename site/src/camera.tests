@@ -25,7 +25,7 @@ test "a narrow view follows the bus until the player takes over" {
   camera.follow(6.5, 10.0)
   expect camera.center.x.is_near(10.0, 0.01)
 
-  camera.hold_still()
+  camera.stop_following()
   camera.follow(25.0, 10.0)
   expect camera.center.x.is_near(10.0, 0.01)
 }

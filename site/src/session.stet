@@ -8,6 +8,7 @@ import ./commands
 import ./draw/picture
 import ./input { Order }
 import ./notices { announce }
+import ./presses
 import ./status { Status }
 import ./world { World }
 
@@ -48,7 +49,7 @@ fn obey(order: Order, edit world: World, edit camera: Camera) {
   match order {
     :point(point) => world.point(point.map(seen => camera.place_at(seen)))
     :start_work(tool) => {
-      camera.hold_still()
+      camera.stop_following()
       world.start_work(tool)
     }
     :stop_work => world.stop_work()
@@ -106,6 +107,7 @@ task play {
 
     graphics.resize_to_display(canvas, most_pixels: 2_500_000)
     camera.resize(F32(max(canvas.width, 1)) / F32(max(canvas.height, 1)))
+    camera.set_held(presses.is_any_down or world.crew.stroke is not none)
     camera.follow(world.bus?.x, seconds)
     picture.draw(canvas, world, camera.view(), input.tool, @shows_heat)
   }

@@ -9,7 +9,7 @@ test "a view that's following the bus stops as soon as a finger is down" {
   tab.click("Cooling pipe")
   wait(2s)
   pointed_at = wedges_on_phone(tab)
-  tab.finger_down(css("canvas"), 195.0, 500.0)
+  tab.finger_down(css("canvas"), 60.0, 500.0)
   expect wedges_on_phone(tab) == pointed_at
 }
 
