@@ -1,5 +1,8 @@
 import test_tabs { BrowserTab, css, wait }
-import ./page_helpers { open_phone, wedges_on_phone }
+import ./page_helpers {
+  color_at, draw, is_gravel, is_thawed_soil, is_water, open_page, open_phone, point_at, reading,
+  wedges_on_phone,
+}
 
 with test_tabs
 
@@ -68,4 +71,88 @@ test "a press that ends in a dialog doesn't hold the view for good" {
     tab.press("escape")
     expect wedges_on_phone(tab) != pointed_at
   }
+}
+
+// The tap stops the view from following the bus. That reaches the hollow at 24 m after 42 seconds.
+fn open_tapped_phone() -> BrowserTab {
+  tab = open_phone()
+  tab.click("Plow")
+  tab.tap(css("canvas"))
+  tab
+}
+
+fn is_bus_waiting(tab: BrowserTab) -> Bool {
+  reading(tab, ".advice").starts_with("The bus can't get through.")
+}
+
+// Whether the middle of the window has a pond just above it, and the road's gravel just below.
+fn has_hollow_in_middle(tab: BrowserTab) -> Bool {
+  draw(tab)
+  box = tab.bounding_box(css("canvas"))
+  (x, y) = (box.width / 2.0, box.height / 2.0)
+  is_water(tab.color_at(css("canvas"), x, y - 8.0))
+    and is_gravel(tab.color_at(css("canvas"), x, y + 8.0))
+}
+
+test "a phone shows the hollow that stops the bus, and then lets the player look away" {
+  set_time_limit(8m)
+  tab = open_tapped_phone()
+  wait(45s)
+  expect is_bus_waiting(tab) and reading(tab, ".funds dd") == "$83,000"
+  expect has_hollow_in_middle(tab)
+
+  tab.click("Look")
+  for _ in 0..2 {
+    tab.finger_down(css("canvas"), 10.0, 450.0)
+    tab.finger_move(css("canvas"), 380.0, 450.0)
+    tab.finger_up()
+  }
+
+  left_end = wedges_on_phone(tab)
+  wait(2s)
+  expect is_bus_waiting(tab) and not has_hollow_in_middle(tab)
+
+  wait(7s)
+  expect tab.is_visible("The bus turned back, so there are no fares this year.")
+  expect wedges_on_phone(tab) == left_end
+}
+
+test "the view doesn't go to the hollow until the tool is let go" {
+  set_time_limit(8m)
+  tab = open_tapped_phone()
+  wait(40s)
+  tab.click("Insulation")
+  Hold.finger.begin(tab)
+  pointed_at = wedges_on_phone(tab)
+  expect not is_bus_waiting(tab)
+
+  wait(3600ms)
+  expect wedges_on_phone(tab) == pointed_at
+  expect is_bus_waiting(tab) and reading(tab, ".funds dd") == "$81,650"
+
+  Hold.finger.end(tab)
+  wait(1800ms)
+  expect has_hollow_in_middle(tab) and reading(tab, ".funds dd") == "$81,650"
+}
+
+test "a view that's zoomed in underground comes up to the hollow, at the same zoom" {
+  set_time_limit(8m)
+  tab = open_page()
+  point_at(tab, 0.5, 8.0)
+  for _ in 0..7 { tab.press("+") }
+  wait(45s)
+  expect has_hollow_in_middle(tab)
+
+  // The gravel is half a meter thick, which is 50 pixels at this zoom.
+  expect is_gravel(tab.color_at(css("canvas"), 450.0, 342.0))
+  expect is_thawed_soil(tab.color_at(css("canvas"), 450.0, 358.0))
+}
+
+test "a view of the whole road doesn't move when the bus stops" {
+  set_time_limit(8m)
+  tab = open_page()
+  wait(45s)
+  draw(tab)
+  expect is_bus_waiting(tab) and is_water(color_at(tab, 24.4, 0.3))
+  expect is_gravel(color_at(tab, 2.0, 0.25)) and is_thawed_soil(color_at(tab, 2.0, 0.7))
 }
