@@ -1,4 +1,4 @@
-import test_tabs { BrowserTab, css, wait }
+import test_tabs { BrowserTab, becomes_true, css, wait }
 import ./page_helpers {
   color_at, draw, is_gravel, is_thawed_soil, is_water, open_page, open_phone, point_at, reading,
   wedges_on_phone,
@@ -155,4 +155,32 @@ test "a view of the whole road doesn't move when the bus stops" {
   draw(tab)
   expect is_bus_waiting(tab) and is_water(color_at(tab, 24.4, 0.3))
   expect is_gravel(color_at(tab, 2.0, 0.25)) and is_thawed_soil(color_at(tab, 2.0, 0.7))
+}
+
+// Each summer has another window, which is zoomed in on another of its corners.
+test "wherever the view was left, it's on the hollow two seconds after each stop, even in a pause" {
+  set_time_limit(8m)
+  tab = open_page()
+  for (width, height, x, y, frame_rate) in [
+    (390, 780, 380.0, 620.0, 10),
+    (780, 390, 5.0, 120.0, 10),
+    (240, 900, 5.0, 700.0, 10),
+    (1400, 300, 1390.0, 290.0, 2),
+  ] {
+    tab.resize(width, height)
+    tab.set_frame_rate(10)
+    tab.press("f")
+    expect becomes_true(5s, () => not is_bus_waiting(tab))
+
+    tab.point_at(css("canvas"), x, y)
+    for _ in 0..7 { tab.press("+") }
+    expect becomes_true(15s, () => is_bus_waiting(tab))
+
+    tab.press("p")
+    tab.set_frame_rate(frame_rate)
+    wait(1500ms)
+    tab.set_frame_rate(10)
+    wait(300ms)
+    expect has_hollow_in_middle(tab)
+  }
 }
