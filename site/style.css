@@ -2,7 +2,7 @@
 @palette { color: #f2b632; gray: cool }
 
 html, body { margin: 0; height: 100%; overflow: hidden; background: #0c1226; }
-main { color: #eef3fb; user-select: none; }
+main { height: 100%; color: #eef3fb; user-select: none; }
 canvas { position: fixed; inset: 0; width: 100%; height: 100%; touch-action: none; cursor: crosshair; }
 
 .panel { background: rgb(12 18 38 / 0.8); border-radius: 12px; pointer-events: auto; }

@@ -1,7 +1,7 @@
 // The bus, which tries the road once each summer. It drives from left to right.
-import shading { mix, smoothstep, vec2 }
+import shading { Vec2, mix, smoothstep, vec2 }
 import ./ground { Place, column_count }
-import ./road { Road, length_meters, place_at }
+import ./road { Road, length_meters, middle_of, place_at }
 import ./spray { Spray }
 
 // Each axle is this far from the middle of the bus.
@@ -29,7 +29,8 @@ pub table Ride | fares: Size {
   turned_back  | 0
 }
 
-pub type Gear = driving | waiting | reversing
+// `hollow` is the column that made the bus stop.
+pub type Gear = driving | waiting(hollow: Place) | reversing
 
 // A body on a damped spring.
 pub data Spring { at: F32 = 0.0, speed: F32 = 0.0 }
@@ -81,7 +82,18 @@ pub fn Bus.step(edit self, seconds: F32, edit road: Road) -> Ride? {
   claim (@gear == :driving)
     == (old @gear != :reversing and is_passable(old road, rear_was, front_was + look_ahead))
   claim if @gear != :driving and old @gear != :reversing {
-    (@gear == :waiting) == (old road.date.month() is :june | :july | :august)
+    (@gear is :waiting(_)) == (old road.date.month() is :june | :july | :august)
+  }
+
+  // As it stops, it takes the first such column from its rear wheels on, and then keeps to that.
+  claim if @gear is :waiting(hollow) {
+    if old @gear == :driving {
+      hollow >= place_at(rear_was)
+        and (old road).sag_mm(hollow) > 600
+        and every place in place_at(rear_was)..hollow { (old road).sag_mm(place) <= 600 }
+    } else {
+      @gear == old @gear
+    }
   }
 
   // It pays only once it has left the far end, and in full only if no wheel dropped over 20 cm.
@@ -133,37 +145,48 @@ pub fn Bus.kick_up(self, edit spray: Spray, road: Road) {
   }
 }
 
+// The road's surface at the hollow that it's waiting for.
+pub fn Bus.waits_for(self, road: Road) -> Vec2? {
+  :waiting(hollow) = @gear else return none
+  vec2(middle_of(hollow), road.y_at(middle_of(hollow)))
+}
+
 fn Bus.wheels(self) -> [F32; 2] { [@x - axle_offset, @x + axle_offset] }
 
 fn place_under(x: F32) -> Place? {
   if 0 <= x < length_meters { place_at(x) } else { none }
 }
 
-// Whether there's no hollow that's too deep, from the rear wheels to `x`.
-fn Bus.is_clear_to(self, x: F32, road: Road) -> Bool {
-  if x < 0 or @x - axle_offset >= length_meters { return true }
+// The first column that's too deep, from the rear wheels to `x`.
+fn Bus.hollow_up_to(self, x: F32, road: Road) -> Place? {
+  if x < 0 or @x - axle_offset >= length_meters { return none }
 
   for place in place_at(@x - axle_offset)..=place_at(x) {
-    if road.sag_mm(place) > worst_passable_sag_mm { return false }
+    if road.sag_mm(place) > worst_passable_sag_mm { return place }
   }
 
-  true
+  none
 }
 
 // The driver waits at a hollow that's too deep, in case it's mended, and gives up in September.
 fn Bus.choose_gear(edit self, road: Road) {
   if @gear == :reversing { return }
 
-  if @is_clear_to(@x + axle_offset + look_ahead, road) {
+  hollow = @hollow_up_to(@x + axle_offset + look_ahead, road) else {
     @gear = :driving
-  } else {
-    @gear = if road.date.month() is :june | :july | :august { :waiting } else { :reversing }
+    return
+  }
+
+  if road.date.month() is not :june | :july | :august {
+    @gear = :reversing
+  } else if @gear == :driving {
+    @gear = :waiting(hollow)
   }
 }
 
 // The road can give way under the bus, or too near it for the brakes. Then it stops dead.
 fn Bus.roll_to(edit self, x: F32, road: Road) {
-  if x < @x or @is_clear_to(x + axle_offset, road) { @x = x } else { @speed = 0 }
+  if x < @x or @hollow_up_to(x + axle_offset, road) is none { @x = x } else { @speed = 0 }
 }
 
 fn Bus.wanted_speed(self, road: Road) -> F32 {
@@ -172,7 +195,7 @@ fn Bus.wanted_speed(self, road: Road) -> F32 {
       dip = max(road.y_at(@x + axle_offset + look_ahead), max(@front.at, @rear.at))
       mix(cruising_speed, crawling_speed, smoothstep(0.1, 0.4, dip))
     }
-    :waiting => 0
+    :waiting(_) => 0
     :reversing => reversing_speed
   }
 }

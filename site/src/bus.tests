@@ -38,7 +38,7 @@ test "the ride is as good as the worst hollow allows" {
 test "the bus waits short of a deep hollow, and goes on once it's filled" {
   var road = road_with_hollow(900), bus = Bus()
   expect drive(edit bus, edit road, 20) is none
-  expect bus.gear == :waiting and 15.0 < bus.x + axle_offset < 16.2
+  expect bus.gear == :waiting(54) and 15.0 < bus.x + axle_offset < 16.2
 
   for place in 54..60 { road.covers[place].gravel_mm += 900 }
   expect drive(edit bus, edit road, 20) == :smooth
@@ -74,7 +74,7 @@ test "a hollow that passes 60 cm under the bus stops it, until it's filled" {
   give_way_when_front_is_at(fronts[each(0..4)], edit bus, edit road)
   front = bus.x + axle_offset
   expect drive(edit bus, edit road, 20) is none
-  expect bus.gear == :waiting and bus.x + axle_offset <= max(front, 17.1)
+  expect bus.gear == :waiting(57) and bus.x + axle_offset <= max(front, 17.1)
 
   road.covers[57].gravel_mm += 1
   expect drive(edit bus, edit road, 20) == :bumpy
@@ -96,7 +96,7 @@ test "the bus is stopped by a hollow that its own weight takes past 60 cm" {
   var road = road_with_hollow(598), bus = Bus()
   for depth in 0..12 { road.ground.warm(57, depth, 45_000) }
   expect drive(edit bus, edit road, 20) is none
-  expect bus.gear == :waiting and place_at(bus.x + axle_offset) == 57 and road.sag_mm(57) > 600
+  expect bus.gear == :waiting(57) and place_at(bus.x + axle_offset) == 57 and road.sag_mm(57) > 600
 }
 
 test "a bus that has stopped rests on the road under each axle" {
@@ -107,7 +107,7 @@ test "a bus that has stopped rests on the road under each axle" {
 
   // The road falls by 8 mm in each 30 cm, from the middle of the first column.
   (rear, front) = (bus.x - 1.6 - 0.15, bus.x + 1.6 - 0.15)
-  expect bus.gear == :waiting and 15.0 < front < 16.8
+  expect bus.gear == :waiting(57) and 15.0 < front < 16.8
   expect bus.rear.at.is_near(rear / 0.3 * 0.008, 0.001)
   expect bus.front.at.is_near(front / 0.3 * 0.008, 0.001)
 }
@@ -121,7 +121,7 @@ test "the bus drives into sight before it waits at a hollow in the first column"
   expect road.sag_mm(0) == 601 and drive(edit bus, edit road, 20) is none
 
   // Its nose is a meter ahead of the front wheels.
-  expect bus.gear == :waiting and -1.0 < bus.x + axle_offset < 0.0
+  expect bus.gear == :waiting(0) and -1.0 < bus.x + axle_offset < 0.0
 }
 
 test "a hollow that opens in the last column, once the bus has left the road, doesn't matter" {
@@ -129,4 +129,19 @@ test "a hollow that opens in the last column, once the bus has left the road, do
   while bus.x - axle_offset < 36.1 { _ = bus.step(1.0 / 60.0, edit road) }
   road.covers[119].gravel_mm -= 201
   expect drive(edit bus, edit road, 20) == :smooth
+}
+
+test "the bus waits for the first deep column from its rear wheels on, until it next stops" {
+  var road = road_with_hollow(0), bus = Bus()
+  give_way_when_front_is_at(19.8, edit bus, edit road)
+  for place in [54, 59] { road.covers[place].gravel_mm -= 900 }
+  expect bus.waits_for(road) is none
+
+  _ = drive(edit bus, edit road, 1)
+  spot = bus.waits_for(road) else panic("the bus didn't stop")
+  expect spot.x.is_near(17.25, 0.001) and spot.y.is_near(0.601, 0.001)
+
+  road.covers[57].gravel_mm += 1
+  _ = drive(edit bus, edit road, 1)
+  expect bus.gear == :waiting(57)
 }

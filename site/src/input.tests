@@ -1,6 +1,6 @@
 import test_tabs { BrowserTab, css, wait }
 import ./page_helpers {
-  color_at, drag, draw, is_frozen_soil, is_ice, open_page, open_touch_page, reading,
+  color_at, drag, draw, is_frozen_soil, is_ice, open_page, open_touch_page, press_times, reading,
 }
 
 with test_tabs
@@ -133,13 +133,6 @@ test "however soon a finger moves or lifts, its stroke starts where it went down
     expect reading(tab, ".advice") == "That's too near another pipe."
     expect reading(tab, ".funds dd") == "${funds.with_commas()}"
   }
-}
-
-fn press_times(tab: BrowserTab, key: Str, count: Int) {
-  tab.key_down(key)
-  for _ in 1..count { tab.key_repeat(key) }
-  tab.key_up(key)
-  wait(100ms)
 }
 
 // The crosshair starts in the middle of the window, and each press moves it by a 64th of that.

@@ -83,4 +83,11 @@ pub fn drag(tab: BrowserTab, from: (F64, F64), to: (F64, F64), time: Duration = 
   wait(100ms)
 }
 
+pub fn press_times(tab: BrowserTab, key: Str, count: Int) {
+  tab.key_down(key)
+  for _ in 1..count { tab.key_repeat(key) }
+  tab.key_up(key)
+  wait(100ms)
+}
+
 pub fn reading(tab: BrowserTab, selector: Str) -> Text { tab.texts(css(selector)).join(" | ") }

@@ -13,7 +13,7 @@ import ./status { Status }
 import ./world { World }
 
 // A hidden tab gets no frames, and the world waits for it.
-const longest_frame_ms = 100.0
+const longest_frame_seconds: F32 = 0.1
 
 pub table Pace | speed: F32 {
   paused       | 0
@@ -86,7 +86,8 @@ task play {
   var last_frame = await Window.next_frame()
   loop {
     now = await Window.next_frame()
-    seconds = F32(min(now - last_frame, longest_frame_ms) / 1000.0)
+    real_seconds = F32((now - last_frame) / 1000.0)
+    seconds = min(real_seconds, longest_frame_seconds)
     last_frame = now
 
     // While there's no picture, there's nothing to point at.
@@ -108,6 +109,7 @@ task play {
     graphics.resize_to_display(canvas, most_pixels: 2_500_000)
     camera.resize(F32(max(canvas.width, 1)) / F32(max(canvas.height, 1)))
     camera.set_held(presses.is_any_down or world.crew.stroke is not none)
+    camera.show_hollow(world.bus?.waits_for(world.road), real_seconds)
     camera.follow(world.bus?.x, seconds)
     picture.draw(canvas, world, camera.view(), input.tool, @shows_heat)
   }

@@ -1,7 +1,7 @@
 import test_tabs { BrowserTab, becomes_true, css, wait }
 import ./page_helpers {
-  color_at, draw, is_gravel, is_thawed_soil, is_water, open_page, open_phone, point_at, reading,
-  wedges_on_phone,
+  color_at, draw, is_gravel, is_thawed_soil, is_water, open_page, open_phone, point_at, press_times,
+  reading, wedges_on_phone,
 }
 
 with test_tabs
@@ -86,20 +86,23 @@ fn is_bus_waiting(tab: BrowserTab) -> Bool {
 }
 
 // Whether the middle of the window has a pond just above it, and the road's gravel just below.
-fn has_hollow_in_middle(tab: BrowserTab) -> Bool {
+fn has_hollow_in_middle(tab: BrowserTab, lower_by: F64 = 0.0) -> Bool {
   draw(tab)
   box = tab.bounding_box(css("canvas"))
-  (x, y) = (box.width / 2.0, box.height / 2.0)
+  (x, y) = (box.width / 2.0, box.height / 2.0 + lower_by)
   is_water(tab.color_at(css("canvas"), x, y - 8.0))
     and is_gravel(tab.color_at(css("canvas"), x, y + 8.0))
 }
+
+// A phone already shows the world's whole height, so the hollow stays 70 cm below its middle.
+fn phone_is_on_hollow(tab: BrowserTab) -> Bool { has_hollow_in_middle(tab, lower_by: 22.0) }
 
 test "a phone shows the hollow that stops the bus, and then lets the player look away" {
   set_time_limit(8m)
   tab = open_tapped_phone()
   wait(45s)
   expect is_bus_waiting(tab) and reading(tab, ".funds dd") == "$83,000"
-  expect has_hollow_in_middle(tab)
+  expect phone_is_on_hollow(tab)
 
   tab.click("Look")
   for _ in 0..2 {
@@ -110,7 +113,7 @@ test "a phone shows the hollow that stops the bus, and then lets the player look
 
   left_end = wedges_on_phone(tab)
   wait(2s)
-  expect is_bus_waiting(tab) and not has_hollow_in_middle(tab)
+  expect is_bus_waiting(tab) and not phone_is_on_hollow(tab)
 
   wait(7s)
   expect tab.is_visible("The bus turned back, so there are no fares this year.")
@@ -132,14 +135,14 @@ test "the view doesn't go to the hollow until the tool is let go" {
 
   Hold.finger.end(tab)
   wait(1800ms)
-  expect has_hollow_in_middle(tab) and reading(tab, ".funds dd") == "$81,650"
+  expect phone_is_on_hollow(tab) and reading(tab, ".funds dd") == "$81,650"
 }
 
 test "a view that's zoomed in underground comes up to the hollow, at the same zoom" {
   set_time_limit(8m)
   tab = open_page()
   point_at(tab, 0.5, 8.0)
-  for _ in 0..7 { tab.press("+") }
+  press_times(tab, "+", 7)
   wait(45s)
   expect has_hollow_in_middle(tab)
 
@@ -173,7 +176,8 @@ test "wherever the view was left, it's on the hollow two seconds after each stop
     expect becomes_true(5s, () => not is_bus_waiting(tab))
 
     tab.point_at(css("canvas"), x, y)
-    for _ in 0..7 { tab.press("+") }
+    press_times(tab, "-", 7)
+    press_times(tab, "+", 7)
     expect becomes_true(15s, () => is_bus_waiting(tab))
 
     tab.press("p")

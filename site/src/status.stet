@@ -44,7 +44,7 @@ pub fn Status.of(world: World) -> Status {
     rides: world.rides,
     crossings: world.crossings(),
     has_works: world.road.has_works(),
-    is_bus_waiting: world.bus?.gear == :waiting,
+    is_bus_waiting: world.bus?.gear is some(:waiting(_)),
     refusal: world.crew.refusal,
     ledger: Ledger.of(world.road.ground),
     celsius_at_pointer: celsius_at_pointer(world),

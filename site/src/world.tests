@@ -106,7 +106,7 @@ test "on a road that's only patched while the bus waits, no wheel rolls on in a 
   set_time_limit(4m)
   var world = World(4), stops_in_a_hollow = 0
   while world.rides.size < 6 {
-    if world.bus?.gear == :waiting { patch_road(edit world) }
+    if world.bus?.gear is some(:waiting(_)) { patch_road(edit world) }
     (was, profile) = (copy world.bus, world.road.profile())
     world.advance(1.0 / 60.0)
     (some(from), some(to)) = (was, world.bus) else continue
