@@ -188,3 +188,17 @@ test "wherever the view was left, it's on the hollow two seconds after each stop
     expect has_hollow_in_middle(tab)
   }
 }
+
+test "a crosshair that a glide has lifted into the sky no longer reads the ground's temperature" {
+  set_time_limit(8m)
+  tab = open_page()
+  tab.press("t")
+  tab.press("f")
+  point_at(tab, 0.5, 8.0)
+  press_times(tab, "+", 7)
+  press_times(tab, "up", 35)
+  expect reading(tab, ".heat-scale strong").starts_with("Here -")
+
+  wait(12s)
+  expect reading(tab, ".heat-scale strong") == "Point at the ground"
+}
