@@ -202,3 +202,23 @@ test "a crosshair that a glide has lifted into the sky no longer reads the groun
   wait(12s)
   expect reading(tab, ".heat-scale strong") == "Point at the ground"
 }
+
+test "however the view moves under a resting pointer, pointing there afresh changes nothing" {
+  set_time_limit(8m)
+  tab = open_phone()
+  tab.press("t")
+  tab.point_at(css("canvas"), 100.0, 440.0)
+
+  // First it follows the bus, and then the window changes shape.
+  for height in [780, 1000] {
+    tab.resize(390, height)
+    wait(3s)
+    tab.press("p")
+    wait(5s)
+    resting = reading(tab, ".heat-scale strong")
+    for x in [200.0, 100.0] { tab.point_at(css("canvas"), x, 440.0) }
+    wait(100ms)
+    expect reading(tab, ".heat-scale strong") == resting
+    tab.press("p")
+  }
+}
