@@ -28,7 +28,7 @@ var orders: List<Order> = []
 var pointers = gestures.Pointers.new()
 
 // Where the pointer was last seen, and where it was last pressed.
-var spot = vec2(0.5, 0.5)
+pub var spot = vec2(0.5, 0.5)
 var pressed_at = vec2(0.5, 0.5)
 
 // The keys move the same spot as the pointer does, and a crosshair then shows where it is.

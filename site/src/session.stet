@@ -111,6 +111,12 @@ task play {
     camera.set_held(presses.is_any_down or world.crew.stroke is not none)
     camera.show_hollow(world.bus?.waits_for(world.road), real_seconds)
     camera.follow(world.bus?.x, seconds)
+
+    // The view may have moved under a resting pointer.
+    if world.crew.pointer is not none and world.crew.stroke is none {
+      world.point(camera.place_at(input.spot))
+    }
+
     picture.draw(canvas, world, camera.view(), input.tool, @shows_heat)
   }
 }

@@ -203,11 +203,11 @@ test "a crosshair that a glide has lifted into the sky no longer reads the groun
   expect reading(tab, ".heat-scale strong") == "Point at the ground"
 }
 
-test "however the view moves under a resting pointer, pointing there afresh changes nothing" {
+test "however the view moves under a resting crosshair, aiming there afresh changes nothing" {
   set_time_limit(8m)
   tab = open_phone()
   tab.press("t")
-  tab.point_at(css("canvas"), 100.0, 440.0)
+  press_times(tab, "down", 4)
 
   // First it follows the bus, and then the window changes shape.
   for height in [780, 1000] {
@@ -216,8 +216,7 @@ test "however the view moves under a resting pointer, pointing there afresh chan
     tab.press("p")
     wait(5s)
     resting = reading(tab, ".heat-scale strong")
-    for x in [200.0, 100.0] { tab.point_at(css("canvas"), x, 440.0) }
-    wait(100ms)
+    for key in ["left", "right"] { press_times(tab, key, 1) }
     expect reading(tab, ".heat-scale strong") == resting
     tab.press("p")
   }
