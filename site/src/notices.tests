@@ -1,4 +1,4 @@
-import test_tabs { TestColor, css, wait }
+import test_tabs { TestColor, becomes_true, css, wait }
 import ./page_helpers { color_at, drag, draw, open_page, reading }
 
 with test_tabs
@@ -60,4 +60,36 @@ test "a tusk leaves the frozen ground and stands out of the road, while the skel
   wait(9s)
   draw(tab)
   expect is_ivory(color_at(tab, 22.0, -0.75)) and not is_ivory(color_at(tab, 22.17, 1.55))
+}
+
+test "Cancel keeps a notice of fares, Start over removes it, and the new road has its own" {
+  set_time_limit(4m)
+  tab = open_page()
+  fares = "A bumpy ride. Fares bring in only $4,000."
+  wait(8500ms)
+  tab.click("New road")
+  tab.click("Cancel")
+  expect tab.is_visible(fares)
+
+  tab.click("New road")
+  tab.click("Start over")
+  expect tab.count(css(".toast")) == 0
+
+  wait(200ms)
+  expect reading(tab, ".date dt, .date dd, .funds dd") == "Year 1 | July | $75,000"
+  expect becomes_true(10s, () => tab.count(css(".toast")) > 0)
+  expect tab.is_visible(fares) and tab.count(css(".mark-bumpy")) == 1
+}
+
+test "the notice of thirty summers stays until the player starts over" {
+  set_time_limit(16m)
+  tab = open_page()
+  summers = "The road has seen 30 summers, and the bus got through in 1 of them."
+  tab.click("Fast forward")
+  wait(310s)
+  expect tab.is_visible(summers)
+
+  tab.click("New road")
+  tab.click("Start over")
+  expect not tab.is_visible(summers)
 }
