@@ -19,3 +19,9 @@ pub fn announce(news: News) {
     )
   }
 }
+
+// widgets/toasts has no call that takes a plain toast back, so this presses each one's ×.
+pub fn dismiss_all() {
+  buttons = ".toast button"
+  for index in reverse 0..Window.find(buttons, "").size { Window.click_match(buttons, index) }
+}

@@ -73,12 +73,17 @@ test "Cancel keeps a notice of fares, Start over removes it, and the new road ha
 
   tab.click("New road")
   tab.click("Start over")
-  expect tab.count(css(".toast")) == 0
+  expect tab.count(css(".toast")) == 0 and tab.is_focused("New road")
 
   wait(200ms)
   expect reading(tab, ".date dt, .date dd, .funds dd") == "Year 1 | July | $75,000"
   expect becomes_true(10s, () => tab.count(css(".toast")) > 0)
   expect tab.is_visible(fares) and tab.count(css(".mark-bumpy")) == 1
+
+  wait(4500ms)
+  expect tab.is_visible(fares)
+  wait(1s)
+  expect not tab.is_visible(fares)
 }
 
 test "the notice of thirty summers stays until the player starts over" {

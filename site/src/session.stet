@@ -83,6 +83,13 @@ task play {
   restart on @seed
 
   var world = World(@seed), camera = Camera()
+
+  // What the page said about the old road goes now, since the next picture may be a while coming.
+  if @status is not none {
+    notices.dismiss_all()
+    @status = Status.of(world)
+  }
+
   var last_frame = await Window.next_frame()
   loop {
     now = await Window.next_frame()
