@@ -84,16 +84,17 @@ pub fn Camera.show_hollow(edit self, hollow: Vec2?, seconds: F32) {
 
   @hollow_x = hollow?.x
   glide = @glide else return
-  if @is_held or glide.seconds_left == 0 {
+  if glide.seconds_left == 0 {
     if hollow is none { @glide = none }
-    return
+  } else if @is_held {
+    // The player may drag the view far away, so the glide will need all of its time again.
+    @glide = if hollow is none { none } else { Glide { to: glide.to } }
+  } else {
+    seconds_left = max(glide.seconds_left - seconds, 0)
+    share_left = way_left(seconds_left) / way_left(glide.seconds_left)
+    @center = @nearest_center(glide.to).mix(@center, share_left)
+    @glide = Glide { ..glide, seconds_left }
   }
-
-  // It goes on from wherever the view is now, since the player may have moved that.
-  seconds_left = max(glide.seconds_left - seconds, 0)
-  share_left = way_left(seconds_left) / way_left(glide.seconds_left)
-  @center = @nearest_center(glide.to).mix(@center, share_left)
-  @glide = Glide { ..glide, seconds_left }
 }
 
 // A glide starts and ends gently.

@@ -77,8 +77,13 @@ test "any view ends up showing any hollow, and one that's been moved stays if it
   }
 }
 
-test "a glide makes no jump" {
+test "a glide makes no jump, even if the view was dragged away just before it would have ended" {
   var camera = touched_phone()
+  camera.run(hollow, each(0, 9))
+  camera.set_held(true)
+  camera.drag(vec2(0, 0.5), vec2(1, 0.5), 1)
+  camera.run(hollow, 1)
+  camera.set_held(false)
   for _ in 0..20 {
     before = camera.center.x
     camera.run(hollow, 1)
