@@ -9,6 +9,7 @@ import ./dashboard { Dashboard }
 import ./help { Help }
 import ./input
 import ./layer { Layer }
+import ./overlay { Overlay }
 import ./pipe { Pipe }
 import ./presses
 import ./road { Road }
@@ -65,6 +66,7 @@ view Page() {
     if session.has_gpu == false {
       <p class="no-gpu panel">"This page needs WebGPU."</p>
     } else if session.status is some(status) {
+      if session.viewport is some(viewport) { <Overlay status={status} viewport={viewport}/> }
       <header><Dashboard status={status}/><Controls/></header>
       <Toolbar status={status}/>
       if session.shows_help { <Help ledger={status.ledger}/> }

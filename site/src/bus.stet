@@ -17,8 +17,8 @@ const reversing_speed: F32 = -6.5
 // The driver looks this far ahead of the front wheels.
 const look_ahead: F32 = 1.2
 
-const worst_smooth_sag_mm = 200
-const worst_passable_sag_mm = 600
+pub const worst_smooth_sag_mm = 200
+pub const worst_passable_sag_mm = 600
 
 // How far the bus's weight can drop a column in a second, by squeezing meltwater out from under it.
 const squeeze_mm_per_second: F32 = 300.0

@@ -55,6 +55,13 @@ pub fn Road.sag_mm(self, place: Place) -> Int {
   level_mm - @ground.columns[place].height() - @covers[place].built_mm()
 }
 
+pub fn Road.sags_mm(self) -> List<Int> {
+  claim result.size == column_count
+  claim every place in 0..column_count { result[place] == @sag_mm(place) }
+
+  List.filled_by(column_count, place => @sag_mm(place))
+}
+
 // Whether the player has built anything.
 pub fn Road.has_works(self) -> Bool {
   not @pipes.is_empty()

@@ -3,10 +3,12 @@ import browser
 import gpu
 import graphics
 import router
+import shading { vec2 }
 import ./camera { Camera }
 import ./commands
 import ./draw/picture
 import ./input { Order }
+import ./labels { Viewport }
 import ./notices { announce }
 import ./presses
 import ./status { Status }
@@ -25,6 +27,7 @@ var screen: HTMLCanvasElement? = none
 var seed: u32 = 1
 pub var has_gpu: Bool? = none
 pub var status: Status? = none
+pub var viewport: Viewport? = none
 pub var pace = Pace.normal
 pub var shows_heat = false
 pub var shows_help = false
@@ -124,6 +127,8 @@ task play {
       world.point(camera.place_at(input.spot))
     }
 
+    size = vec2(F32(canvas.client_width), F32(canvas.client_height))
+    @viewport = Viewport { view: camera.view(), size }
     picture.draw(canvas, world, camera.view(), input.tool, @shows_heat)
   }
 }

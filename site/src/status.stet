@@ -30,6 +30,7 @@ pub data Status {
   has_works: Bool,
   is_bus_waiting: Bool,
   refusal: Refusal?,
+  sags_mm: List<Int>,
   ledger: Ledger,
   celsius_at_pointer: F32?,
 }
@@ -46,6 +47,7 @@ pub fn Status.of(world: World) -> Status {
     has_works: world.road.has_works(),
     is_bus_waiting: world.bus?.gear is some(:waiting(_)),
     refusal: world.crew.refusal,
+    sags_mm: world.road.sags_mm(),
     ledger: Ledger.of(world.road.ground),
     celsius_at_pointer: celsius_at_pointer(world),
   }

@@ -1,0 +1,40 @@
+import test_tabs { BrowserTab, css, wait }
+import ./page_helpers { drag, open_page, open_phone, press_times, reading }
+
+with test_tabs
+
+// How many pixels from the window's left edge the middle of something is.
+fn middle(tab: BrowserTab, selector: Str) -> F64 {
+  box = tab.bounding_box(css(selector))
+  box.x + box.width / 2.0
+}
+
+test "the first hollow has an amber label, which a tool works through, and which goes with it" {
+  set_time_limit(4m)
+  tab = open_page()
+  tab.press("p")
+  expect reading(tab, ".depth") == "43 cm" and tab.count(css(".impassable")) == 0
+  expect (middle(tab, ".depth") / 25.0 - 24.45).abs() < 0.05
+
+  y = (tab.bounding_box(css(".depth")).y + 9.0 - 300.0) / 25.0
+  drag(tab, (24.5, y), (24.5, y), time: 1s)
+  expect reading(tab, ".funds dd") == "$54,192" and tab.count(css(".depth")) == 0
+}
+
+test "a label stays with its hollow as the view zooms, and goes when that's out of view" {
+  set_time_limit(4m)
+  tab = open_page()
+  tab.press("p")
+  press_times(tab, "+", 3)
+  expect (middle(tab, ".depth") - 450.0 - 6.45 * 25.0 * 1.25 * 1.25 * 1.25).abs() < 1.0
+
+  press_times(tab, "+", 3)
+  expect tab.count(css(".depth")) == 0
+}
+
+test "on a phone, the hollow that the bus waits for has a red label" {
+  set_time_limit(4m)
+  tab = open_phone()
+  wait(45s)
+  expect reading(tab, ".impassable") == "70 cm" and 0.0 < middle(tab, ".impassable") < 390.0
+}
