@@ -13,6 +13,7 @@ canvas { position: fixed; inset: 0; width: 100%; height: 100%; touch-action: non
 .overlay span { position: absolute; display: grid; place-content: center; border-radius: 5px; font-size: 12px; font-weight: 700; white-space: nowrap; box-shadow: 0 0 0 1px #0c1226; }
 .depth { color: #221500; background: #ffb81f; }
 .depth.impassable { color: #fff; background: #d1242f; }
+.overlay .price { color: #ffe066; background: rgb(12 18 38 / 0.85); }
 
 /* The bars span the window, but only the panels in them take the pointer. */
 main > header, main > footer { position: fixed; left: 12px; right: 12px; display: flex; gap: 6px; pointer-events: none; }

@@ -1,10 +1,12 @@
 // Where the words on the picture go. Sizes and spots here are in the page's pixels.
 import shading { Camera2d, Vec2, vec2 }
 import ./cover { meters }
+import ./ground { Place }
 import ./hollows { Hollow }
 import ./road { middle_of }
 
 const depth_size = vec2(52, 18)
+const price_size = vec2(68, 18)
 
 // A label stands this far off the thing that it's about.
 const gap: F32 = 5.0
@@ -46,4 +48,11 @@ pub fn depths(sags_mm: [Int], viewport: Viewport) -> List<DepthLabel> {
   }
 
   shown.sorted_by(label => label.hollow.place)
+}
+
+// Gravel's price stands over its marker. It stays in the window even when the road doesn't, since
+// the tool still works.
+pub fn price_frame(place: Place, viewport: Viewport) -> Frame {
+  marker = viewport.spot_of(vec2(middle_of(place), 0))
+  viewport.frame(marker - vec2(0, gap + price_size.y / 2), price_size)
 }

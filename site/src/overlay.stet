@@ -1,6 +1,9 @@
 // The words that lie over the picture. The pointer goes straight through them.
+import ./input
 import ./labels { Frame, Viewport }
+import ./notices { dollars }
 import ./status { Status }
+import ./tools
 
 pub view Overlay(status: Status, viewport: Viewport) {
   <div class="overlay">
@@ -8,6 +11,12 @@ pub view Overlay(status: Status, viewport: Viewport) {
       <Tag frame={label.frame} class="depth" class.impassable={label.hollow.stops_the_bus()}>
         "{label.hollow.centimeters()} cm"
       </Tag>
+    }
+    if input.tool == :gravel and status.place_at_pointer is some(place) {
+      price = tools.price_to_level(status.sags_mm, place)
+      if price > 0 {
+        <Tag frame={labels.price_frame(place, viewport)} class="price">{dollars(price)}</Tag>
+      }
     }
   </div>
 }

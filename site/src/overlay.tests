@@ -1,5 +1,5 @@
 import test_tabs { BrowserTab, css, wait }
-import ./page_helpers { drag, open_page, open_phone, press_times, reading }
+import ./page_helpers { dollars_in, drag, open_page, open_phone, point_at, press_times, reading }
 
 with test_tabs
 
@@ -37,4 +37,26 @@ test "on a phone, the hollow that the bus waits for has a red label" {
   tab = open_phone()
   wait(45s)
   expect reading(tab, ".impassable") == "70 cm" and 0.0 < middle(tab, ".impassable") < 390.0
+}
+
+test "Gravel's marker shows the price of leveling its reach, for as long as there is one" {
+  set_time_limit(4m)
+  tab = open_page()
+  tab.press("p")
+  for (key, x, price) in [("1", 2.0, ""), ("2", 24.5, ""), ("1", 24.5, "$20,808")] {
+    tab.press(key)
+    point_at(tab, x, -2.0)
+    wait(100ms)
+    expect reading(tab, ".price") == price
+  }
+
+  expect middle(tab, ".price") == middle(tab, ".depth")
+  expect not tab.bounding_box(css(".price")).overlaps(tab.bounding_box(css(".depth")))
+
+  drag(tab, (24.5, -0.5), (24.5, -0.5))
+  expect dollars_in(tab, ".funds dd") - dollars_in(tab, ".price") == 75_000 - 20_808
+  expect 0 < dollars_in(tab, ".price") < 20_808
+
+  drag(tab, (24.5, -0.5), (24.5, -0.5), time: 1s)
+  expect tab.count(css(".price")) == 0
 }

@@ -91,3 +91,11 @@ pub fn press_times(tab: BrowserTab, key: Str, count: Int) {
 }
 
 pub fn reading(tab: BrowserTab, selector: Str) -> Text { tab.texts(css(selector)).join(" | ") }
+
+// The first sum of money in a text.
+pub fn first_dollars(text: Str) -> Int {
+  (_, some(after)) = text.cut('$') else panic("there's no money in \"{text}\"")
+  after.cut(' ').0.replace(",", "").replace(".", "").to_int() else panic("can't read \"{text}\"")
+}
+
+pub fn dollars_in(tab: BrowserTab, selector: Str) -> Int { first_dollars(reading(tab, selector)) }

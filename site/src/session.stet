@@ -114,7 +114,6 @@ task play {
     }
 
     for news in world.take_news() { announce(news) }
-    @status = Status.of(world)
 
     graphics.resize_to_display(canvas, most_pixels: 2_500_000)
     camera.resize(F32(max(canvas.width, 1)) / F32(max(canvas.height, 1)))
@@ -127,6 +126,7 @@ task play {
       world.point(camera.place_at(input.spot))
     }
 
+    @status = Status.of(world)
     size = vec2(F32(canvas.client_width), F32(canvas.client_height))
     @viewport = Viewport { view: camera.view(), size }
     picture.draw(canvas, world, camera.view(), input.tool, @shows_heat)

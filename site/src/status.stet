@@ -1,7 +1,7 @@
 // What the page says about the world. It changes far less often than the picture does.
 import ./bus { Ride }
 import ./climate { Month }
-import ./ground { Ground }
+import ./ground { Ground, Place }
 import ./road { place_at }
 import ./works { Refusal }
 import ./world { World }
@@ -32,6 +32,7 @@ pub data Status {
   refusal: Refusal?,
   sags_mm: List<Int>,
   ledger: Ledger,
+  place_at_pointer: Place?,
   celsius_at_pointer: F32?,
 }
 
@@ -49,6 +50,7 @@ pub fn Status.of(world: World) -> Status {
     refusal: world.crew.refusal,
     sags_mm: world.road.sags_mm(),
     ledger: Ledger.of(world.road.ground),
+    place_at_pointer: world.crew.pointer.map(at => place_at(at.x)),
     celsius_at_pointer: celsius_at_pointer(world),
   }
 }

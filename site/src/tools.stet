@@ -40,6 +40,14 @@ pub fn pipe_depth_at(road: Road, at: Vec2) -> Depth {
   road.depth_at(place_at(at.x), at.y).clamp(shallowest_pipe, deepest_pipe)
 }
 
+// What it would cost to hold Gravel at `place` until all that it reaches is level.
+pub fn price_to_level(sags_mm: [Int], place: Place) -> Int {
+  require sags_mm.size == column_count
+
+  reach = Tool.gravel.reach
+  works.price_to_fill(sags_mm[max(place - reach, 0)..min(place + reach + 1, column_count)], 0)
+}
+
 // The columns that were changed, and the last reason why any other wasn't.
 pub data Progress { changed: List<Place> = [], refusal: Refusal? = none }
 

@@ -34,6 +34,16 @@ test "leveling a hollow takes as much gravel as there was ice that drained" {
   expect road.ground.drained > 2_000 and funds == 30_000 - road.ground.drained * 6
 }
 
+test "wherever Gravel is held, it comes to the price that its marker showed" {
+  var sunken = Road(1, Date.first_of(0, :may))
+  for place, edit cover in sunken.covers { cover.gravel_mm -= place * 37 % 400 }
+  for place in 0..column_count {
+    var road = copy sunken, funds: Size = 100_000
+    drag(:gravel, middle_of(place), middle_of(place), edit road, edit funds)
+    expect 100_000 - funds == price_to_level(sunken.sags_mm(), place)
+  }
+}
+
 test "a quick drag insulates every column on the way, one board deep" {
   var road = road_with_a_hollow(), funds: Size = 30_000
   drag(:insulation, middle_of(20), middle_of(10), edit road, edit funds)

@@ -14,6 +14,11 @@ const pipe_spacing = 4
 
 pub type Refusal = no_money | already_level | fully_insulated | too_near_a_pipe | no_snow
 
+// What the gravel would cost that leaves none of these columns deeper than `depth_mm`.
+pub fn price_to_fill(sags_mm: [Int], depth_mm: Int) -> Int {
+  sags_mm.sum(sag_mm => max(sag_mm - depth_mm, 0)) * gravel_price
+}
+
 // Pours as much as `most_mm` of gravel into a hollow that's `sag_mm` deep.
 pub fn lay_gravel(edit cover: Cover, edit funds: Size, sag_mm: Int, most_mm: Size) {
   spec laid = min(min(most_mm, sag_mm), old funds / gravel_price)
