@@ -1,5 +1,6 @@
 // Everything that's in the world, and how fast its time goes.
 import shading { Vec2, mix, smoothstep }
+import ./books { Books, first_funds }
 import ./bus { Bus, Ride }
 import ./climate { Date }
 import ./cover { Cover }
@@ -20,7 +21,6 @@ const longest_step: F32 = 1.0 / 60.0
 // The player's goal, after which the world goes on.
 pub const summers_to_last = 30
 
-const first_funds = 75_000
 const yearly_grant = 4_000
 
 // Sightseers pay this much more for each tusk that has been found.
@@ -34,6 +34,7 @@ pub type World {
   pub readonly seed: u32,
   pub readonly road: Road,
   pub readonly funds: Size = first_funds,
+  pub readonly books: Books,
   pub readonly crew: Crew = Crew(),
   pub readonly bus: Bus? = none,
   pub readonly rides: List<Ride> = [],
@@ -45,6 +46,15 @@ pub type World {
   ticks_due: F32 = 0.0,
 }
   claim @road.is_down_by_what_drained()
+  // The books are open at the calendar's year, which closes at the funds in hand.
+  claim @books.finished.size == @road.date.year() and @books.present.closing() == @funds
+  claim every method { @books.finished.starts_with(old @books.finished) }
+  // Their totals are what has really been built, and how far the ground has really settled.
+  claim @books.totals().gravel == 6 * (@road.covers.sum(cover => cover.built_mm()) - 120 * 500)
+  claim @books.totals().insulation == 450 * @road.covers.sum(cover => cover.boards)
+  claim @books.totals().pipes == 9_000 * @road.pipes.size
+  claim @books.totals().settled_mm == @road.ground.drained
+  claim @books.totals().grant == 4_000 * @road.date.year()
   // Apart from the passing of time, nothing adds, removes or warms any earth, or makes a hump, and
   // the player pays for just what's built.
   claim every method except [advance, step, tick, drive_bus] {
@@ -57,7 +67,9 @@ pub type World {
 pub fn World.new(seed: u32) -> World {
   var road = Road(seed, Date.first_of(0, :may))
   road.start_hollow(geology.wedges(seed)[3])
-  var world = World { seed, road, tusks: tusks.buried(seed) }
+  var books = Books()
+  books.enter_settling(road.ground.drained)
+  var world = World { seed, road, books, tusks: tusks.buried(seed) }
   while world.road.date.month() != :july {
     world.work(longest_step)
     world.step(longest_step)
@@ -121,14 +133,20 @@ fn World.tick(edit self) {
   claim @road.has_only_aged(old @road) and @has_earned_since(old self)
   claim @rides == old @rides
 
+  drained = @road.ground.drained
   @road.tick()
+  if @road.date.is_day(:january, 1) {
+    @funds += yearly_grant
+    @books.open_next_year(yearly_grant)
+  }
+
+  @books.enter_settling(@road.ground.drained - drained)
   @tundra.endure(@road.date.weather(), 1.5)
   for edit tusk in @tusks {
     if tusk.heave(@road) { @news.push(:tusk_found) }
   }
 
   if @bus is some(bus) { bus.kick_up(edit @spray, @road) }
-  if @road.date.is_day(:january, 1) { @funds += yearly_grant }
   if @road.date.is_day(:june, 20) { @bus = Bus() }
 }
 
@@ -145,11 +163,15 @@ fn World.drive_bus(edit self, seconds: F32) {
   }
 
   if edit @bus is some(bus) {
-    ride = bus.step(seconds, edit @road) else return
+    drained = @road.ground.drained
+    outcome = bus.step(seconds, edit @road)
+    @books.enter_settling(@road.ground.drained - drained)
+    ride = outcome else return
     @bus = none
     sights = if ride == :turned_back { 0 } else { @tusks.count(tusk => tusk.is_found) }
     fares = ride.fares + sights * tusk_fares
     @funds += fares
+    @books.enter_ride(ride, fares)
     @rides.push(ride)
     @news.push(:trip(ride, fares))
     if @rides.size == summers_to_last { @news.push(:anniversary(@crossings())) }
@@ -191,5 +213,7 @@ pub fn World.work(edit self, seconds: F32) {
   claim @crew.stroke?.tool == (old @crew.stroke)?.tool
 
   @spray.step(seconds)
+  funds_before = @funds
   @crew.work(seconds, edit @road, edit @funds, edit @spray)
+  if @crew.stroke is some(stroke) { @books.enter_work(stroke.tool, funds_before - @funds) }
 }

@@ -1,4 +1,5 @@
 import shading { vec2 }
+import ./books { Year }
 import ./ground { column_count }
 import ./road { middle_of, place_at }
 import ./works
@@ -121,6 +122,38 @@ test "on a road that's only patched while the bus waits, no wheel rolls on in a 
   expect stops_in_a_hollow > 0 and world.rides[..5].all(ride => ride == :bumpy)
 }
 
+fn click(edit world: World, tool: Tool, x: F32) {
+  world.point(vec2(x, 9))
+  world.start_work(tool)
+  world.stop_work()
+}
+
+test "the books open with the first hollow, and enter each tool's work under its own heading" {
+  var world = World(1)
+  expect world.books.finished.is_empty()
+  expect world.books.present == Year { opening: 75_000, settled_mm: 3_468 }
+
+  level_road(edit world)
+  for tool in Tool.all { click(edit world, tool, 10.0) }
+  expect world.books.present
+    == Year { opening: 75_000, gravel: 20_808, insulation: 1_350, pipes: 9_000, settled_mm: 3_468 }
+}
+
+test "a stroke that's held over the new year is booked in each year that it spends in" {
+  var world = World(1)
+  run_until(edit world, 0, :december)
+  world.point(vec2(3.15, 0))
+  world.start_work(:insulation)
+  run_until(edit world, 1, :january)
+  world.point(vec2(4.05, 0))
+  world.stop_work()
+
+  (first, second) = (world.books.finished[0], world.books.present)
+  expect (first.grant, first.fares, first.insulation, first.closing()) == (0, 4_000, 1_350, 77_650)
+  expect (second.grant, second.insulation, second.closing()) == (4_000, 1_350, 80_300)
+  expect first.ride == :bumpy and second.ride is none and world.funds == 80_300
+}
+
 // A place is in fifths of a meter, and may be off the road. Time is in tenths of a second.
 type Move = point(x: u8, y: i8) | leave | press(Tool) | lift | wait(tenths: u8)
 
@@ -151,5 +184,7 @@ test "whatever the player does, the water stays sound, a press buys one pipe at 
     // The bus sets out on the 20th of June, which is 191 days before the year ends.
     set_out = (world.road.date.ticks + 191 * 4) / climate.ticks_per_year
     expect world.rides.size + (if world.bus is none { 0 } else { 1 }) == set_out
+    expect (world.books.finished + [world.books.present]).map(year => year.ride)
+      == List.filled_by(world.road.date.year() + 1, year => world.rides.get(year))
   }
 }
