@@ -65,6 +65,15 @@ main > footer { bottom: 12px; flex-direction: column; align-items: center; }
 .swatch-meltwater { --swatch: #14708c; }
 .swatch-foam { --swatch: #ff7fae; }
 
+.office { width: min(58rem, 100vw - 24px); max-width: none; padding: 24px; scroll-padding-top: 72px; user-select: text; }
+.office > header { position: sticky; top: -24px; z-index: 5; display: flex; gap: 12px; justify-content: space-between; align-items: center; margin: -24px -24px 0; padding: 12px 24px; background: inherit; }
+.office h2 { margin: 0; }
+.books { font-size: 0.85rem; }
+.books tbody tr:last-child { font-weight: 700; color: #f7cd6a; }
+
+/* Notices would cover the top of the office. */
+main:has(.office) .toasts { --toasts-inset: auto 12px 12px auto; }
+
 .heat-scale { display: flex; gap: 8px; align-items: center; padding: 3px 12px; font-size: 0.8rem; white-space: nowrap; pointer-events: none; }
 .heat-scale strong { min-width: 8rem; text-align: end; font-variant-numeric: tabular-nums; }
 .ramp { width: 7rem; height: 9px; border-radius: 5px; background: linear-gradient(90deg, #1b1464, #2278d4 43%, #a8e6f0 72%, #ffe9a0 73%, #e0381e); }
@@ -87,4 +96,13 @@ canvas:focus-visible { outline: 2px solid rgb(247 205 106 / 0.6); outline-offset
 @media (max-height: 480px) {
   .dashboard { padding: 4px 12px 6px; }
   .dashboard h1 { display: none; }
+}
+
+/* A year is a card here, with its nine figures in three rows. */
+@media (max-width: 36rem) {
+  .books tbody tr { display: grid; grid-template-columns: repeat(3, 1fr); gap: 4px 0; }
+  .books tbody td { display: block; padding: 0; text-align: start; }
+  .books tbody td::before { display: block; position: static; float: none; width: auto; margin: 0; font-size: 0.72rem; font-weight: 400; }
+  .books tbody tr::before, .books tbody tr::after { display: none; }
+  .books tbody tr > :first-child { grid-column: 1 / -1; }
 }

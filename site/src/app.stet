@@ -9,6 +9,7 @@ import ./dashboard { Dashboard }
 import ./help { Help }
 import ./input
 import ./layer { Layer }
+import ./office { Office }
 import ./overlay { Overlay }
 import ./pipe { Pipe }
 import ./presses
@@ -70,6 +71,7 @@ view Page() {
       <header><Dashboard status={status}/><Controls/></header>
       <Toolbar status={status}/>
       if session.shows_help { <Help ledger={status.ledger}/> }
+      if session.shows_office { <Office status={status}/> }
     }
     <toasts.ToastList/>
     <tooltips.Tooltips/>

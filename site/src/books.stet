@@ -29,7 +29,9 @@ pub type Books {
 }
   // Year 1 opens with $75,000, and each other year with what the one before it closed at.
   claim (@finished.first() else @present).opening == 75_000
-  claim every k, year in @finished { (@finished.get(k + 1) else @present).opening == year.closing() }
+  claim every k, year in @finished {
+    (@finished.get(k + 1) else @present).opening == year.closing()
+  }
   // So the totals balance too.
   claim @totals().closing() == @present.closing()
   // A finished year never changes.

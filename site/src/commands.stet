@@ -13,6 +13,7 @@ pub type Action =
   | pause
   | hurry
   | heat
+  | office
   | start_over
   | help
 
@@ -31,6 +32,7 @@ pub const commands: List<Command<Action>> = [
   Command { id: :pause, label: "Pause", keys: "p" },
   Command { id: :hurry, label: "Fast forward", keys: "f" },
   Command { id: :heat, label: "Temperatures", keys: "t" },
+  Command { id: :office, label: "Road office", keys: "o" },
   Command { id: :start_over, label: "New road", keys: "n" },
   Command { id: :help, label: "How it works", keys: "?" },
 ]
@@ -49,6 +51,7 @@ pub fn run(chosen: Action) {
     :pause => session.toggle_pace(:paused)
     :hurry => session.toggle_pace(:fast)
     :heat => session.toggle_heat()
+    :office => session.show_office(true)
     :start_over => ask_to_start_over()
     :help => session.show_help(true)
   }
@@ -71,6 +74,7 @@ pub view Controls() {
     <Control does={:pause} is_on={session.pace == :paused}><Icon name={icons.pause}/></Control>
     <Control does={:hurry} is_on={session.pace == :fast}><Icon name={icons.fast_forward}/></Control>
     <Control does={:heat} is_on={session.shows_heat}><Icon name={icons.thermometer}/></Control>
+    <Control does={:office}><Icon name={icons.clipboard_list}/></Control>
     <Control does={:start_over}><Icon name={icons.rotate_ccw}/></Control>
     <Control does={:help}><Icon name={icons.info}/></Control>
   </div>

@@ -186,5 +186,5 @@ test "whichever command opens a dialog, nothing happens behind it, and no time i
     tab.finger_up()
   }
 
-  expect dialogs >= 2
+  expect dialogs >= 3
 }

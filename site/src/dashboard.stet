@@ -18,7 +18,7 @@ pub view Dashboard(status: Status) {
   </section>
 }
 
-table mark_label(ride: Ride) -> Str {
+pub table ride_label(ride: Ride) -> Str {
   :smooth      => "Smooth"
   :bumpy       => "Bumpy"
   :turned_back => "Turned back"
@@ -36,7 +36,7 @@ view Record(rides: [Ride], crossings: Int) {
     for summer in max(rides.size - most_marks, 0)..rides.size {
       <li
         class="mark-{rides[summer].name}"
-        aria-label="Year {summer + 1}: {mark_label(rides[summer])}"
+        aria-label="Year {summer + 1}: {ride_label(rides[summer])}"
       ></li>
     }
   </ol>

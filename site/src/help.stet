@@ -15,7 +15,7 @@ table Swatch | label: Str {
 }
 
 // The ground counts in millimeters of one column.
-fn area(column_mm: Int) -> Text { "{(F64(column_mm * layer_mm) / 1_000_000).to_fixed(2)} m²" }
+pub fn area(column_mm: Int) -> Text { "{(F64(column_mm * layer_mm) / 1_000_000).to_fixed(2)} m²" }
 
 pub view Help(ledger: Ledger) {
   <dialog.Dialog class="help" aria-label="How it works" on.close={session.show_help(false)}>

@@ -31,7 +31,8 @@ pub var viewport: Viewport? = none
 pub var pace = Pace.normal
 pub var shows_heat = false
 pub var shows_help = false
-live is_behind_dialog = @shows_help or commands.ask_to_start_over.running
+pub var shows_office = false
+live is_behind_dialog = @shows_help or @shows_office or commands.ask_to_start_over.running
 
 pub fn show_on(canvas: HTMLCanvasElement) { @screen = canvas }
 
@@ -42,6 +43,8 @@ pub fn toggle_pace(chosen: Pace) {
 pub fn toggle_heat() { @shows_heat = not @shows_heat }
 
 pub fn show_help(is_shown: Bool) { @shows_help = is_shown }
+
+pub fn show_office(is_shown: Bool) { @shows_office = is_shown }
 
 pub fn start_over() {
   @pace = :normal

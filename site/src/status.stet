@@ -1,4 +1,5 @@
 // What the page says about the world. It changes far less often than the picture does.
+import ./books { Books }
 import ./bus { Ride }
 import ./climate { Month }
 import ./ground { Ground, Place }
@@ -25,6 +26,7 @@ pub data Status {
   month: Month,
   celsius: Int,
   funds: Int,
+  books: Books,
   rides: List<Ride>,
   crossings: Int,
   has_works: Bool,
@@ -43,6 +45,7 @@ pub fn Status.of(world: World) -> Status {
     month: date.month(),
     celsius: date.weather().celsius.round().to_int_clamped(),
     funds: world.funds,
+    books: world.books,
     rides: world.rides,
     crossings: world.crossings(),
     has_works: world.road.has_works(),

@@ -1,0 +1,55 @@
+import test_tabs { css, wait }
+import ./page_helpers { book_rows, open_page, point_at, reading, wait_for_date }
+
+with test_tabs
+
+test "the books open with one year, whose settling is the help's" {
+  set_time_limit(4m)
+  tab = open_page()
+  tab.click("Road office")
+  expect reading(tab, ".books thead th")
+    == "Year | Ride | Grant | Fares | Gravel | Call-outs | Insulation | Pipes | Closing funds | Settled"
+  expect book_rows(tab)
+    == ["Year 1 $0 $0 $0 $0 $0 $0 $75,000 1.04 m²", "Total $0 $0 $0 $0 $0 $0 $75,000 1.04 m²"]
+
+  tab.click("Back to the road")
+  tab.click("How it works")
+  expect reading(tab, ".ledger dd") == "1.04 m² | 1.04 m² | 0.00 m²"
+}
+
+test "insulation that's held down over the new year is booked in both years, newest first" {
+  set_time_limit(4m)
+  tab = open_page()
+  tab.click("Insulation")
+  wait(19s)
+  wait_for_date(tab, "Year 1 | December")
+  point_at(tab, 3.15, 0.0)
+  tab.pointer_down()
+  wait_for_date(tab, "Year 2 | January")
+  point_at(tab, 4.05, 0.0)
+  tab.pointer_up()
+  wait(100ms)
+
+  tab.press("o")
+  expect reading(tab, ".funds dd") == "$80,300"
+  expect book_rows(tab) == [
+    "Year 2 $4,000 $0 $0 $0 $1,350 $0 $80,300 0.00 m²",
+    "Year 1 Bumpy $0 $4,000 $0 $0 $1,350 $0 $77,650 3.44 m²",
+    "Total $4,000 $4,000 $0 $0 $2,700 $0 $80,300 3.44 m²",
+  ]
+
+  tab.press("escape")
+  tab.press("?")
+  expect reading(tab, ".ledger dd") == "3.44 m² | 3.44 m² | 0.00 m²"
+}
+
+test "the office fits a phone" {
+  set_time_limit(4m)
+  tab = open_page()
+  tab.resize(360, 740)
+  tab.click("Road office")
+  box = tab.bounding_box(css(".office"))
+  expect 0.0 <= box.x and box.x + box.width <= 360.0 and box.y + box.height <= 740.0
+  expect not tab.overflows_horizontally(css(".office"))
+  expect not tab.overflows_horizontally(css(".books"))
+}
