@@ -72,4 +72,6 @@ pub fn Books.enter_work(edit self, tool: Tool, cost: Int) {
   }
 }
 
+pub fn Books.enter_call_out(edit self, cost: Int) { @present.call_outs += cost }
+
 pub fn Books.enter_settling(edit self, settled_mm: Int) { @present.settled_mm += settled_mm }

@@ -37,8 +37,13 @@ pub fn lay_gravel(edit cover: Cover, edit funds: Size, sag_mm: Int, most_mm: Siz
   if funds < gravel_price { fail Refusal.no_money }
   poured = min(min(most_mm, sag_mm), funds / gravel_price)
   funds -= poured * gravel_price
-  cover.gravel_mm += poured
-  cover.pond = max(cover.pond - meters(poured), 0.0)
+  pour(edit cover, poured)
+}
+
+// Gravel pushes out as much water as it takes the place of. The caller has to pay for it.
+pub fn pour(edit cover: Cover, gravel_mm: Size) {
+  cover.gravel_mm += gravel_mm
+  cover.pond = max(cover.pond - meters(gravel_mm), 0.0)
   cover.pond_ice = min(cover.pond_ice, cover.pond)
 }
 

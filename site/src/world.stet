@@ -10,6 +10,7 @@ import ./road { Road }
 import ./spray { Spray }
 import ./tools { Tool }
 import ./tusks { Tusk }
+import ./work_orders { DepthCm, Quote, call_out_price }
 
 // Summer has more to watch, so it passes more slowly. A year takes about 40 seconds.
 const summer_ticks_per_second: F32 = 22.0
@@ -56,8 +57,8 @@ pub type World {
   claim @books.totals().settled_mm == @road.ground.drained
   claim @books.totals().grant == 4_000 * @road.date.year()
   // Apart from the passing of time, nothing adds, removes or warms any earth, or makes a hump, and
-  // the player pays for just what's built.
-  claim every method except [advance, step, tick, drive_bus] {
+  // the player pays for just what's built. An order claims as much, with its call-out.
+  claim every method except [advance, step, tick, drive_bus, fill_road] {
     tools.is_fair_work(old @road, @road)
       and old @funds - @funds == tools.worth(@road) - tools.worth(old @road)
       and @rides == old @rides
@@ -176,6 +177,28 @@ fn World.drive_bus(edit self, seconds: F32) {
     @news.push(:trip(ride, fares))
     if @rides.size == summers_to_last { @news.push(:anniversary(@crossings())) }
   }
+}
+
+// Carries out an order, and returns the quote that it went by.
+pub fn World.fill_road(edit self, chosen_cm: DepthCm) -> Quote {
+  claim result == work_orders.quote((old @road).sags_mm(), chosen_cm, old @funds)
+  claim match result.fill {
+    some(fill) => work_orders.is_filled_to(fill.depth_cm, old @road, @road)
+      and old @funds - @funds == fill.price
+      and fill.price == tools.worth(@road) - tools.worth(old @road) + 2_000
+      and @books.present.call_outs == old @books.present.call_outs + 2_000
+    none => identical(self, old self)
+  }
+
+  claim @rides == old @rides
+
+  quote = work_orders.carry_out(chosen_cm, edit @road, edit @funds)
+  if quote.fill is some(fill) {
+    @books.enter_work(:gravel, fill.price - call_out_price)
+    @books.enter_call_out(call_out_price)
+  }
+
+  quote
 }
 
 // In how many summers the bus has got through.

@@ -154,8 +154,16 @@ test "a stroke that's held over the new year is booked in each year that it spen
   expect first.ride == :bumpy and second.ride is none and world.funds == 80_300
 }
 
+test "an order is booked as gravel and a call-out, and one that lays nothing isn't booked" {
+  var world = World(1)
+  for depth_cm in [43, 0, 0] { _ = world.fill_road(depth_cm) }
+  expect world.funds == 52_192 and world.road.has_works()
+  expect world.books.present
+    == Year { opening: 75_000, gravel: 20_808, call_outs: 2_000, settled_mm: 3_468 }
+}
+
 // A place is in fifths of a meter, and may be off the road. Time is in tenths of a second.
-type Move = point(x: u8, y: i8) | leave | press(Tool) | lift | wait(tenths: u8)
+type Move = point(x: u8, y: i8) | leave | press(Tool) | lift | fill(DepthCm) | wait(tenths: u8)
 
 test "whatever the player does, the water stays sound, a press buys one pipe at most, and each summer has one ride" (
   seed: u32,
@@ -171,6 +179,7 @@ test "whatever the player does, the water stays sound, a press buys one pipe at 
       :leave => world.point(none)
       :press(tool) => world.start_work(tool)
       :lift => world.stop_work()
+      :fill(depth_cm) => _ = world.fill_road(depth_cm)
       :wait(tenths) => for _ in 0..tenths {
         world.work(0.1)
         world.advance(0.1)
