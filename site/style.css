@@ -67,7 +67,16 @@ main > footer { bottom: 12px; flex-direction: column; align-items: center; }
 
 .office { width: min(58rem, 100vw - 24px); max-width: none; padding: 24px; scroll-padding-top: 72px; user-select: text; }
 .office > header { position: sticky; top: -24px; z-index: 5; display: flex; gap: 12px; justify-content: space-between; align-items: center; margin: -24px -24px 0; padding: 12px 24px; background: inherit; }
-.office h2 { margin: 0; }
+.office :is(h2, h3, p) { margin: 0; }
+.order { display: grid; gap: 10px; max-width: 30rem; margin: 0 0 12px; }
+.order-depth, .quote .shortfall { color: #f7cd6a; }
+.order-slider { display: flex; gap: 8px; align-items: center; }
+.order-slider input { flex: 1; min-width: 0; }
+
+/* It keeps room for both of its lines, or the dialog would shift under a finger on the slider. */
+.quote { min-height: 3.2rem; }
+.quote strong { font-size: 1.1rem; font-variant-numeric: tabular-nums; }
+
 .books { font-size: 0.85rem; }
 .books tbody tr:last-child { font-weight: 700; color: #f7cd6a; }
 

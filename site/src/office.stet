@@ -1,10 +1,31 @@
-// The road office, where the books are kept.
+// The road office, where gravel is ordered and the books are kept.
+import icons { Icon }
 import widgets/dialog
 import ./books { first_funds }
 import ./books_table { BooksTable }
 import ./notices { dollars }
 import ./session
 import ./status { Status }
+import ./work_orders { DepthCm, call_out_price, deepest_order_cm }
+
+const first_depth_cm = 10
+
+var depth_cm: DepthCm = first_depth_cm
+
+// The depth of each Fill now that's waiting for the next frame.
+var fills: List<DepthCm> = []
+
+pub fn take_fills() -> List<DepthCm> { replace(edit @fills, []) }
+
+pub fn reset() { (@depth_cm, @fills) = (first_depth_cm, []) }
+
+fn nudge_depth(by_cm: Int) { @depth_cm = DepthCm.of(@depth_cm + by_cm) else return }
+
+// The button is about to be disabled. If the focus were lost with it, keys would reach the road.
+fn fill_now() {
+  @fills.push(@depth_cm)
+  Window.focus("depth")
+}
 
 pub view Office(status: Status) {
   <dialog.Dialog class="office" aria-label="Road office" on.close={session.show_office(false)}>
@@ -12,8 +33,58 @@ pub view Office(status: Status) {
       <h2>"Road office"</h2>
       <button on.click={session.show_office(false)}>"Back to the road"</button>
     </header>
+    <WorkOrder sags_mm={status.sags_mm} funds={status.funds}/>
     <h3>"The books"</h3>
     <p class="muted">"Year 1 opened with {dollars(first_funds)}. Fares include sightseers."</p>
     <BooksTable books={status.books}/>
   </dialog.Dialog>
+}
+
+view WorkOrder(sags_mm: [Int], funds: Int) {
+  live quote = work_orders.quote(sags_mm, @depth_cm, funds)
+
+  <section class="order">
+    <h3>"Fill the whole road to " <span class="order-depth">"{@depth_cm} cm"</span></h3>
+    <div class="order-slider">
+      <button class="icon" aria-label="1 cm less" on.click={nudge_depth(-1)}>
+        <Icon name={icons.minus}/>
+      </button>
+      <input
+        id="depth"
+        type="range"
+        min="0"
+        max={deepest_order_cm}
+        aria-label="Depth"
+        aria-valuetext="{@depth_cm} cm"
+        autofocus
+        value={edit @depth_cm}
+      />
+      <button class="icon" aria-label="1 cm more" on.click={nudge_depth(1)}>
+        <Icon name={icons.plus}/>
+      </button>
+    </div>
+    <div class="quote" role="status">
+      if @quote.price == 0 {
+        <p><strong>"Nothing to fill."</strong></p>
+      } else {
+        <p>
+          <strong>{dollars(@quote.price)}</strong>" with the {dollars(call_out_price)} call-out"
+        </p>
+        match @quote.fill {
+          none => <p class="shortfall">"There isn't enough money."</p>
+          some(fill) => if fill.depth_cm != @depth_cm {
+            <p class="shortfall">
+              "The money reaches {fill.depth_cm} cm, for {dollars(fill.price)}."
+            </p>
+          }
+        }
+      }
+    </div>
+    <div class="row">
+      <button class="primary" disabled={@quote.fill is none} on.click={fill_now()}>
+        "Fill now"
+      </button>
+      <span class="order-funds muted end">"You have {dollars(funds)}."</span>
+    </div>
+  </section>
 }

@@ -112,3 +112,6 @@ pub fn wait_for_date(tab: BrowserTab, date: Str) {
 
   panic("it never got to {date}")
 }
+
+// The owner's cases allow 2%, since the moment of a press and the rate of frames count a little.
+pub fn is_about(amount: Int, expected: Int) -> Bool { (amount - expected).abs() * 50 <= expected }

@@ -10,6 +10,7 @@ import ./draw/picture
 import ./input { Order }
 import ./labels { Viewport }
 import ./notices { announce }
+import ./office
 import ./presses
 import ./status { Status }
 import ./world { World }
@@ -49,6 +50,7 @@ pub fn show_office(is_shown: Bool) { @shows_office = is_shown }
 pub fn start_over() {
   @pace = :normal
   @seed +%= 1
+  office.reset()
 }
 
 fn obey(order: Order, edit world: World, edit camera: Camera) {
@@ -102,6 +104,12 @@ task play {
     real_seconds = F32((now - last_frame) / 1000.0)
     seconds = min(real_seconds, longest_frame_seconds)
     last_frame = now
+
+    // These come first, so the road and the funds are still those that the office priced.
+    for depth_cm in office.take_fills() {
+      _ = world.fill_road(depth_cm)
+      @status = Status.of(world)
+    }
 
     // While there's no picture, there's nothing to point at.
     orders = input.take_orders()

@@ -1,0 +1,120 @@
+import test_tabs { BrowserTab, becomes_true, css, wait }
+import ./page_helpers { book_rows, drag, first_dollars, is_about, open_page, open_phone, reading }
+
+with test_tabs
+
+// The price, and then whatever the office adds to it.
+fn quote(tab: BrowserTab) -> Text { reading(tab, ".quote strong, .shortfall") }
+
+fn quote_at(tab: BrowserTab, depth_cm: Int) -> Text {
+  tab.type("Depth", "{depth_cm}")
+  quote(tab)
+}
+
+test "the office prices each depth of the first hollow, down to nothing" {
+  set_time_limit(4m)
+  tab = open_page()
+  tab.press("p")
+  tab.click("Road office")
+  expect reading(tab, ".order-depth") == "10 cm"
+  expect quote_at(tab, 0) == "$22,808"
+  expect quote_at(tab, 42) == "$2,072" and tab.is_enabled("Fill now")
+  expect quote_at(tab, 43) == "Nothing to fill." and tab.is_disabled("Fill now")
+}
+
+test "the depth goes by single centimeters, from 0 to 60" {
+  set_time_limit(4m)
+  tab = open_page()
+  tab.press("o")
+  for (from, button, to) in [(1, "1 cm less", "0 cm"), (59, "1 cm more", "60 cm")] {
+    tab.type("Depth", "{from}")
+    for _ in 0..2 {
+      tab.click(button)
+      expect reading(tab, ".order-depth") == to
+    }
+  }
+}
+
+test "by keys alone, Fill now levels the first hollow for a smooth ride" {
+  set_time_limit(4m)
+  tab = open_page()
+  for key in ["o", "home", "tab", "tab", "enter"] { tab.press(key) }
+  wait(100ms)
+  expect reading(tab, ".funds dd") == "$52,192" and quote(tab) == "Nothing to fill."
+  expect reading(tab, ".order-funds") == "You have $52,192."
+  expect book_rows(tab)[0] == "Year 1 $0 $0 $20,808 $2,000 $0 $0 $52,192 1.04 m²"
+
+  // The keys are still the office's.
+  for key in ["p", "n", "right"] { tab.press(key) }
+  expect tab.count(css("dialog")) == 1 and reading(tab, ".order-depth") == "1 cm"
+
+  tab.press("escape")
+  expect tab.count(css(".depth")) == 0
+  expect becomes_true(10s, () => tab.is_visible("A smooth ride. Fares bring in $8,000."))
+  expect reading(tab, ".funds dd") == "$60,192"
+}
+
+fn build_and_reopen(tab: BrowserTab, tool: Str, places: [F64]) {
+  tab.press("escape")
+  tab.click(tool)
+  for x in places { drag(tab, (x, 3.0), (x, 3.0)) }
+  tab.press("o")
+}
+
+test "as the funds shrink, the office says how far they reach, and then that they don't" {
+  set_time_limit(4m)
+  tab = open_page()
+  tab.press("p")
+  build_and_reopen(tab, "Cooling pipe", [2.0, 4.0, 6.0, 8.0, 10.0, 12.0])
+  expect reading(tab, ".funds dd") == "$21,000"
+  expect quote_at(tab, 0) == "$22,808 | The money reaches 3 cm, for $20,558."
+
+  build_and_reopen(tab, "Cooling pipe", [14.0, 16.0])
+  expect quote(tab) == "$22,808 | The money reaches 38 cm, for $2,828."
+    and tab.is_enabled("Fill now")
+
+  build_and_reopen(tab, "Insulation", [10.0])
+  expect quote(tab) == "$22,808 | There isn't enough money." and tab.is_disabled("Fill now")
+  expect book_rows(tab)[0] == "Year 1 $0 $0 $0 $0 $1,350 $72,000 $1,650 1.04 m²"
+}
+
+test "in a pause, a double click of Fill now pays once for the depth that the money reaches" {
+  set_time_limit(4m)
+  tab = open_page()
+  tab.press("p")
+  build_and_reopen(tab, "Cooling pipe", [2.0, 4.0, 6.0, 8.0, 10.0, 12.0, 14.0, 16.0])
+  tab.double_click("Fill now")
+  wait(100ms)
+  expect reading(tab, ".depth, .funds dd") == "38 cm | $172"
+}
+
+test "on a phone, the bus waits behind the office, and goes on after Fill now" {
+  set_time_limit(4m)
+  tab = open_phone()
+  wait(45s)
+  tab.tap("Road office")
+  wait(10s)
+  expect reading(tab, ".impassable, .date dt, .date dd") == "70 cm | Year 2 | August"
+  expect is_about(first_dollars(quote_at(tab, 40)), 11_100)
+
+  tab.tap("Fill now")
+  wait(100ms)
+  expect reading(tab, ".depth") == "40 cm"
+
+  tab.tap("Back to the road")
+  wait(100ms)
+  expect tab.count(css(".depth")) == 1 and tab.count(css(".impassable")) == 0
+  expect becomes_true(8s, () => tab.is_visible("A bumpy ride. Fares bring in only $4,500."))
+}
+
+test "a Fill now isn't lost with the GPU" {
+  set_time_limit(4m)
+  tab = open_page()
+  tab.press("o")
+  tab.type("Depth", "0")
+  tab.lose_gpu()
+  wait(200ms)
+  tab.click("Fill now")
+  wait(100ms)
+  expect reading(tab, ".funds dd") == "$52,192" and quote(tab) == "Nothing to fill."
+}
