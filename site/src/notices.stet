@@ -14,6 +14,9 @@ pub fn announce(news: News) {
       "The road has seen {summers_to_last} summers, and the bus got through in {crossings} of them.",
       duration: 0s,
     )
+    :june_filled(fill) =>
+      toasts.show("The crew filled the road to {fill.depth_cm} cm for {dollars(fill.price)}.")
+    :june_unpaid => toasts.show("There wasn't enough money for June's gravel.", kind: :warning)
     :tusk_found => toasts.show(
       "The thaw has brought up a mammoth tusk. Sightseers will pay {dollars(tusk_fares)} more a summer."
     )

@@ -11,13 +11,17 @@ import ./work_orders { DepthCm, call_out_price, deepest_order_cm }
 const first_depth_cm = 10
 
 var depth_cm: DepthCm = first_depth_cm
+var is_every_june = false
+pub live june_order: DepthCm? = if @is_every_june { @depth_cm } else { none }
 
 // The depth of each Fill now that's waiting for the next frame.
 var fills: List<DepthCm> = []
 
 pub fn take_fills() -> List<DepthCm> { replace(edit @fills, []) }
 
-pub fn reset() { (@depth_cm, @fills) = (first_depth_cm, []) }
+pub fn reset() {
+  (@depth_cm, @is_every_june, @fills) = (first_depth_cm, false, [])
+}
 
 fn nudge_depth(by_cm: Int) { @depth_cm = DepthCm.of(@depth_cm + by_cm) else return }
 
@@ -63,6 +67,7 @@ view WorkOrder(sags_mm: [Int], funds: Int) {
         <Icon name={icons.plus}/>
       </button>
     </div>
+    <p class="order-funds muted">"You have {dollars(funds)}."</p>
     <div class="quote" role="status">
       if @quote.price == 0 {
         <p><strong>"Nothing to fill."</strong></p>
@@ -84,7 +89,9 @@ view WorkOrder(sags_mm: [Int], funds: Int) {
       <button class="primary" disabled={@quote.fill is none} on.click={fill_now()}>
         "Fill now"
       </button>
-      <span class="order-funds muted end">"You have {dollars(funds)}."</span>
+      <label>
+        <input type="checkbox" role="switch" checked={edit @is_every_june}/>"Every June"
+      </label>
     </div>
   </section>
 }

@@ -1,5 +1,8 @@
 import test_tabs { BrowserTab, becomes_true, css, wait }
-import ./page_helpers { book_rows, drag, first_dollars, is_about, open_page, open_phone, reading }
+import ./page_helpers {
+  book_rows, dollars_in, drag, first_dollars, is_about, open_page, open_phone, reading,
+  wait_for_date,
+}
 
 with test_tabs
 
@@ -16,7 +19,7 @@ test "the office prices each depth of the first hollow, down to nothing" {
   tab = open_page()
   tab.press("p")
   tab.click("Road office")
-  expect reading(tab, ".order-depth") == "10 cm"
+  expect reading(tab, ".order-depth") == "10 cm" and not tab.is_checked("Every June")
   expect quote_at(tab, 0) == "$22,808"
   expect quote_at(tab, 42) == "$2,072" and tab.is_enabled("Fill now")
   expect quote_at(tab, 43) == "Nothing to fill." and tab.is_disabled("Fill now")
@@ -117,4 +120,81 @@ test "a Fill now isn't lost with the GPU" {
   tab.click("Fill now")
   wait(100ms)
   expect reading(tab, ".funds dd") == "$52,192" and quote(tab) == "Nothing to fill."
+}
+
+fn switch_on_every_june(tab: BrowserTab) {
+  for key in ["o", "tab", "tab", "tab", "space"] { tab.press(key) }
+  expect tab.is_checked("Every June")
+  tab.press("escape")
+}
+
+test "at either pace, Every June spends nothing until it fills the road for the second summer" {
+  set_time_limit(8m)
+  for speed in [1, 4] {
+    tab = open_page()
+    switch_on_every_june(tab)
+    if speed == 4 { tab.press("f") }
+    wait(35s / speed)
+    expect reading(tab, ".date dt, .date dd, .funds dd") == "Year 2 | June | $83,000"
+
+    wait(2s / speed)
+    price = 83_000 - dollars_in(tab, ".funds dd")
+    expect is_about(price, 40_200)
+    expect tab.is_visible("The crew filled the road to 10 cm for ${price.with_commas()}.")
+    expect becomes_true(15s, () => tab.is_visible("A smooth ride. Fares bring in $8,500."))
+
+    wait_for_date(tab, "Year 2 | December")
+    tab.press("o")
+    (gravel, closing) = ((price - 2_000).with_commas(), (91_500 - price).with_commas())
+    expect book_rows(tab)[..2] == [
+      "Year 2 Smooth $4,000 $8,500 ${gravel} $2,000 $0 $0 ${closing} 0.55 m²",
+      "Year 1 Bumpy $0 $4,000 $0 $0 $0 $0 $79,000 3.44 m²",
+    ]
+    tab.close()
+  }
+}
+
+test "a road that's left for six years is beyond June's money, and a new one has a fresh office" {
+  set_time_limit(8m)
+  tab = open_page()
+  tab.press("f")
+  wait(53s)
+  wait_for_date(tab, "Year 7 | February")
+  tab.press("o")
+  expect book_rows(tab).size == 7 + 1 and reading(tab, ".funds dd") == "$103,000"
+  expect is_about(first_dollars(quote_at(tab, 60)), 128_000)
+  expect reading(tab, ".shortfall") == "There isn't enough money."
+
+  tab.click("Every June")
+  tab.press("escape")
+  expect becomes_true(10s, () => tab.is_visible("There wasn't enough money for June's gravel."))
+  expect reading(tab, ".date dd, .funds dd") == "June | $103,000"
+
+  tab.click("New road")
+  tab.click("Start over")
+  tab.click("Road office")
+  expect book_rows(tab).size == 1 + 1
+  expect book_rows(tab)[0].starts_with("Year 1 $0 $0 $0 $0 $0 $0 $75,000")
+  expect reading(tab, ".order-depth") == "10 cm" and not tab.is_checked("Every June")
+}
+
+test "after thirty summers of pipes and June's gravel, the books go on, and their totals balance" {
+  set_time_limit(16m)
+  tab = open_page()
+  tab.press("p")
+  tab.click("Cooling pipe")
+  for x in [5.5, 10.7, 17.0, 24.2, 30.7] { drag(tab, (x, 7.0), (x, 7.0)) }
+  switch_on_every_june(tab)
+  tab.press("f")
+  wait(280s)
+  wait_for_date(tab, "Year 31 | January")
+  expect reading(tab, ".record") == "The bus got through in 30 of 30 summers."
+
+  tab.press("o")
+  rows = book_rows(tab)
+  expect rows.size == 32 and rows[0].starts_with("Year 31 ") and rows[30].starts_with("Year 1 ")
+  totals = rows[31].words().list()[1..8].map(word => first_dollars(word))
+  funds = dollars_in(tab, ".funds dd")
+  expect 75_000 + totals[..2].sum() - totals[2..6].sum() == totals[6] == funds
+  expect funds - 4_000 > 190_000
 }

@@ -103,9 +103,9 @@ pub fn dollars_in(tab: BrowserTab, selector: Str) -> Int { first_dollars(reading
 // The rows of the books, which must be open.
 pub fn book_rows(tab: BrowserTab) -> List<Text> { tab.texts(css(".books tbody tr")) }
 
-// Waits until the dashboard has that date, which is written as "Year 2 | June".
+// Waits up to 30 seconds for the dashboard to have that date, which is written as "Year 2 | June".
 pub fn wait_for_date(tab: BrowserTab, date: Str) {
-  for _ in 0..3_000 {
+  for _ in 0..150 {
     if reading(tab, ".date dt, .date dd") == date { return }
     wait(200ms)
   }

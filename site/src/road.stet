@@ -130,6 +130,16 @@ pub spec fn Road.has_only_aged(self, earlier: Road) -> Bool {
     and every place in 0..column_count { @covers[place].has_works_of(earlier.covers[place]) }
 }
 
+// The same, except that gravel may have been added.
+pub spec fn Road.has_only_aged_or_got_gravel(self, earlier: Road) -> Bool {
+  @ground.follows(earlier.ground)
+    and @pipes == earlier.pipes
+    and every place in 0..column_count {
+      @covers[place].boards == earlier.covers[place].boards
+        and @covers[place].gravel_mm >= earlier.covers[place].gravel_mm
+    }
+}
+
 // However long it ages, the road drops by just the ice that drains. A column drops by the ice that
 // it has lost, and by the soil that has slumped off it.
 pub proof fn drops_by_what_drains(earlier: Road, later: Road) {

@@ -120,6 +120,7 @@ task play {
 
     for order in orders { obey(order, edit world, edit camera) }
     if not @is_behind_dialog {
+      world.set_june_order(office.june_order)
       world.work(seconds)
       world.advance(seconds * @pace.speed)
     }

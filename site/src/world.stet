@@ -10,7 +10,7 @@ import ./road { Road }
 import ./spray { Spray }
 import ./tools { Tool }
 import ./tusks { Tusk }
-import ./work_orders { DepthCm, Quote, call_out_price }
+import ./work_orders { DepthCm, Fill, Quote, call_out_price }
 
 // Summer has more to watch, so it passes more slowly. A year takes about 40 seconds.
 const summer_ticks_per_second: F32 = 22.0
@@ -27,15 +27,21 @@ const yearly_grant = 4_000
 // Sightseers pay this much more for each tusk that has been found.
 pub const tusk_fares = 500
 
-pub type News = trip(ride: Ride, fares: Int) | tusk_found | anniversary(crossings: Int)
+pub type News =
+  | trip(ride: Ride, fares: Int)
+  | tusk_found
+  | anniversary(crossings: Int)
+  | june_filled(Fill)
+  | june_unpaid
 
 // `rides` has one for each summer so far. `tundra` is the open country beside the road, where
-// nobody plows. `time` is in seconds.
+// nobody plows. `time` is in seconds. `june_order` is the depth to fill to, while Every June is on.
 pub type World {
   pub readonly seed: u32,
   pub readonly road: Road,
   pub readonly funds: Size = first_funds,
   pub readonly books: Books,
+  pub readonly june_order: DepthCm? = none,
   pub readonly crew: Crew = Crew(),
   pub readonly bus: Bus? = none,
   pub readonly rides: List<Ride> = [],
@@ -90,12 +96,14 @@ spec fn listed_fares(ride: Ride) -> Int {
 spec fn World.tusks_found(self) -> Int { @tusks.count(tusk => tusk.is_found) }
 
 // The money that has come in since `earlier` is $4,000 for each new year, the fares of each ride,
-// and $500 for each tusk that had been found when a bus got through.
+// and $500 for each tusk that had been found when a bus got through. What has gone out is the price
+// of what's been built, and the call-outs.
 spec fn World.has_earned_since(self, earlier: World) -> Bool {
   grants = 4_000 * (@road.date.year() - earlier.road.date.year())
   fares = @rides.sum(listed_fares) - earlier.rides.sum(listed_fares)
   crossings = @crossings() - earlier.crossings()
-  from_tusks = @funds - earlier.funds - grants - fares
+  spent = tools.worth(@road) - tools.worth(earlier.road) + @call_outs_since(earlier)
+  from_tusks = @funds - earlier.funds + spent - grants - fares
 
   @rides.starts_with(earlier.rides)
     and @road.date.ticks >= earlier.road.date.ticks
@@ -104,19 +112,40 @@ spec fn World.has_earned_since(self, earlier: World) -> Bool {
     and 500 * earlier.tusks_found() * crossings <= from_tusks <= 500 * @tusks_found() * crossings
 }
 
+spec fn World.call_outs_since(self, earlier: World) -> Int {
+  @books.totals().call_outs - earlier.books.totals().call_outs
+}
+
+// How many times June 20 has come. It's 191 days before the year ends.
+spec fn junes(date: Date) -> Int { (date.ticks + 191 * 4) / 1_440 }
+
+spec fn World.orders_due_since(self, earlier: World) -> Int {
+  if earlier.june_order is none { 0 } else { junes(@road.date) - junes(earlier.road.date) }
+}
+
+// There has been at most one call-out for each order that fell due, and the road has only aged,
+// apart from the gravel that those laid.
+spec fn World.has_kept_to_orders_since(self, earlier: World) -> Bool {
+  @june_order == earlier.june_order
+    and 0 <= @call_outs_since(earlier) <= 2_000 * @orders_due_since(earlier)
+    and @road.has_only_aged_or_got_gravel(earlier.road)
+    and if @call_outs_since(earlier) == 0 { @road.has_only_aged(earlier.road) }
+}
+
 pub fn World.advance(edit self, seconds: F32) {
-  // Time brings no ice back, leaves the player's gravel, boards and pipes alone, and takes no
-  // money.
-  claim @road.has_only_aged(old @road)
+  // Apart from Every June's order, time leaves the player's gravel, boards and pipes alone, and
+  // takes no money. It never brings ice back.
+  claim if @orders_due_since(old self) == 0 { @road.has_only_aged(old @road) }
+  claim if @orders_due_since(old self) == 0 { @funds >= old @funds }
+  claim @has_kept_to_orders_since(old self)
   claim @has_earned_since(old self)
-  claim @funds >= old @funds
 
   steps = (seconds / longest_step).ceil().to_int_clamped()
   for _ in 0..steps { @step(seconds / F32(steps)) }
 }
 
 fn World.step(edit self, seconds: F32) {
-  claim @road.has_only_aged(old @road) and @has_earned_since(old self)
+  claim @has_kept_to_orders_since(old self) and @has_earned_since(old self)
 
   @time += F64(seconds)
   @drive_bus(seconds)
@@ -131,8 +160,12 @@ fn World.step(edit self, seconds: F32) {
 }
 
 fn World.tick(edit self) {
-  claim @road.has_only_aged(old @road) and @has_earned_since(old self)
+  claim @has_kept_to_orders_since(old self) and @has_earned_since(old self)
   claim @rides == old @rides
+
+  // While Every June is on, its order is carried out once each June 20, and on no other day.
+  claim World.fill_road.calls.size == @orders_due_since(old self)
+  claim before World.fill_road(_, depth_cm) { old @june_order == depth_cm }
 
   drained = @road.ground.drained
   @road.tick()
@@ -148,7 +181,17 @@ fn World.tick(edit self) {
   }
 
   if @bus is some(bus) { bus.kick_up(edit @spray, @road) }
-  if @road.date.is_day(:june, 20) { @bus = Bus() }
+  if @road.date.is_day(:june, 20) {
+    if @june_order is some(depth_cm) {
+      quote = @fill_road(depth_cm)
+      match quote.fill {
+        some(fill) => @news.push(:june_filled(fill))
+        none => if quote.price > 0 { @news.push(:june_unpaid) }
+      }
+    }
+
+    @bus = Bus()
+  }
 }
 
 fn World.drive_bus(edit self, seconds: F32) {
@@ -200,6 +243,8 @@ pub fn World.fill_road(edit self, chosen_cm: DepthCm) -> Quote {
 
   quote
 }
+
+pub fn World.set_june_order(edit self, depth_cm: DepthCm?) { @june_order = depth_cm }
 
 // In how many summers the bus has got through.
 pub fn World.crossings(self) -> Int { @rides.count(ride => ride != :turned_back) }

@@ -162,8 +162,76 @@ test "an order is booked as gravel and a call-out, and one that lays nothing isn
     == Year { opening: 75_000, gravel: 20_808, call_outs: 2_000, settled_mm: 3_468 }
 }
 
+// The notices of June's orders since the last call.
+fn june_news(edit world: World) -> List<News> {
+  world.take_news().filter(news => news is :june_filled(_) | :june_unpaid)
+}
+
+test "June's order is carried out once, on the 20th, before the bus sets out" {
+  var world = World(1)
+  world.set_june_order(10)
+  run_until(edit world, 1, :june)
+  while world.bus is none {
+    expect world.funds == 83_000 and not world.road.has_works()
+    world.tick()
+  }
+
+  expect world.road.date.ticks == 1_440 + 5 * 120 + 19 * 4 and world.road.sags_mm().max() == 100
+  expect june_news(edit world) == [:june_filled(Fill { depth_cm: 10, price: 83_000 - world.funds })]
+
+  run_until(edit world, 2, :june)
+  expect june_news(edit world).is_empty() and world.books.totals().call_outs == 2_000
+}
+
+test "a June that was missed isn't made up, and one with nothing to fill has no notice" {
+  var world = World(1)
+  run_until(edit world, 1, :july)
+  world.set_june_order(10)
+  run_until(edit world, 2, :june)
+  expect not world.road.has_works()
+
+  _ = world.fill_road(50)
+  world.set_june_order(60)
+  run_until(edit world, 2, :july)
+  expect june_news(edit world).is_empty() and world.books.totals().call_outs == 2_000
+}
+
+test "June's notice gives the depth that the money reached" {
+  var world = World(1)
+  for k in 1..=6 { click(edit world, :pipe, F32(k) * 2) }
+  world.set_june_order(0)
+  run_until(edit world, 1, :july)
+  [:june_filled(fill)] = june_news(edit world) else panic("there was no fill")
+  expect fill.depth_cm > 10 and world.funds == 29_000 - fill.price and world.funds < 1_000
+}
+
+fn is_balanced(world: World) -> Bool {
+  total = world.books.totals()
+  spent = total.gravel + total.call_outs + total.insulation + total.pipes
+  75_000 + total.grant + total.fares - spent == world.funds
+}
+
+test "Every June alone doesn't last thirty summers, but does with a deep pipe in each wedge" {
+  set_time_limit(8m)
+  var unpiped = World(1), piped = World(1)
+  for x in [F32(5.5), 10.7, 17, 24.2, 30.7] { click(edit piped, :pipe, x) }
+  unpiped.set_june_order(10)
+  piped.set_june_order(10)
+  run_until(edit unpiped, 29, :december)
+  run_until(edit piped, 29, :december)
+  expect unpiped.rides[..29].has(:turned_back) and is_balanced(unpiped)
+  expect piped.crossings() == 30 and piped.funds > 190_000 and is_balanced(piped)
+}
+
 // A place is in fifths of a meter, and may be off the road. Time is in tenths of a second.
-type Move = point(x: u8, y: i8) | leave | press(Tool) | lift | fill(DepthCm) | wait(tenths: u8)
+type Move =
+  | point(x: u8, y: i8)
+  | leave
+  | press(Tool)
+  | lift
+  | fill(DepthCm)
+  | every_june(DepthCm?)
+  | wait(tenths: u8)
 
 test "whatever the player does, the water stays sound, a press buys one pipe at most, and each summer has one ride" (
   seed: u32,
@@ -180,6 +248,7 @@ test "whatever the player does, the water stays sound, a press buys one pipe at 
       :press(tool) => world.start_work(tool)
       :lift => world.stop_work()
       :fill(depth_cm) => _ = world.fill_road(depth_cm)
+      :every_june(depth_cm) => world.set_june_order(depth_cm)
       :wait(tenths) => for _ in 0..tenths {
         world.work(0.1)
         world.advance(0.1)
