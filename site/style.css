@@ -65,23 +65,25 @@ main > footer { bottom: 12px; flex-direction: column; align-items: center; }
 .swatch-meltwater { --swatch: #14708c; }
 .swatch-foam { --swatch: #ff7fae; }
 
-.office { width: min(58rem, 100vw - 24px); max-width: none; padding: 24px; scroll-padding-top: 72px; user-select: text; }
+.office { width: min(58rem, 100vw - 24px); max-width: none; margin-top: 16px; padding: 24px; scroll-padding-top: 72px; user-select: text; }
 .office > header { position: sticky; top: -24px; z-index: 5; display: flex; gap: 12px; justify-content: space-between; align-items: center; margin: -24px -24px 0; padding: 12px 24px; background: inherit; }
 .office :is(h2, h3, p) { margin: 0; }
-.order { display: grid; gap: 10px; max-width: 30rem; margin: 0 0 12px; }
+.order { display: grid; gap: 10px; max-width: 30rem; margin: 0 0 24px; }
+.order .row { --gap: 20px; }
 .order-depth, .quote .shortfall { color: #f7cd6a; }
 .order-slider { display: flex; gap: 8px; align-items: center; }
 .order-slider input { flex: 1; min-width: 0; }
 
-/* It keeps room for both of its lines, or the dialog would shift under a finger on the slider. */
+/* It keeps room for both of its lines, so that Fill now stays put as the depth changes. */
 .quote { min-height: 3.2rem; }
 .quote strong { font-size: 1.1rem; font-variant-numeric: tabular-nums; }
 
-.books { font-size: 0.85rem; }
+.books { margin-top: 8px; font-size: 0.85rem; }
 .books tbody tr:last-child { font-weight: 700; color: #f7cd6a; }
 
-/* Notices would cover the top of the office. */
+/* Notices would cover the order, so they go to the bottom, where the totals can scroll clear of them. */
 main:has(.office) .toasts { --toasts-inset: auto 12px 12px auto; }
+main:has(.toast) .office { padding-bottom: 88px; scroll-padding-bottom: 88px; }
 
 .heat-scale { display: flex; gap: 8px; align-items: center; padding: 3px 12px; font-size: 0.8rem; white-space: nowrap; pointer-events: none; }
 .heat-scale strong { min-width: 8rem; text-align: end; font-variant-numeric: tabular-nums; }
@@ -105,6 +107,11 @@ canvas:focus-visible { outline: 2px solid rgb(247 205 106 / 0.6); outline-offset
 @media (max-height: 480px) {
   .dashboard { padding: 4px 12px 6px; }
   .dashboard h1 { display: none; }
+}
+
+/* A box of their own keeps the books' headings in view. */
+@media (min-width: 48rem) {
+  .books { max-height: max(100dvh - 200px, 12rem); }
 }
 
 /* A year is a card here, with its nine figures in three rows. */

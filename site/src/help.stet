@@ -3,8 +3,10 @@ import widgets/dialog
 import widgets/shortcuts
 import ./commands
 import ./layer { layer_mm }
+import ./notices { dollars }
 import ./session
 import ./status { Ledger }
+import ./work_orders { call_out_price }
 
 table Swatch | label: Str {
   thawed     | "Thawed soil"
@@ -28,6 +30,10 @@ pub view Help(ledger: Ledger) {
     <p>
       "The bus pays best if no hollow is deeper than 20 cm, and turns back at one over 60 cm. "
       "The climate warms for thirty years. Can you keep the road open that long?"
+    </p>
+    <p>
+      "The road office prices an order to fill the whole road to a depth that you choose, with a call-out of {dollars(call_out_price)}. "
+      "It can do that now, or every June before the bus sets out. Its books show where each year's money went."
     </p>
     <ul class="legend">
       for swatch in Swatch.all { <li class="swatch-{swatch.name}">{swatch.label}</li> }

@@ -197,4 +197,20 @@ test "after thirty summers of pipes and June's gravel, the books go on, and thei
   funds = dollars_in(tab, ".funds dd")
   expect 75_000 + totals[..2].sum() - totals[2..6].sum() == totals[6] == funds
   expect funds - 4_000 > 190_000
+
+  // The keys bring the totals into view, clear of the notice of thirty summers.
+  for key in ["tab", "tab", "tab", "tab", "end"] { tab.press(key) }
+  expect becomes_true(5s, () => {
+    last = tab.bounding_box(css(".books tbody tr:last-child"))
+    last.y + last.height < 600.0 and not last.overlaps(tab.bounding_box(css(".toast")))
+  })
+
+}
+
+test "the help explains the office, and lists its key" {
+  set_time_limit(4m)
+  tab = open_page()
+  tab.press("?")
+  expect tab.has_text(css(".help"), "fill the whole road to a depth that you choose")
+  expect tab.has_text(css(".help .shortcuts"), "Road office")
 }
