@@ -33,14 +33,28 @@ pub type Books {
     (@finished.get(k + 1) else @present).opening == year.closing()
   }
   // So the totals balance too.
-  claim @totals().closing() == @present.closing()
+  claim @present.closing()
+    == 75_000
+      + @total(year => year.grant)
+      + @total(year => year.fares)
+      - @total(year => year.gravel)
+      - @total(year => year.call_outs)
+      - @total(year => year.insulation)
+      - @total(year => year.pipes)
   // A finished year never changes.
   claim every method { @finished.starts_with(old @finished) }
 
 pub fn Books.new() -> Books { Books {} }
 
+pub spec fn Books.total(self, figure: fn(Year) -> Int) -> Int {
+  @finished.sum(figure) + figure(@present)
+}
+
 // All of the years, as if they were one.
 pub fn Books.totals(self) -> Year {
+  claim result.opening == 75_000 and result.closing() == @present.closing()
+  claim result.settled_mm == @total(year => year.settled_mm)
+
   Year {
     opening: first_funds,
     grant: @finished.sum(year => year.grant) + @present.grant,

@@ -204,7 +204,6 @@ test "after thirty summers of pipes and June's gravel, the books go on, and thei
     last = tab.bounding_box(css(".books tbody tr:last-child"))
     last.y + last.height < 600.0 and not last.overlaps(tab.bounding_box(css(".toast")))
   })
-
 }
 
 test "the help explains the office, and lists its key" {

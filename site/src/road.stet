@@ -78,6 +78,10 @@ pub spec fn Road.total_sag_mm(self) -> Int {
   range_list(0, column_count).sum(place => @sag_mm(place))
 }
 
+pub spec fn Road.total_built_mm(self) -> Int { @covers.sum(cover => cover.built_mm()) }
+
+pub spec fn Road.total_boards(self) -> Int { @covers.sum(cover => cover.boards) }
+
 // The road is below level by just the ice that has drained, less what the player has laid on it.
 pub spec fn Road.is_down_by_what_drained(self) -> Bool {
   laid_mm = @covers.sum(cover => cover.gravel_mm + cover.boards * 100) - column_count * 500
@@ -125,6 +129,10 @@ pub fn Road.middle_of_layer(self, place: Place, depth: Depth) -> F32 {
 // All that time and traffic have to leave alone: the ground follows on from what it was, and the
 // player's gravel, boards and pipes are just as they were.
 pub spec fn Road.has_only_aged(self, earlier: Road) -> Bool {
+  claim if result {
+    @total_built_mm() == earlier.total_built_mm() and @total_boards() == earlier.total_boards()
+  }
+
   @ground.follows(earlier.ground)
     and @pipes == earlier.pipes
     and every place in 0..column_count { @covers[place].has_works_of(earlier.covers[place]) }
@@ -132,12 +140,10 @@ pub spec fn Road.has_only_aged(self, earlier: Road) -> Bool {
 
 // The same, except that gravel may have been added.
 pub spec fn Road.has_only_aged_or_got_gravel(self, earlier: Road) -> Bool {
-  @ground.follows(earlier.ground)
-    and @pipes == earlier.pipes
-    and every place in 0..column_count {
-      @covers[place].boards == earlier.covers[place].boards
-        and @covers[place].gravel_mm >= earlier.covers[place].gravel_mm
-    }
+  @ground.follows(earlier.ground) and @pipes == earlier.pipes and every place in 0..column_count {
+    @covers[place].boards == earlier.covers[place].boards
+      and @covers[place].gravel_mm >= earlier.covers[place].gravel_mm
+  }
 }
 
 // However long it ages, the road drops by just the ice that drains. A column drops by the ice that

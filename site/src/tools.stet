@@ -54,6 +54,8 @@ pub data Progress { changed: List<Place> = [], refusal: Refusal? = none }
 // What the gravel, boards and pipes in a road would cost. A board takes the place of some gravel,
 // which isn't refunded.
 pub spec fn worth(road: Road) -> Int {
+  claim result == road.total_built_mm() * 6 + road.total_boards() * 450 + road.pipes.size * 9_000
+
   road.covers.sum(cover => cover.built_mm() * 6 + cover.boards * 450) + road.pipes.size * 9_000
 }
 
@@ -71,6 +73,9 @@ pub spec fn is_fair_work(before: Road, after: Road) -> Bool {
 
 // Each tool changes only what it's for. Gravel also pushes the water out of a hollow.
 pub spec fn Tool.keeps_to_its_job(self, before: Road, after: Road) -> Bool {
+  claim if result and self != :gravel { after.total_built_mm() == before.total_built_mm() }
+  claim if result and self != :insulation { after.total_boards() == before.total_boards() }
+
   (self == :pipe or after.pipes == before.pipes)
     and every place in 0..column_count { @may_change(before.covers[place], after.covers[place]) }
 }

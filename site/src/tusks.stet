@@ -49,6 +49,8 @@ pub fn Tusk.root_y(self, road: Road) -> F32 { road.top_of_layer(@place, @grip) +
 
 // Runs one tick, and returns true if the tusk has just been found.
 pub fn Tusk.heave(edit self, road: Road) -> Bool {
+  claim @is_found == (old @is_found or result)
+
   root_y = @root_y(road)
   grip = road.depth_at(@place, root_y - grip_height)
   if grip != @grip {

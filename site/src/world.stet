@@ -57,17 +57,19 @@ pub type World {
   claim @books.finished.size == @road.date.year() and @books.present.closing() == @funds
   claim every method { @books.finished.starts_with(old @books.finished) }
   // Their totals are what has really been built, and how far the ground has really settled.
-  claim @books.totals().gravel == 6 * (@road.covers.sum(cover => cover.built_mm()) - 120 * 500)
-  claim @books.totals().insulation == 450 * @road.covers.sum(cover => cover.boards)
-  claim @books.totals().pipes == 9_000 * @road.pipes.size
-  claim @books.totals().settled_mm == @road.ground.drained
-  claim @books.totals().grant == 4_000 * @road.date.year()
+  claim @books.total(year => year.gravel) == 6 * (@road.total_built_mm() - 120 * 500)
+  claim @books.total(year => year.insulation) == 450 * @road.total_boards()
+  claim @books.total(year => year.pipes) == 9_000 * @road.pipes.size
+  claim @books.total(year => year.settled_mm) == @road.ground.drained
+  claim @books.total(year => year.grant) == 4_000 * @road.date.year()
+  claim @books.present.grant == if @road.date.year() == 0 { 0 } else { 4_000 }
   // Apart from the passing of time, nothing adds, removes or warms any earth, or makes a hump, and
   // the player pays for just what's built. An order claims as much, with its call-out.
-  claim every method except [advance, step, tick, drive_bus, fill_road] {
+  claim every method except [advance, step, tick, tick_road, drive_bus, fill_road] {
     tools.is_fair_work(old @road, @road)
       and old @funds - @funds == tools.worth(@road) - tools.worth(old @road)
       and @rides == old @rides
+      and @call_outs_since(old self) == 0
   }
 
 // The world opens in July, when one wedge has already begun to give way.
@@ -99,6 +101,10 @@ spec fn World.tusks_found(self) -> Int { @tusks.count(tusk => tusk.is_found) }
 // and $500 for each tusk that had been found when a bus got through. What has gone out is the price
 // of what's been built, and the call-outs.
 spec fn World.has_earned_since(self, earlier: World) -> Bool {
+  claim if result and @road.has_only_aged(earlier.road) and @call_outs_since(earlier) == 0 {
+    @funds >= earlier.funds
+  }
+
   grants = 4_000 * (@road.date.year() - earlier.road.date.year())
   fares = @rides.sum(listed_fares) - earlier.rides.sum(listed_fares)
   crossings = @crossings() - earlier.crossings()
@@ -112,8 +118,14 @@ spec fn World.has_earned_since(self, earlier: World) -> Bool {
     and 500 * earlier.tusks_found() * crossings <= from_tusks <= 500 * @tusks_found() * crossings
 }
 
+proof fn earnings_add_up(first: World, second: World, third: World) {
+  require second.has_earned_since(first) and third.has_earned_since(second)
+
+  claim third.has_earned_since(first)
+}
+
 spec fn World.call_outs_since(self, earlier: World) -> Int {
-  @books.totals().call_outs - earlier.books.totals().call_outs
+  @books.total(year => year.call_outs) - earlier.books.total(year => year.call_outs)
 }
 
 // How many times June 20 has come. It's 191 days before the year ends.
@@ -141,7 +153,13 @@ pub fn World.advance(edit self, seconds: F32) {
   claim @has_earned_since(old self)
 
   steps = (seconds / longest_step).ceil().to_int_clamped()
-  for _ in 0..steps { @step(seconds / F32(steps)) }
+  for _ in 0..steps {
+    invariant @has_kept_to_orders_since(old self) and @has_earned_since(old self)
+
+    spec before = self
+    @step(seconds / F32(steps))
+    proof earnings_add_up(old self, before, self)
+  }
 }
 
 fn World.step(edit self, seconds: F32) {
@@ -154,8 +172,12 @@ fn World.step(edit self, seconds: F32) {
   summer = smoothstep(4.3, 5.3, months) * smoothstep(9.3, 8.3, months)
   @ticks_due += seconds * mix(winter_ticks_per_second, summer_ticks_per_second, summer)
   while @ticks_due >= 1 {
+    invariant @has_kept_to_orders_since(old self) and @has_earned_since(old self)
+
     @ticks_due -= 1
+    spec before = self
     @tick()
+    proof earnings_add_up(old self, before, self)
   }
 }
 
@@ -167,20 +189,8 @@ fn World.tick(edit self) {
   claim World.fill_road.calls.size == @orders_due_since(old self)
   claim before World.fill_road(_, depth_cm) { old @june_order == depth_cm }
 
-  drained = @road.ground.drained
-  @road.tick()
-  if @road.date.is_day(:january, 1) {
-    @funds += yearly_grant
-    @books.open_next_year(yearly_grant)
-  }
-
-  @books.enter_settling(@road.ground.drained - drained)
-  @tundra.endure(@road.date.weather(), 1.5)
-  for edit tusk in @tusks {
-    if tusk.heave(@road) { @news.push(:tusk_found) }
-  }
-
-  if @bus is some(bus) { bus.kick_up(edit @spray, @road) }
+  @tick_road()
+  @tick_scenery()
   if @road.date.is_day(:june, 20) {
     if @june_order is some(depth_cm) {
       quote = @fill_road(depth_cm)
@@ -192,6 +202,34 @@ fn World.tick(edit self) {
 
     @bus = Bus()
   }
+}
+
+fn World.tick_road(edit self) {
+  claim @road.has_only_aged(old @road) and @has_earned_since(old self)
+  claim @road.date.ticks == old @road.date.ticks + 1
+  claim @rides == old @rides and @june_order == old @june_order and @call_outs_since(old self) == 0
+
+  drained = @road.ground.drained
+  @road.tick()
+  if @road.date.is_day(:january, 1) {
+    @funds += yearly_grant
+    @books.open_next_year(yearly_grant)
+  }
+
+  @books.enter_settling(@road.ground.drained - drained)
+}
+
+// The tundra, the tusks and the bus's spray follow the road.
+fn World.tick_scenery(edit self) {
+  claim identical(@road, old @road) and identical(@books, old @books) and @funds == old @funds
+  claim @june_order == old @june_order and @tusks_found() >= (old self).tusks_found()
+
+  @tundra.endure(@road.date.weather(), 1.5)
+  for edit tusk in @tusks {
+    if tusk.heave(@road) { @news.push(:tusk_found) }
+  }
+
+  if @bus is some(bus) { bus.kick_up(edit @spray, @road) }
 }
 
 fn World.drive_bus(edit self, seconds: F32) {
