@@ -122,3 +122,8 @@ canvas:focus-visible { outline: 2px solid rgb(247 205 106 / 0.6); outline-offset
   .books tbody tr::before, .books tbody tr::after { display: none; }
   .books tbody tr > :first-child { grid-column: 1 / -1; }
 }
+
+/* A column of six controls would run into the advice here. */
+@media (max-height: 360px) and (min-width: 540px) {
+  .controls { flex-direction: row; }
+}

@@ -56,9 +56,27 @@ test "the controls fit a phone" {
   }
 }
 
+test "the controls keep clear of the advice on a small phone that's on its side" {
+  set_time_limit(4m)
+  tab = open_page()
+  tab.resize(568, 320)
+  tab.press("2")
+  wait(200ms)
+  controls = tab.bounding_box(css(".controls"))
+  expect controls.x + controls.width <= 568.0
+  expect not tab.bounding_boxes(css(".dashboard, .advice")).any(box => box.overlaps(controls))
+}
+
 test "random clicks and keys never break the page" {
   set_time_limit(4m)
   open_page().run_random_steps(40)
+}
+
+test "random clicks and keys that start in the office never break the page" {
+  set_time_limit(4m)
+  tab = open_page()
+  tab.press("o")
+  tab.run_random_steps(40)
 }
 
 test "a drag spends nothing more once Look has been chosen" {
