@@ -151,6 +151,9 @@ pub fn Bus.waits_for(self, road: Road) -> Vec2? {
   vec2(middle_of(hollow), road.y_at(middle_of(hollow)))
 }
 
+// The columns that its wheels are on.
+pub fn Bus.places(self) -> List<Place> { @wheels().filter_map(x => place_under(x)) }
+
 fn Bus.wheels(self) -> [F32; 2] { [@x - axle_offset, @x + axle_offset] }
 
 fn place_under(x: F32) -> Place? {

@@ -17,6 +17,7 @@ pub fn announce(news: News) {
     :june_filled(fill) =>
       toasts.show("The crew filled the road to {fill.depth_cm} cm for {dollars(fill.price)}.")
     :june_unpaid => toasts.show("There wasn't enough money for June's gravel.", kind: :warning)
+    :undone(refund) => toasts.show("Undone. You got back {dollars(refund)}.")
     :tusk_found => toasts.show(
       "The thaw has brought up a mammoth tusk. Sightseers will pay {dollars(tusk_fares)} more a summer."
     )

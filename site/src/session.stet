@@ -107,7 +107,7 @@ task play {
 
     // These come first, so the road and the funds are still those that the office priced.
     for depth_cm in office.take_fills() {
-      _ = world.fill_road(depth_cm)
+      world.fill_now(depth_cm)
       @status = Status.of(world)
     }
 

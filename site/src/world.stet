@@ -2,6 +2,7 @@
 import shading { Vec2, mix, smoothstep }
 import ./books { Books, first_funds }
 import ./bus { Bus, Ride }
+import ./chances { Chances }
 import ./climate { Date }
 import ./cover { Cover }
 import ./crew { Crew }
@@ -33,6 +34,7 @@ pub type News =
   | anniversary(crossings: Int)
   | june_filled(Fill)
   | june_unpaid
+  | undone(refund: Int)
 
 // `rides` has one for each summer so far. `tundra` is the open country beside the road, where
 // nobody plows. `time` is in seconds. `june_order` is the depth to fill to, while Every June is on.
@@ -49,6 +51,7 @@ pub type World {
   pub readonly spray: Spray = Spray(),
   pub readonly tundra: Cover = Cover { gravel_mm: 0 },
   pub readonly time: F64 = 0.0,
+  chances: Chances = Chances(),
   news: List<News> = [],
   ticks_due: F32 = 0.0,
 }
@@ -64,8 +67,9 @@ pub type World {
   claim @books.total(year => year.grant) == 4_000 * @road.date.year()
   claim @books.present.grant == if @road.date.year() == 0 { 0 } else { 4_000 }
   // Apart from the passing of time, nothing adds, removes or warms any earth, or makes a hump, and
-  // the player pays for just what's built. An order claims as much, with its call-out.
-  claim every method except [advance, step, tick, tick_road, drive_bus, fill_road] {
+  // the player pays for just what's built. An order claims as much, with its call-out, and Undo
+  // claims the reverse.
+  claim every method except [advance, step, tick, tick_road, drive_bus, fill_road, fill_now, undo] {
     tools.is_fair_work(old @road, @road)
       and old @funds - @funds == tools.worth(@road) - tools.worth(old @road)
       and @rides == old @rides
@@ -166,7 +170,10 @@ fn World.step(edit self, seconds: F32) {
   claim @has_kept_to_orders_since(old self) and @has_earned_since(old self)
 
   @time += F64(seconds)
+  @chances.pass_time(seconds)
+  @note_wheels()
   @drive_bus(seconds)
+  @note_wheels()
 
   months = @road.date.months()
   summer = smoothstep(4.3, 5.3, months) * smoothstep(9.3, 8.3, months)
@@ -195,7 +202,10 @@ fn World.tick(edit self) {
     if @june_order is some(depth_cm) {
       quote = @fill_road(depth_cm)
       match quote.fill {
-        some(fill) => @news.push(:june_filled(fill))
+        some(fill) => {
+          @chances.end_all()
+          @news.push(:june_filled(fill))
+        }
         none => if quote.price > 0 { @news.push(:june_unpaid) }
       }
     }
@@ -232,6 +242,13 @@ fn World.tick_scenery(edit self) {
   if @bus is some(bus) { bus.kick_up(edit @spray, @road) }
 }
 
+// Gravel that has carried the bus can't be taken back.
+fn World.note_wheels(edit self) {
+  if @bus is some(bus) {
+    for place in bus.places() { @chances.drive_on(place) }
+  }
+}
+
 fn World.drive_bus(edit self, seconds: F32) {
   claim @road.has_only_aged(old @road) and @has_earned_since(old self)
 
@@ -261,7 +278,7 @@ fn World.drive_bus(edit self, seconds: F32) {
 }
 
 // Carries out an order, and returns the quote that it went by.
-pub fn World.fill_road(edit self, chosen_cm: DepthCm) -> Quote {
+fn World.fill_road(edit self, chosen_cm: DepthCm) -> Quote {
   claim result == work_orders.quote((old @road).sags_mm(), chosen_cm, old @funds)
   claim match result.fill {
     some(fill) => work_orders.is_filled_to(fill.depth_cm, old @road, @road)
@@ -282,6 +299,31 @@ pub fn World.fill_road(edit self, chosen_cm: DepthCm) -> Quote {
   quote
 }
 
+// Unlike June's order, this one can be undone.
+pub fn World.fill_now(edit self, chosen_cm: DepthCm) {
+  covers = copy @road.covers
+  if @fill_road(chosen_cm).fill is not none {
+    @chances.add_fill(covers, @road.covers, call_out_price)
+  }
+}
+
+pub fn World.can_undo(self) -> Bool { @crew.stroke is none and @chances.is_open() }
+
+// A finished year never changes, so the refund is booked in this one, whenever the work was paid
+// for.
+pub fn World.undo(edit self) {
+  if not @can_undo() { return }
+
+  job = @chances.take_latest() else panic("an open chance has a job")
+  job.take_back(edit @road)
+  @funds += job.cost()
+  @books.enter_work(:gravel, -job.gravel_cost())
+  @books.enter_work(:insulation, -job.insulation_cost())
+  @books.enter_work(:pipe, -job.pipes_cost())
+  @books.enter_call_out(-job.call_out)
+  @news.push(:undone(job.cost()))
+}
+
 pub fn World.set_june_order(edit self, depth_cm: DepthCm?) { @june_order = depth_cm }
 
 // In how many summers the bus has got through.
@@ -297,6 +339,7 @@ pub fn World.start_work(edit self, tool: Tool) {
   claim if old @crew.pointer is not none { @crew.stroke?.tool == tool }
   claim if old @crew.pointer is not none { tool.keeps_to_its_job(old @road, @road) }
 
+  if @crew.pointer is not none { @chances.end_stroke() }
   @crew.start(tool, @road)
   @work(0)
 }
@@ -306,6 +349,7 @@ pub fn World.stop_work(edit self) {
 
   @work(0)
   @crew.stop()
+  @chances.end_stroke()
 }
 
 // The crew and the spray keep their own time, whatever the calendar does.
@@ -319,7 +363,12 @@ pub fn World.work(edit self, seconds: F32) {
   claim @crew.stroke?.tool == (old @crew.stroke)?.tool
 
   @spray.step(seconds)
-  funds_before = @funds
+  (funds_before, covers_before, pipes_before) = (@funds, copy @road.covers, @road.pipes.size)
   @crew.work(seconds, edit @road, edit @funds, edit @spray)
   if @crew.stroke is some(stroke) { @books.enter_work(stroke.tool, funds_before - @funds) }
+
+  // Only building costs money, so the plow and a refusal aren't work to undo.
+  if @funds < funds_before {
+    @chances.add_to_stroke(covers_before, @road.covers, @road.pipes[pipes_before..])
+  }
 }

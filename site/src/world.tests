@@ -230,6 +230,7 @@ type Move =
   | press(Tool)
   | lift
   | fill(DepthCm)
+  | undo
   | every_june(DepthCm?)
   | wait(tenths: u8)
 
@@ -247,7 +248,8 @@ test "whatever the player does, the water stays sound, a press buys one pipe at 
       :leave => world.point(none)
       :press(tool) => world.start_work(tool)
       :lift => world.stop_work()
-      :fill(depth_cm) => _ = world.fill_road(depth_cm)
+      :fill(depth_cm) => world.fill_now(depth_cm)
+      :undo => world.undo()
       :every_june(depth_cm) => world.set_june_order(depth_cm)
       :wait(tenths) => for _ in 0..tenths {
         world.work(0.1)
