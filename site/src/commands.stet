@@ -10,6 +10,7 @@ pub type Action =
   | choose(Tool?)
   | steer(Direction)
   | zoom(is_closer: Bool)
+  | undo
   | pause
   | hurry
   | heat
@@ -29,6 +30,7 @@ pub const commands: List<Command<Action>> = [
   Command { id: :steer(:right), label: "Aim right", keys: "right" },
   Command { id: :steer(:up), label: "Aim up", keys: "up" },
   Command { id: :steer(:down), label: "Aim down", keys: "down" },
+  Command { id: :undo, label: "Undo", keys: "z" },
   Command { id: :pause, label: "Pause", keys: "p" },
   Command { id: :hurry, label: "Fast forward", keys: "f" },
   Command { id: :heat, label: "Temperatures", keys: "t" },
@@ -48,6 +50,7 @@ pub fn run(chosen: Action) {
     :choose(tool) => input.choose(tool)
     :steer(direction) => input.steer(direction)
     :zoom(is_closer) => input.zoom(is_closer)
+    :undo => session.undo()
     :pause => session.toggle_pace(:paused)
     :hurry => session.toggle_pace(:fast)
     :heat => session.toggle_heat()
@@ -71,6 +74,7 @@ pub action ask_to_start_over() {
 
 pub view Controls() {
   <div class="controls panel" role="group" aria-label="Controls">
+    <Control does={:undo} is_disabled={not session.can_undo}><Icon name={icons.undo_2}/></Control>
     <Control does={:pause} is_on={session.pace == :paused}><Icon name={icons.pause}/></Control>
     <Control does={:hurry} is_on={session.pace == :fast}><Icon name={icons.fast_forward}/></Control>
     <Control does={:heat} is_on={session.shows_heat}><Icon name={icons.thermometer}/></Control>
@@ -80,13 +84,14 @@ pub view Controls() {
   </div>
 }
 
-view Control(does: Action, children: view(), is_on: Bool? = none) {
+view Control(does: Action, children: view(), is_on: Bool? = none, is_disabled: Bool = false) {
   command = commands.first_where(command => command.id == does) else return
 
   <button
     class="ghost icon"
     aria-label={command.label}
     aria-pressed={is_on}
+    disabled={is_disabled}
     data-tip={command.label}
     data-tip-keys={command.keys.upper_ascii()}
     on.click={run(does)}

@@ -8,6 +8,7 @@ pub type Order =
   | point(Vec2?)
   | start_work(Tool)
   | stop_work
+  | undo
   | drag_view(from: Vec2, to: Vec2, scale: F32)
 
 pub table Direction | x: F32 | y: F32 {
@@ -76,6 +77,15 @@ pub fn stop_work() {
   start_unless_pinching.stop()
   send(:stop_work)
 }
+
+// The world doesn't know yet of a finger that's waiting, though its tool is down.
+pub live is_tool_waiting = start_unless_pinching.running and @tool is not none
+
+pub fn undo() {
+  if not @is_tool_waiting { send(:undo) }
+}
+
+pub fn forget_undo() { @orders.retain(order => order != :undo) }
 
 // Two fingers move the view, whatever is in hand.
 pub fn move(event: PointerEvent) {

@@ -3,6 +3,7 @@ import icons { Icon }
 import widgets/dialog
 import ./books { first_funds }
 import ./books_table { BooksTable }
+import ./input
 import ./notices { dollars }
 import ./session
 import ./status { Status }
@@ -25,9 +26,12 @@ pub fn reset() {
 
 fn nudge_depth(by_cm: Int) { @depth_cm = DepthCm.of(@depth_cm + by_cm) else return }
 
-// The button is about to be disabled. If the focus were lost with it, keys would reach the road.
 fn fill_now() {
+  // An Undo that's still waiting for its frame was meant for earlier work, and not for this.
+  input.forget_undo()
   @fills.push(@depth_cm)
+
+  // The button is about to be disabled. If the focus were lost with it, keys would reach the road.
   Window.focus("depth")
 }
 

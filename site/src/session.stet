@@ -34,6 +34,7 @@ pub var shows_heat = false
 pub var shows_help = false
 pub var shows_office = false
 live is_behind_dialog = @shows_help or @shows_office or commands.ask_to_start_over.running
+pub live can_undo = @status?.can_undo == true and not input.is_tool_waiting and not @is_behind_dialog
 
 pub fn show_on(canvas: HTMLCanvasElement) { @screen = canvas }
 
@@ -46,6 +47,11 @@ pub fn toggle_heat() { @shows_heat = not @shows_heat }
 pub fn show_help(is_shown: Bool) { @shows_help = is_shown }
 
 pub fn show_office(is_shown: Bool) { @shows_office = is_shown }
+
+// The status may be a frame behind, so it's for the world to say whether there's work to undo.
+pub fn undo() {
+  if not @is_behind_dialog { input.undo() }
+}
 
 pub fn start_over() {
   @pace = :normal
@@ -61,6 +67,7 @@ fn obey(order: Order, edit world: World, edit camera: Camera) {
       world.start_work(tool)
     }
     :stop_work => world.stop_work()
+    :undo => world.undo()
     :drag_view(from, to, scale) => camera.drag(from, to, scale)
   }
 }
@@ -111,10 +118,13 @@ task play {
       @status = Status.of(world)
     }
 
-    // While there's no picture, there's nothing to point at.
+    // While there's no picture, there's nothing to point at, but work can still be undone.
     orders = input.take_orders()
     if @has_gpu != true {
       world.stop_work()
+      if orders.has(:undo) { world.undo() }
+      for news in world.take_news() { announce(news) }
+      if @status is not none { @status = Status.of(world) }
       continue
     }
 

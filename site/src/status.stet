@@ -30,6 +30,7 @@ pub data Status {
   rides: List<Ride>,
   crossings: Int,
   has_works: Bool,
+  can_undo: Bool,
   is_bus_waiting: Bool,
   refusal: Refusal?,
   sags_mm: List<Int>,
@@ -49,6 +50,7 @@ pub fn Status.of(world: World) -> Status {
     rides: world.rides,
     crossings: world.crossings(),
     has_works: world.road.has_works(),
+    can_undo: world.can_undo(),
     is_bus_waiting: world.bus?.gear is some(:waiting(_)),
     refusal: world.crew.refusal,
     sags_mm: world.road.sags_mm(),
