@@ -1,5 +1,5 @@
 import test_tabs { css, wait }
-import ./page_helpers { book_rows, open_page, point_at, reading, wait_for_date }
+import ./page_helpers { book_rows, drag, open_page, point_at, reading, wait_for_date }
 
 with test_tabs
 
@@ -41,6 +41,25 @@ test "insulation that's held down over the new year is booked in both years, new
   tab.press("escape")
   tab.press("?")
   expect reading(tab, ".ledger dd") == "3.44 m² | 3.44 m² | 0.00 m²"
+}
+
+test "a pipe that's undone in the new year is refunded there, and leaves the totals" {
+  set_time_limit(4m)
+  tab = open_page()
+  tab.click("Cooling pipe")
+  wait(19s)
+  wait_for_date(tab, "Year 1 | December")
+  drag(tab, (5.5, 3.0), (5.5, 3.0))
+  wait_for_date(tab, "Year 2 | January")
+  tab.click("Undo")
+  wait(100ms)
+
+  tab.press("o")
+  expect book_rows(tab) == [
+    "Year 2 $4,000 $0 $0 $0 $0 −$9,000 $83,000 0.00 m²",
+    "Year 1 Bumpy $0 $4,000 $0 $0 $0 $9,000 $70,000 3.44 m²",
+    "Total $4,000 $4,000 $0 $0 $0 $0 $83,000 3.44 m²",
+  ]
 }
 
 test "the office fits a phone" {

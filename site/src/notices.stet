@@ -2,7 +2,10 @@
 import widgets/toasts
 import ./world { News, summers_to_last, tusk_fares }
 
-pub fn dollars(amount: Int) -> Text { "${amount.with_commas()}" }
+pub fn dollars(amount: Int) -> Text {
+  sign = if amount < 0 { "−" } else { "" }
+  "{sign}${amount.abs().with_commas()}"
+}
 
 pub fn announce(news: News) {
   match news {
