@@ -20,9 +20,9 @@ main > header, main > footer { position: fixed; left: 12px; right: 12px; display
 main > header { top: 12px; justify-content: space-between; align-items: start; }
 main > footer { bottom: 12px; flex-direction: column; align-items: center; }
 
-.dashboard { padding: 10px 14px; }
+.dashboard { min-width: 0; padding: 10px 14px; }
 .dashboard h1 { margin: 0 0 4px; font-size: 0.75rem; letter-spacing: 0.12em; text-transform: uppercase; color: #f7cd6a; }
-.dashboard dl { display: flex; gap: 12px; margin: 0; }
+.dashboard dl { display: flex; flex-wrap: wrap; gap: 0 12px; margin: 0; }
 .dashboard dt { font-size: 0.72rem; color: #aebbd4; }
 .dashboard dd { margin: 0; font-size: 1.1rem; font-weight: 600; font-variant-numeric: tabular-nums; white-space: nowrap; }
 .date { min-width: 6.4rem; }
@@ -85,7 +85,7 @@ main > footer { bottom: 12px; flex-direction: column; align-items: center; }
 main:has(.office) .toasts { --toasts-inset: auto 12px 12px auto; }
 main:has(.toast) .office { padding-bottom: 88px; scroll-padding-bottom: 88px; }
 
-.heat-scale { display: flex; gap: 8px; align-items: center; padding: 3px 12px; font-size: 0.8rem; white-space: nowrap; pointer-events: none; }
+.heat-scale { display: flex; gap: 8px; align-items: center; max-width: 100%; padding: 3px 12px; font-size: 0.8rem; white-space: nowrap; pointer-events: none; }
 .heat-scale strong { min-width: 8rem; text-align: end; font-variant-numeric: tabular-nums; }
 .ramp { width: 7rem; height: 9px; border-radius: 5px; background: linear-gradient(90deg, #1b1464, #2278d4 43%, #a8e6f0 72%, #ffe9a0 73%, #e0381e); }
 
@@ -102,6 +102,7 @@ canvas:focus-visible { outline: 2px solid rgb(247 205 106 / 0.6); outline-offset
   .tools button { flex-direction: column; justify-content: start; gap: 2px; padding: 6px; font-size: 0.72rem; text-align: center; }
   .tools small { font-size: 0.62rem; }
   .toasts { --toasts-inset: 130px 60px auto 6px; }
+  main:not(:has(.office)) .toasts { max-width: calc(100vw - 70px); }
 }
 
 @media (max-height: 480px) {
@@ -123,7 +124,21 @@ canvas:focus-visible { outline: 2px solid rgb(247 205 106 / 0.6); outline-offset
   .books tbody tr > :first-child { grid-column: 1 / -1; }
 }
 
-/* A column of six controls would run into the advice here. */
-@media (max-height: 360px) and (min-width: 540px) {
+/* The dashboard has to leave room for the controls here. */
+@media (max-width: 380px), (max-height: 510px) and (min-width: 540px) and (max-width: 660px) {
+  .dashboard { padding-inline: 8px; }
+  .dashboard dl { gap: 0 8px; }
+  .dashboard dd { font-size: 1rem; }
+  .date { min-width: 5.4rem; }
+  .air { min-width: 3.3rem; }
+  .record { font-size: 0.75rem; }
+}
+
+/* A column of seven controls at a finger's size would run into the advice in these. */
+@media (max-height: 510px) and (min-width: 540px) {
   .controls { flex-direction: row; }
+}
+
+@media (max-height: 510px) and (max-width: 600px) {
+  .controls button { width: 36px; min-width: 0; height: 32px; min-height: 0; }
 }

@@ -34,7 +34,9 @@ pub var shows_heat = false
 pub var shows_help = false
 pub var shows_office = false
 live is_behind_dialog = @shows_help or @shows_office or commands.ask_to_start_over.running
-pub live can_undo = @status?.can_undo == true and not input.is_tool_waiting and not @is_behind_dialog
+
+pub live can_undo =
+  @status?.can_undo == true and not input.is_tool_waiting and not @is_behind_dialog
 
 pub fn show_on(canvas: HTMLCanvasElement) { @screen = canvas }
 

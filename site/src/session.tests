@@ -16,7 +16,7 @@ test "a view that's following the bus stops as soon as a finger is down" {
   expect wedges_on_phone(tab) == pointed_at
 }
 
-type Hold = finger | mouse | space | mouse_on_panel
+type Hold = finger | mouse | space | mouse_on_panel | finger_on_disabled_undo
 
 fn Hold.begin(self, tab: BrowserTab) {
   match self {
@@ -33,12 +33,13 @@ fn Hold.begin(self, tab: BrowserTab) {
       tab.hover(css(".dashboard"))
       tab.pointer_down()
     }
+    :finger_on_disabled_undo => tab.finger_down(css(".controls"), 26.0, 26.0)
   }
 }
 
 fn Hold.end(self, tab: BrowserTab) {
   match self {
-    :finger => tab.finger_up()
+    :finger | :finger_on_disabled_undo => tab.finger_up()
     :mouse | :mouse_on_panel => tab.pointer_up()
     :space => tab.key_up("space")
   }

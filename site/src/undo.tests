@@ -1,7 +1,7 @@
 import test_tabs { BrowserTab, becomes_true, css, wait }
 import ./page_helpers {
-  book_rows, color_at, drag, draw, is_gravel, is_water, open_page, open_phone, point_at,
-  press_times, reading, wait_for_date,
+  book_rows, color_at, drag, draw, is_gravel, is_water, open_page, open_phone, open_touch_page,
+  point_at, press_times, reading, wait_for_date,
 }
 
 with test_tabs
@@ -176,6 +176,53 @@ test "June's order ends the chance, and so does a new road" {
   press_times(tab, "z", 3)
   wait(200ms)
   expect funds(tab) == "$75,000" and tab.count(css(".toast")) == 0
+}
+
+fn expect_controls_to_fit(tab: BrowserTab, width: Int, height: Int) {
+  tab.resize(width, height)
+  wait(200ms)
+  buttons = tab.bounding_boxes(css(".controls button, .tools button"))
+  words = tab.bounding_boxes(css(".dashboard, .funds, .advice, .heat-scale, .toast"))
+  expect buttons.size == 7 + 5
+  for box in buttons + words {
+    expect 0.0 <= box.x and box.x + box.width <= F64(width)
+    expect 0.0 <= box.y and box.y + box.height <= F64(height)
+  }
+
+  expect not buttons.any(button => words.any(box => box.overlaps(button)))
+  expect tab.bounding_box(css(".funds")).y == tab.bounding_box(css(".date")).y
+}
+
+// A touch screen has larger buttons, and Insulation has the longest advice.
+test "every control fits a small window, clear of the funds and the advice, even with $103,000" {
+  set_time_limit(8m)
+  for is_touched in [false, true] {
+    tab = if is_touched { open_touch_page() } else { open_page() }
+    windows = [(320, 568), (390, 780), (844, 390), (320, 480), (568, 320), (667, 375)]
+    tab.press("p")
+    build(tab, "Insulation", 20.0)
+    for key in ["z", "t"] { press_times(tab, key, 1) }
+    expect tab.count(css(".toast")) == 1
+    for (width, height) in windows { expect_controls_to_fit(tab, width, height) }
+
+    tab.press("f")
+    wait(53s)
+    wait_for_date(tab, "Year 7 | February")
+    tab.press("p")
+    wait(6s)
+    expect funds(tab) == "$103,000"
+    for (width, height) in windows { expect_controls_to_fit(tab, width, height) }
+    tab.close()
+  }
+}
+
+test "the office's controls fit a window that's 320 pixels wide" {
+  set_time_limit(4m)
+  tab = open_touch_page()
+  tab.resize(320, 568)
+  tab.press("o")
+  boxes = tab.bounding_boxes(css(".office, .office button, .office input"))
+  expect boxes.size >= 7 and boxes.all(box => 0.0 <= box.x and box.x + box.width <= 320.0)
 }
 
 test "a finger's pipe is undone by a tap, but not while a finger is down with a tool" {
