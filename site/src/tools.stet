@@ -101,6 +101,7 @@ pub fn Stroke.extend(
   claim @tool == old @tool and @tool.keeps_to_its_job(old road, road)
   claim is_fair_work(old road, road)
   claim old funds - funds == worth(road) - worth(old road)
+  claim funds < old funds or (funds == old funds and (@tool == :plow or identical(road, old road)))
 
   // It touches no column that's out of the tool's reach.
   claim every place in 0..column_count {

@@ -2,11 +2,12 @@
 import shading { Vec2, mix, smoothstep }
 import ./books { Books, first_funds }
 import ./bus { Bus, Ride }
-import ./chances { Chances }
+import ./chances { Chance, Chances }
 import ./climate { Date }
 import ./cover { Cover }
 import ./crew { Crew }
 import ./geology
+import ./pipe { Pipe }
 import ./road { Road }
 import ./spray { Spray }
 import ./tools { Tool }
@@ -66,6 +67,10 @@ pub type World {
   claim @books.total(year => year.settled_mm) == @road.ground.drained
   claim @books.total(year => year.grant) == 4_000 * @road.date.year()
   claim @books.present.grant == if @road.date.year() == 0 { 0 } else { 4_000 }
+  // The pipes that Undo would pull out are the ones that the work sank.
+  claim if @chances.held is some(chance) { @road.pipes.ends_with(chance.job.pipes) }
+  claim if @chances.latest is some(chance) { @road.pipes.ends_with(chance.job.pipes) }
+  claim if @crew.stroke is none { @chances.held is none }
   // Apart from the passing of time, nothing adds, removes or warms any earth, or makes a hump, and
   // the player pays for just what's built. An order claims as much, with its call-out, and Undo
   // claims the reverse.
@@ -148,6 +153,14 @@ spec fn World.has_kept_to_orders_since(self, earlier: World) -> Bool {
     and if @call_outs_since(earlier) == 0 { @road.has_only_aged(earlier.road) }
 }
 
+// Time doesn't change what Undo would take or pay, and no chance outlasts a June that lays gravel.
+spec fn World.has_kept_jobs_since(self, earlier: World) -> Bool {
+  @chances.have_only_aged(earlier.chances)
+    and if @call_outs_since(earlier) > 0 {
+      not chances.is_open(@chances.held) and not chances.is_open(@chances.latest)
+    }
+}
+
 pub fn World.advance(edit self, seconds: F32) {
   // Apart from Every June's order, time leaves the player's gravel, boards and pipes alone, and
   // takes no money. It never brings ice back.
@@ -155,12 +168,16 @@ pub fn World.advance(edit self, seconds: F32) {
   claim if @orders_due_since(old self) == 0 { @funds >= old @funds }
   claim @has_kept_to_orders_since(old self)
   claim @has_earned_since(old self)
+  claim @has_kept_jobs_since(old self)
 
   steps = (seconds / longest_step).ceil().to_int_clamped()
   for _ in 0..steps {
     invariant @has_kept_to_orders_since(old self) and @has_earned_since(old self)
+    invariant @has_kept_jobs_since(old self)
 
     spec before = self
+    prove seconds > 0
+    prove seconds / F32(steps) >= 0
     @step(seconds / F32(steps))
     proof earnings_add_up(old self, before, self)
   }
@@ -168,6 +185,7 @@ pub fn World.advance(edit self, seconds: F32) {
 
 fn World.step(edit self, seconds: F32) {
   claim @has_kept_to_orders_since(old self) and @has_earned_since(old self)
+  claim if seconds >= 0 { @has_kept_jobs_since(old self) }
 
   @time += F64(seconds)
   @chances.pass_time(seconds)
@@ -180,6 +198,7 @@ fn World.step(edit self, seconds: F32) {
   @ticks_due += seconds * mix(winter_ticks_per_second, summer_ticks_per_second, summer)
   while @ticks_due >= 1 {
     invariant @has_kept_to_orders_since(old self) and @has_earned_since(old self)
+    invariant if seconds >= 0 { @has_kept_jobs_since(old self) }
 
     @ticks_due -= 1
     spec before = self
@@ -190,7 +209,7 @@ fn World.step(edit self, seconds: F32) {
 
 fn World.tick(edit self) {
   claim @has_kept_to_orders_since(old self) and @has_earned_since(old self)
-  claim @rides == old @rides
+  claim @rides == old @rides and @has_kept_jobs_since(old self)
 
   // While Every June is on, its order is carried out once each June 20, and on no other day.
   claim World.fill_road.calls.size == @orders_due_since(old self)
@@ -244,6 +263,8 @@ fn World.tick_scenery(edit self) {
 
 // Gravel that has carried the bus can't be taken back.
 fn World.note_wheels(edit self) {
+  claim identical(self, World { ..old self, chances: @chances }) and @has_kept_jobs_since(old self)
+
   if @bus is some(bus) {
     for place in bus.places() { @chances.drive_on(place) }
   }
@@ -299,11 +320,40 @@ fn World.fill_road(edit self, chosen_cm: DepthCm) -> Quote {
   quote
 }
 
+// What the player has, down to the water and snow on each column.
+spec data Holdings { covers: [Cover], pipes: [Pipe], funds: Int }
+
+spec fn World.holdings(self) -> Holdings {
+  Holdings { covers: @road.covers, pipes: @road.pipes, funds: @funds }
+}
+
+// What they'd have if that work were taken back.
+spec fn World.holdings_without(self, work: Chance?) -> Holdings {
+  job = work?.job else return @holdings()
+  Holdings {
+    covers: chances.covers_without(work, @road.covers),
+    pipes: @road.pipes[..@road.pipes.size - job.pipes.size],
+    funds: @funds + job.listed_cost(),
+  }
+}
+
 // Unlike June's order, this one can be undone.
 pub fn World.fill_now(edit self, chosen_cm: DepthCm) {
+  claim match work_orders.quote((old @road).sags_mm(), chosen_cm, old @funds).fill {
+    some(fill) => work_orders.is_filled_to(fill.depth_cm, old @road, @road)
+      and old @funds - @funds == fill.price
+      and chances.is_open(@chances.latest)
+      and identical(@holdings_without(@chances.latest), (old self).holdings())
+    none => identical(self, old self)
+  }
+
+  claim @rides == old @rides
+
   covers = copy @road.covers
   if @fill_road(chosen_cm).fill is not none {
     @chances.add_fill(covers, @road.covers, call_out_price)
+    prove chances.has_same_snow(covers, @road.covers)
+    prove @holdings_without(@chances.latest).funds == old @funds
   }
 }
 
@@ -312,6 +362,21 @@ pub fn World.can_undo(self) -> Bool { @crew.stroke is none and @chances.is_open(
 // A finished year never changes, so the refund is booked in this one, whenever the work was paid
 // for.
 pub fn World.undo(edit self) {
+  claim if old @crew.stroke is none and chances.is_open(old @chances.latest) {
+    identical(@holdings(), (old self).holdings_without(old @chances.latest))
+      and @chances.latest is none
+      and @chances.held is none
+  } else {
+    identical(self, old self)
+  }
+
+  // Nobody gains or loses by it: the refund is the price of what goes, and the job's own call-out.
+  claim @funds - old @funds
+    == tools.worth(old @road) - tools.worth(@road) - @call_outs_since(old self)
+  claim @call_outs_since(old self) == 0
+    or old @chances.latest?.job.call_out == -@call_outs_since(old self)
+  claim @road.ground == old @road.ground and @road.date == old @road.date and @rides == old @rides
+
   if not @can_undo() { return }
 
   job = @chances.take_latest() else panic("an open chance has a job")
@@ -338,6 +403,9 @@ pub fn World.point(edit self, at: Vec2?) { @crew.point(at) }
 pub fn World.start_work(edit self, tool: Tool) {
   claim if old @crew.pointer is not none { @crew.stroke?.tool == tool }
   claim if old @crew.pointer is not none { tool.keeps_to_its_job(old @road, @road) }
+  claim if old @crew.pointer is not none and tool != :plow {
+    identical(@holdings_without(@chances.held), (old self).holdings())
+  }
 
   if @crew.pointer is not none { @chances.end_stroke() }
   @crew.start(tool, @road)
@@ -346,6 +414,17 @@ pub fn World.start_work(edit self, tool: Tool) {
 
 pub fn World.stop_work(edit self) {
   claim @crew.stroke is none
+
+  // A stroke that was the last to build becomes the latest work, whole.
+  claim if (old @chances.held is not none and old @chances.latest is none) or @funds < old @funds {
+    (old @crew.stroke)?.tool == :plow
+      or identical(
+        @holdings_without(@chances.latest),
+        (old self).holdings_without(old @chances.held),
+      )
+  } else {
+    identical(@chances.latest, old @chances.latest)
+  }
 
   @work(0)
   @crew.stop()
@@ -362,6 +441,18 @@ pub fn World.work(edit self, seconds: F32) {
 
   claim @crew.stroke?.tool == (old @crew.stroke)?.tool
 
+  // All that a stroke builds and pays goes on its record, so taking it back leads to the same
+  // place.
+  claim if @crew.stroke?.tool != :plow {
+    identical(@holdings_without(@chances.held), (old self).holdings_without(old @chances.held))
+  }
+
+  claim if @funds < old @funds {
+    @chances.held is not none and @chances.latest is none
+  } else {
+    identical(@chances, old @chances)
+  }
+
   @spray.step(seconds)
   (funds_before, covers_before, pipes_before) = (@funds, copy @road.covers, @road.pipes.size)
   @crew.work(seconds, edit @road, edit @funds, edit @spray)
@@ -370,5 +461,10 @@ pub fn World.work(edit self, seconds: F32) {
   // Only building costs money, so the plow and a refusal aren't work to undo.
   if @funds < funds_before {
     @chances.add_to_stroke(covers_before, @road.covers, @road.pipes[pipes_before..])
+    prove @crew.stroke?.tool == :plow or chances.has_same_snow(covers_before, @road.covers)
+    prove @holdings_without(@chances.held).funds
+      == (old self).holdings_without(old @chances.held).funds
+    prove @holdings_without(@chances.held).pipes
+      == (old self).holdings_without(old @chances.held).pipes
   }
 }
