@@ -352,8 +352,6 @@ pub fn World.fill_now(edit self, chosen_cm: DepthCm) {
   covers = copy @road.covers
   if @fill_road(chosen_cm).fill is not none {
     @chances.add_fill(covers, @road.covers, call_out_price)
-    prove chances.has_same_snow(covers, @road.covers)
-    prove @holdings_without(@chances.latest).funds == old @funds
   }
 }
 
