@@ -405,6 +405,8 @@ pub fn World.start_work(edit self, tool: Tool) {
     identical(@holdings_without(@chances.held), (old self).holdings())
   }
 
+  claim if old @crew.stroke is none and @funds == old @funds { identical(@chances, old @chances) }
+
   if @crew.pointer is not none { @chances.end_stroke() }
   @crew.start(tool, @road)
   @work(0)
