@@ -24,6 +24,14 @@ pub fn open_phone() -> BrowserTab {
   tab
 }
 
+// It's paused, and its places are in pixels too. Both the mouse and fingers work on it.
+pub fn open_laptop() -> BrowserTab {
+  tab = open_blank_tab()
+  visit_page(tab, width: 1366, height: 768)
+  tab.press("p")
+  tab
+}
+
 // The usual window shows the whole road, which runs across its middle.
 fn visit_page(tab: BrowserTab, width: Int = 900, height: Int = 600) {
   tab.add_gpu()
@@ -81,6 +89,65 @@ pub fn drag(tab: BrowserTab, from: (F64, F64), to: (F64, F64), time: Duration = 
   wait(time)
   tab.pointer_up()
   wait(100ms)
+}
+
+// A pixel of the window, from its top left corner.
+pub type Pixel = (F64, F64)
+
+pub fn center_of(tab: BrowserTab, target: Str) -> Pixel {
+  box = tab.bounding_box(target)
+  ((box.x + box.width / 2.0).round(), (box.y + box.height / 2.0).round())
+}
+
+// The pixel of a laptop that's 3 m underground, this many meters along the road.
+pub fn ground_at(meters: F64) -> Pixel { (meters * 1366.0 / 36.0, 498.0) }
+
+// These press whatever is at a pixel, as a person would.
+pub type Hand = mouse | finger | second_finger
+
+// A step has to name an element, and may not name one that's behind a dialog.
+fn locate(tab: BrowserTab, pixel: Pixel) -> (Text, F64, F64) {
+  front = css(if tab.count(css("dialog")) > 0 { "dialog" } else { "main" })
+  box = tab.bounding_box(front)
+  (front, pixel.0 - box.x, pixel.1 - box.y)
+}
+
+pub fn Hand.move_to(self, tab: BrowserTab, pixel: Pixel) {
+  (target, x, y) = locate(tab, pixel)
+  match self {
+    :mouse => tab.point_at(target, x, y)
+    :finger | :second_finger => tab.finger_move(target, x, y, finger: Int(self))
+  }
+}
+
+pub fn Hand.put_down(self, tab: BrowserTab, pixel: Pixel) {
+  (target, x, y) = locate(tab, pixel)
+  match self {
+    :mouse => {
+      tab.point_at(target, x, y)
+      tab.pointer_down()
+    }
+    :finger | :second_finger => tab.finger_down(target, x, y, finger: Int(self))
+  }
+}
+
+pub fn Hand.lift(self, tab: BrowserTab) {
+  match self {
+    :mouse => tab.pointer_up()
+    :finger | :second_finger => tab.finger_up(finger: Int(self))
+  }
+}
+
+pub fn Hand.click(self, tab: BrowserTab, pixel: Pixel, held_for: Duration = 0s) {
+  @put_down(tab, pixel)
+  wait(held_for)
+  @lift(tab)
+}
+
+// The funds, once a finger's wait is over and the world has had a frame.
+pub fn settled_funds(tab: BrowserTab) -> Int {
+  wait(300ms)
+  dollars_in(tab, ".funds dd")
 }
 
 pub fn press_times(tab: BrowserTab, key: Str, count: Int) {
