@@ -1,4 +1,5 @@
 import test_tabs { BrowserTab, becomes_true, css, wait }
+import ./commands
 import ./page_helpers {
   Hand, Pixel, center_of, ground_at, is_about, open_laptop, open_phone, settled_funds,
 }
@@ -86,4 +87,113 @@ test "a click in the ground just after Escape sinks a pipe" {
   wait(100ms)
   Hand.mouse.click(tab, ground_at(18.0))
   expect settled_funds(tab) == 66_000
+}
+
+// Whether a press sinks a pipe. That's then undone, with its notice left to fade.
+fn sinks_a_pipe(tab: BrowserTab, hand: Hand, pixel: Pixel, held_for: Duration = 0s) -> Bool {
+  funds = page_helpers.dollars_in(tab, ".funds dd")
+  hand.click(tab, pixel, held_for: held_for)
+  spent = funds - settled_funds(tab)
+  expect spent is 0 | 9_000
+  if spent > 0 { tab.press("z") }
+  wait(600ms)
+  spent > 0
+}
+
+// Each button of the open dialog, and a place outside it.
+fn places_to_click(tab: BrowserTab) -> List<Pixel> {
+  buttons = tab.bounding_boxes(css("dialog button:enabled"))
+  buttons.map(box => (box.x + box.width / 2.0, box.y + box.height / 2.0)) + [ground_at(2.0)]
+}
+
+test "whichever dialog is open and wherever it's clicked, the next press there is idle just if that closed it" {
+  set_time_limit(16m)
+  tab = open_laptop()
+  var closings = 0
+  for command in commands.commands {
+    key = command.keys.replace("plus", "+")
+    tab.press(key)
+    if tab.count(css("dialog")) == 0 { continue }
+
+    places = places_to_click(tab)
+    for hand in [Hand.mouse, :finger] {
+      for pixel in places {
+        tab.reload()
+        wait(200ms)
+        for pressed in ["p", "3", key] { tab.press(pressed) }
+        hand.click(tab, pixel)
+        wait(100ms)
+        has_closed = tab.count(css("dialog")) == 0
+        if has_closed { closings += 1 } else { tab.press("escape") }
+        expect sinks_a_pipe(tab, hand, pixel) == not has_closed
+      }
+    }
+
+    tab.press("escape")
+  }
+
+  expect closings >= 2 * 6
+}
+
+// Leaves one notice showing, and returns where its × is.
+fn show_notice(tab: BrowserTab) -> Pixel {
+  while tab.count(css(".toast")) > 0 { tab.click(css(".toast:first-child button")) }
+  expect sinks_a_pipe(tab, :mouse, ground_at(5.5))
+  center_of(tab, "Dismiss")
+}
+
+test "a press after a closing is idle within 30 pixels and half a second, by any hand, however long" {
+  set_time_limit(16m)
+  tab = open_laptop()
+  tab.press("3")
+  for (closer, presser) in [(Hand.mouse, Hand.mouse), (:finger, :finger), (:mouse, :finger)] {
+    for (dx, dy, delay, held_for, is_idle) in [
+      (0.0, 0.0, 490ms, 1s, true),
+      (0.0, 0.0, 510ms, 0s, false),
+      (-20.0, 21.0, 10ms, 0s, true),
+      (-22.0, 23.0, 10ms, 0s, false),
+      (-29.0, 0.0, 300ms, 300ms, true),
+      (0.0, 31.0, 300ms, 300ms, false),
+    ] {
+      (x, y) = show_notice(tab)
+      closer.click(tab, (x, y))
+      wait(delay)
+      expect sinks_a_pipe(tab, presser, (x + dx, y + dy), held_for: held_for) == not is_idle
+    }
+  }
+}
+
+test "a closing isn't forgotten for a later one, nor for the notices that Start over removes" {
+  set_time_limit(4m)
+  tab = open_laptop()
+  tab.press("3")
+  cross = show_notice(tab)
+  Hand.mouse.click(tab, cross)
+  tab.press("n")
+  tab.click("Cancel")
+  expect not sinks_a_pipe(tab, :mouse, cross)
+
+  _ = show_notice(tab)
+  tab.press("n")
+  start_over = center_of(tab, "Start over")
+  Hand.mouse.click(tab, start_over)
+  wait(200ms)
+  expect tab.count(css(".toast")) == 0 and not sinks_a_pipe(tab, :mouse, start_over)
+}
+
+test "a key that closes a dialog, or a click that closes nothing, leaves the next press working" {
+  set_time_limit(4m)
+  tab = open_laptop()
+  tab.press("3")
+
+  // A browser reports Enter on a button as a click in the window's corner.
+  tab.press("n")
+  tab.press_in("Cancel", "enter")
+  expect sinks_a_pipe(tab, :mouse, (4.0, 4.0))
+
+  for target in [css(".toast"), "Cooling pipe"] {
+    box = tab.bounding_box(target)
+    Hand.mouse.click(tab, (box.x + 20.0, box.y + box.height - 5.0))
+    expect sinks_a_pipe(tab, :mouse, (box.x + 20.0, box.y + box.height + 10.0))
+  }
 }
