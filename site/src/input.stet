@@ -1,6 +1,7 @@
 // Turns what the pointer and the keys do on the canvas into orders, which wait for the next frame.
 import shading { Vec2, vec2 }
 import extra/gestures { Motion }
+import ./closings
 import ./tools { Tool }
 
 // A point runs from (0, 0) to (1, 1) across the window.
@@ -51,7 +52,7 @@ pub fn press(event: PointerEvent) {
   @pointers.press(event)
   stop_work()
   point_at(event)
-  if @pointers.count() > 1 { return }
+  if @pointers.count() > 1 or closings.is_second_half(event) { return }
 
   @pressed_at = @spot
   if event.touch { start_unless_pinching() } else { start_work() }
