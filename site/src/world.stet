@@ -1,6 +1,6 @@
 // Everything that's in the world, and how fast its time goes.
 import shading { Vec2, mix, smoothstep }
-import ./books { Books, first_funds }
+import ./books { Books, Year, first_funds }
 import ./bus { Bus, Ride }
 import ./chances { Chance, Chances }
 import ./climate { Date }
@@ -67,6 +67,14 @@ pub type World {
   claim @books.total(year => year.settled_mm) == @road.ground.drained
   claim @books.total(year => year.grant) == 4_000 * @road.date.year()
   claim @books.present.grant == if @road.date.year() == 0 { 0 } else { 4_000 }
+  // Each summer has one bus. Every finished year's row has its ride, and so has this year's once
+  // the bus is in. A row's fares are that ride's.
+  claim @rides.size + (if @bus is none { 0 } else { 1 }) == junes(@road.date)
+  claim @rides.size >= @books.finished.size
+  claim every k, year in @books.finished { year.ride == @rides.get(k) }
+  claim @books.present.ride == @rides.get(@books.finished.size)
+  claim every year in @books.finished { has_fares_of_its_ride(year, @tusks_found()) }
+  claim has_fares_of_its_ride(@books.present, @tusks_found())
   // The pipes that Undo would pull out are the ones that the work sank.
   claim if @chances.held is some(chance) { @road.pipes.ends_with(chance.job.pipes) }
   claim if @chances.latest is some(chance) { @road.pipes.ends_with(chance.job.pipes) }
@@ -101,6 +109,13 @@ spec fn listed_fares(ride: Ride) -> Int {
     :smooth => 8_000
     :bumpy => 4_000
     :turned_back => 0
+  }
+}
+
+spec fn has_fares_of_its_ride(year: Year, most_tusks: Int) -> Bool {
+  match year.ride {
+    none | some(:turned_back) => year.fares == 0
+    some(ride) => 0 <= year.fares - listed_fares(ride) <= 500 * most_tusks
   }
 }
 
@@ -217,19 +232,15 @@ fn World.tick(edit self) {
 
   @tick_road()
   @tick_scenery()
-  if @road.date.is_day(:june, 20) {
-    if @june_order is some(depth_cm) {
-      quote = @fill_road(depth_cm)
-      match quote.fill {
-        some(fill) => {
-          @chances.end_all()
-          @news.push(:june_filled(fill))
-        }
-        none => if quote.price > 0 { @news.push(:june_unpaid) }
+  if @road.date.is_day(:june, 20) and @june_order is some(depth_cm) {
+    quote = @fill_road(depth_cm)
+    match quote.fill {
+      some(fill) => {
+        @chances.end_all()
+        @news.push(:june_filled(fill))
       }
+      none => if quote.price > 0 { @news.push(:june_unpaid) }
     }
-
-    @bus = Bus()
   }
 }
 
@@ -244,6 +255,9 @@ fn World.tick_road(edit self) {
     @funds += yearly_grant
     @books.open_next_year(yearly_grant)
   }
+
+  // It doesn't move until the next step, which is after June's order.
+  if @road.date.is_day(:june, 20) { @bus = Bus() }
 
   @books.enter_settling(@road.ground.drained - drained)
 }
@@ -278,7 +292,9 @@ fn World.drive_bus(edit self, seconds: F32) {
   claim before Bus.step(_, _, driven) { identical(driven, old @road) }
   claim if @rides.size > old @rides.size {
     any Bus.step(_, _, _) returned some(ride) {
-      @rides == old @rides + [ride] and @news.has(:trip(ride, @funds - old @funds))
+      @rides == old @rides + [ride]
+        and @news.has(:trip(ride, @funds - old @funds))
+        and @books.present.fares == @funds - old @funds
     }
   }
 
