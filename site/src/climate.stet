@@ -43,6 +43,8 @@ pub fn Date.is_day(self, month: Month, day: Int) -> Bool {
   @ticks == Date.first_of(@year(), month).ticks + (day - 1) * ticks_per_day
 }
 
+pub fn Date.is_last_of_year(self) -> Bool { @ticks % ticks_per_year == ticks_per_year - 1 }
+
 // How much of the year has gone, in months.
 pub fn Date.months(self) -> F32 { F32(@ticks % ticks_per_year) / F32(ticks_per_month) }
 

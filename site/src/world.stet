@@ -18,6 +18,10 @@ import ./work_orders { DepthCm, Fill, Quote, call_out_price }
 const summer_ticks_per_second: F32 = 22.0
 const winter_ticks_per_second: F32 = 56.0
 
+// A year that has waited for the bus ends this long after it's in. That's half a second, which is
+// more than any frame, so the page tells of the ride while the year is still its own.
+const ticks_after_late_ride = 28
+
 // The bus's springs need steps as short as this.
 const longest_step: F32 = 1.0 / 60.0
 
@@ -55,6 +59,7 @@ pub type World {
   chances: Chances = Chances(),
   news: List<News> = [],
   ticks_due: F32 = 0.0,
+  ticks_to_skip: Size = 0,
 }
   claim @road.is_down_by_what_drained()
   // The books are open at the calendar's year, which closes at the funds in hand.
@@ -75,6 +80,7 @@ pub type World {
   claim @books.present.ride == @rides.get(@books.finished.size)
   claim every year in @books.finished { has_fares_of_its_ride(year, @tusks_found()) }
   claim has_fares_of_its_ride(@books.present, @tusks_found())
+  claim if @ticks_to_skip > 0 { @road.date.is_last_of_year() }
   // The pipes that Undo would pull out are the ones that the work sank.
   claim if @chances.held is some(chance) { @road.pipes.ends_with(chance.job.pipes) }
   claim if @chances.latest is some(chance) { @road.pipes.ends_with(chance.job.pipes) }
@@ -230,6 +236,18 @@ fn World.tick(edit self) {
   claim World.fill_road.calls.size == @orders_due_since(old self)
   claim before World.fill_road(_, depth_cm) { old @june_order == depth_cm }
 
+  // The calendar waits only at the very end of December.
+  claim @road.date.ticks == old @road.date.ticks + 1
+    or (identical(@road, old @road) and @road.date.ticks % 1_440 == 1_439)
+
+  // A ride ends in the year in which it set out. The ticks that this skips aren't made up.
+  if @bus is not none and @road.date.is_last_of_year() { @ticks_to_skip = ticks_after_late_ride }
+  if @ticks_to_skip > 0 {
+    @ticks_to_skip -= 1
+    @kick_up()
+    return
+  }
+
   @tick_road()
   @tick_scenery()
   if @road.date.is_day(:june, 20) and @june_order is some(depth_cm) {
@@ -245,6 +263,8 @@ fn World.tick(edit self) {
 }
 
 fn World.tick_road(edit self) {
+  proved require @ticks_to_skip == 0 and (@bus is none or not @road.date.is_last_of_year())
+
   claim @road.has_only_aged(old @road) and @has_earned_since(old self)
   claim @road.date.ticks == old @road.date.ticks + 1
   claim @rides == old @rides and @june_order == old @june_order and @call_outs_since(old self) == 0
@@ -272,6 +292,10 @@ fn World.tick_scenery(edit self) {
     if tusk.heave(@road) { @news.push(:tusk_found) }
   }
 
+  @kick_up()
+}
+
+fn World.kick_up(edit self) {
   if @bus is some(bus) { bus.kick_up(edit @spray, @road) }
 }
 

@@ -223,6 +223,71 @@ test "Every June alone doesn't last thirty summers, but does with a deep pipe in
   expect piped.crossings() == 30 and piped.funds > 190_000 and is_balanced(piped)
 }
 
+// The bus waits at a hollow in this world, which is that many days into August of year 4.
+fn left_until_august(seed: u32, days: Int) -> World {
+  var world = World(seed)
+  while world.road.date.ticks < Date.first_of(3, :august).ticks + days * 4 { world.advance(0.02) }
+  world
+}
+
+// How many steps of 20 ms it takes to get to that month.
+fn steps_until(edit world: World, year: Int, month: climate.Month) -> Int {
+  var steps = 0
+  while world.road.date.ticks < Date.first_of(year, month).ticks {
+    world.advance(0.02)
+    steps += 1
+  }
+
+  steps
+}
+
+test "on whichever day the road is mended, the year waits only for a late bus, and no time is made up" {
+  set_time_limit(8m)
+  var unmended = left_until_august(each(2, 3), 8), late_rides = 0, timely_rides = 0
+  while unmended.road.date.month() == :august {
+    var world = copy unmended, usual = copy unmended, steps_out = 0
+    world.fill_now(10)
+    while world.bus is not none {
+      world.advance(0.02)
+      steps_out += 1
+    }
+
+    expect world.road.date.year() == 3 and world.books.present.ride == world.rides[3]
+
+    // A year that has waited ends half a second after the ride.
+    usual_steps = steps_until(edit usual, 4, :january)
+    steps = steps_out + steps_until(edit world, 4, :january)
+    if steps_out < usual_steps { timely_rides += 1 } else { late_rides += 1 }
+    expect (steps - (if steps_out < usual_steps { usual_steps } else { steps_out + 25 })).abs() <= 1
+    expect (steps_until(edit world, 4, :february) - steps_until(edit usual, 4, :february)).abs()
+      <= 1
+
+    unmended.advance(0.5)
+  }
+
+  expect late_rides > 0 and timely_rides > 0
+}
+
+test "while the calendar waits, the bus and its spray, the tools and Undo's ten seconds go on" {
+  set_time_limit(4m)
+  var world = left_until_august(3, 29)
+  world.fill_now(10)
+  while not world.road.date.is_last_of_year() { world.advance(0.02) }
+
+  (date, funds, x) = (world.road.date, world.funds, world.bus?.x else panic("the bus is in"))
+  world.work(2.0)
+  click(edit world, :insulation, 2.0)
+  world.advance(0.5)
+  expect world.road.date == date and (world.bus?.x else 0) > x + 1
+  expect world.spray.bits.any(bit => bit.stuff is :dust | :water)
+  expect world.funds < funds and world.books.present.insulation == funds - world.funds
+
+  world.advance(9.4)
+  expect world.can_undo()
+  world.advance(0.2)
+  expect not world.can_undo()
+}
+
 // A place is in fifths of a meter, and may be off the road. Time is in tenths of a second.
 type Move =
   | point(x: u8, y: i8)
