@@ -22,3 +22,94 @@ test "a nudge of the mouse neither moves nor ends a finger's stroke" {
   Hand.finger.lift(tab)
   expect settled_funds(tab) == 69_150
 }
+
+// What another pointer may do, far from a stroke. Only a press on the picture or the wheel ends it.
+table Meddling   | ends_stroke: Bool {
+  hover          | false
+  leave          | false
+  come_back      | false
+  right_click    | false
+  drag_off_panel | false
+  press          | true
+  wheel          | true
+}
+
+fn Meddling.act(self, tab: BrowserTab, other: Hand) {
+  (far, dashboard) = (ground_at(34.0), center_of(tab, css(".dashboard")))
+  match self {
+    :hover => other.move_to(tab, ground_at(33.0))
+    :leave => other.move_to(tab, dashboard)
+    :come_back => for pixel in [dashboard, far] { other.move_to(tab, pixel) }
+    :right_click => {
+      tab.point_at(css("canvas"), far.0, far.1)
+      tab.right_click(css("canvas"))
+    }
+    :drag_off_panel => {
+      other.put_down(tab, dashboard)
+      other.move_to(tab, far)
+      other.lift(tab)
+    }
+    :press => other.click(tab, far)
+    :wheel => tab.scroll_by(css("canvas"), 0.0, 100.0)
+  }
+}
+
+// The stroke goes from 2 m to 5 m, which is 3 boards at first and 13 in all.
+fn cost_of_stroke(tab: BrowserTab, owner: Hand, delay: Duration, meddle: fn()) -> Int {
+  owner.put_down(tab, ground_at(2.0))
+  wait(delay)
+  meddle()
+  wait(200ms)
+  owner.move_to(tab, ground_at(5.0))
+  owner.lift(tab)
+  cost = 75_000 - settled_funds(tab)
+  tab.press("z")
+  wait(100ms)
+  cost
+}
+
+test "whatever the mouse does, and however soon, a finger's stroke goes only where the finger does" {
+  set_time_limit(16m)
+  tab = open_laptop()
+  tab.press("2")
+  for meddling in Meddling.all {
+    for (delay, boards_by_then) in [(50ms, 0), (300ms, 3)] {
+      // A press on a panel takes the focus from the picture, if it has it, which ends any stroke.
+      tab.focus("Insulation")
+      Hand.mouse.move_to(tab, ground_at(34.0))
+      cost = cost_of_stroke(tab, :finger, delay, () => meddling.act(tab, :mouse))
+      expect cost == 450 * (if meddling.ends_stroke { boards_by_then } else { 13 })
+    }
+  }
+}
+
+test "whatever a finger does, the mouse's stroke goes only where the mouse does" {
+  set_time_limit(8m)
+  tab = open_laptop()
+  tab.press("2")
+  for meddling in [Meddling.drag_off_panel, :press] {
+    cost = cost_of_stroke(tab, :mouse, 100ms, () => meddling.act(tab, :finger))
+    expect cost == 450 * (if meddling.ends_stroke { 3 } else { 13 })
+  }
+}
+
+test "once a finger's stroke is over, however it ended, the mouse aims again" {
+  set_time_limit(8m)
+  tab = open_laptop()
+  for way in 0..3 {
+    tab.press("2")
+    Hand.finger.put_down(tab, ground_at(2.0))
+    wait(200ms)
+    match way {
+      0 => Hand.finger.lift(tab)
+      1 => tab.cancel_touch()
+      else => {}
+    }
+
+    tab.press("1")
+    Hand.mouse.move_to(tab, ground_at(24.5))
+    wait(100ms)
+    expect tab.count(css(".price")) == 1
+    Hand.mouse.move_to(tab, ground_at(2.0))
+  }
+}
