@@ -29,6 +29,9 @@ pub var tool: Tool? = :gravel
 var orders: List<Order> = []
 var pointers = gestures.Pointers.new()
 
+// The id of the finger, pen or mouse whose stroke is under way, or is waiting to start.
+var stroke_owner: Int? = none
+
 // Where the pointer was last seen, and where it was last pressed.
 pub var spot = vec2(0.5, 0.5)
 var pressed_at = vec2(0.5, 0.5)
@@ -52,9 +55,9 @@ pub fn press(event: PointerEvent) {
   @pointers.press(event)
   stop_work()
   point_at(event)
-  if @pointers.count() > 1 or closings.is_second_half(event) { return }
+  if @tool is none or @pointers.count() > 1 or closings.is_second_half(event) { return }
 
-  @pressed_at = @spot
+  (@stroke_owner, @pressed_at) = (event.id, @spot)
   if event.touch { start_unless_pinching() } else { start_work() }
 }
 
@@ -76,11 +79,15 @@ fn start_work() {
 
 pub fn stop_work() {
   start_unless_pinching.stop()
+  @stroke_owner = none
   send(:stop_work)
 }
 
+// During a stroke, other pointers aren't heard until one is pressed or turns its wheel.
+fn is_bystander(event: PointerEvent) -> Bool { @stroke_owner is some(id) and id != event.id }
+
 // The world doesn't know yet of a finger that's waiting, though its tool is down.
-pub live is_tool_waiting = start_unless_pinching.running and @tool is not none
+pub live is_tool_waiting = start_unless_pinching.running
 
 pub fn undo() {
   if not @is_tool_waiting { send(:undo) }
@@ -90,6 +97,8 @@ pub fn forget_undo() { @orders.retain(order => order != :undo) }
 
 // Two fingers move the view, whatever is in hand.
 pub fn move(event: PointerEvent) {
+  if is_bystander(event) { return }
+
   if @pointers.move(event) is some(motion) and (@tool is none or motion.pointer_count > 1) {
     drag_view(event, motion)
   }
@@ -98,6 +107,8 @@ pub fn move(event: PointerEvent) {
 }
 
 pub fn lift(event: PointerEvent) {
+  if is_bystander(event) { return }
+
   @pointers.lift(event)
   point_at(event)
   if start_unless_pinching.running { start_work() }
@@ -105,6 +116,8 @@ pub fn lift(event: PointerEvent) {
 }
 
 pub fn leave(event: PointerEvent) {
+  if is_bystander(event) { return }
+
   @pointers.cancel(event)
   stop_work()
   send(:point(none))
