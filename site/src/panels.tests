@@ -34,3 +34,54 @@ test "a stroke that began on the picture goes on across the advice" {
   Hand.mouse.lift(tab)
   expect settled_funds(tab) == 43_500
 }
+
+// These are all that the two bars hold, so a panel that's added to them is tried too.
+test "a press anywhere on a panel starts no work, even if it's dragged off, and one beside it does" {
+  set_time_limit(16m)
+  for hand in [Hand.mouse, :finger] {
+    tab = if hand == :mouse { open_laptop() } else { open_phone() }
+    if hand == :finger { tab.press("p") }
+    for key in ["3", "t"] { tab.press(key) }
+    panels = tab.bounding_boxes(css("main > header > *, main > footer > *"))
+    expect panels.size >= 5
+    for box in panels {
+      (x, y) = (box.x + box.width / 2.0, box.y + box.height / 2.0)
+      for pixel in [
+        (box.x + 2.0, y),
+        (box.x + box.width - 2.0, y),
+        (x, box.y + 2.0),
+        (x, box.y + box.height - 2.0),
+      ] {
+        hand.put_down(tab, pixel)
+        wait(200ms)
+        hand.move_to(tab, (200.0, 450.0))
+        hand.lift(tab)
+        expect settled_funds(tab) == 75_000
+      }
+    }
+
+    scale = tab.bounding_box(css(".heat-scale"))
+    hand.click(tab, (scale.x + 40.0, scale.y - 2.0))
+    expect settled_funds(tab) == 66_000
+    tab.close()
+  }
+}
+
+test "the pointer still reads the ground, and Look still drags the view, through the advice" {
+  set_time_limit(4m)
+  tab = open_laptop()
+  for key in ["5", "t"] { tab.press(key) }
+  (x, y) = center_of(tab, css(".advice"))
+  Hand.mouse.move_to(tab, (x, y))
+  wait(100ms)
+  expect reading(tab, ".heat-scale strong").starts_with("Here -")
+
+  page_helpers.press_times(tab, "+", 1)
+  zoomed = center_of(tab, css(".depth"))
+  expect zoomed.0 > 950.0
+  Hand.mouse.put_down(tab, (x, y))
+  Hand.mouse.move_to(tab, (x + 20.0, y))
+  Hand.mouse.lift(tab)
+  wait(100ms)
+  expect (center_of(tab, css(".depth")).0 - zoomed.0 - 20.0).abs() <= 1.0
+}
