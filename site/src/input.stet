@@ -1,4 +1,5 @@
 // Turns what the pointer and the keys do on the canvas into orders, which wait for the next frame.
+import page
 import shading { Vec2, vec2 }
 import extra/gestures { Motion }
 import ./closings
@@ -55,10 +56,23 @@ pub fn press(event: PointerEvent) {
   @pointers.press(event)
   stop_work()
   point_at(event)
-  if @tool is none or @pointers.count() > 1 or closings.is_second_half(event) { return }
+  if @tool is none or not may_start_work(event) { return }
 
   (@stroke_owner, @pressed_at) = (event.id, @spot)
   if event.touch { start_unless_pinching() } else { start_work() }
+}
+
+fn may_start_work(press: PointerEvent) -> Bool {
+  @pointers.count() == 1
+    and not closings.is_second_half(press)
+    and not is_on(press, ".advice")
+    and not is_on(press, ".heat-scale")
+}
+
+// The canvas hears the pointer through some words, so that it can aim, scroll and look there too.
+fn is_on(press: PointerEvent, words: Str) -> Bool {
+  box = page.rect(words) else return false
+  0 <= press.client_x - box.x < box.width and 0 <= press.client_y - box.y < box.height
 }
 
 // The first finger of a pinch mustn't spend any money, so it waits a moment for a second.
