@@ -1,6 +1,6 @@
 // Which of several fingers and the mouse may work the tool.
 import test_tabs { BrowserTab, css, wait }
-import ./page_helpers { Hand, center_of, ground_at, open_laptop, settled_funds }
+import ./page_helpers { Hand, Pixel, center_of, ground_at, open_laptop, open_phone, settled_funds }
 
 with test_tabs
 
@@ -112,4 +112,47 @@ test "once a finger's stroke is over, however it ended, the mouse aims again" {
     expect tab.count(css(".price")) == 1
     Hand.mouse.move_to(tab, ground_at(2.0))
   }
+}
+
+const ground_on_phone: Pixel = (150.0, 500.0)
+
+fn open_phone_with_pipe() -> BrowserTab {
+  tab = open_phone()
+  for key in ["p", "3"] { tab.press(key) }
+  tab
+}
+
+// Two fingers land, one after the other. They move apart, and lift.
+fn pinch(tab: BrowserTab, first: Pixel, delay: Duration, second: Pixel) {
+  Hand.finger.put_down(tab, first)
+  wait(delay)
+  Hand.second_finger.put_down(tab, second)
+  wait(200ms)
+  apart = if first.1 < second.1 { 8.0 } else { -8.0 }
+  Hand.finger.move_to(tab, (first.0, first.1 - apart))
+  Hand.second_finger.move_to(tab, (second.0, second.1 + apart))
+  for hand in [Hand.finger, :second_finger] { hand.lift(tab) }
+}
+
+test "a pinch with one finger on the dashboard buys nothing, and a tap afterward sinks a pipe" {
+  set_time_limit(4m)
+  tab = open_phone_with_pipe()
+  dashboard = center_of(tab, css(".dashboard"))
+  for (first, second) in [(dashboard, ground_on_phone), (ground_on_phone, dashboard)] {
+    pinch(tab, first, 50ms, second)
+    expect settled_funds(tab) == 75_000
+  }
+
+  Hand.finger.click(tab, ground_on_phone)
+  expect settled_funds(tab) == 66_000
+}
+
+test "a pinch whose second finger is a quarter of a second late sinks a pipe, which can be undone" {
+  set_time_limit(4m)
+  tab = open_phone_with_pipe()
+  pinch(tab, ground_on_phone, 250ms, (250.0, 560.0))
+  expect settled_funds(tab) == 66_000
+
+  tab.tap("Undo")
+  expect settled_funds(tab) == 75_000
 }
