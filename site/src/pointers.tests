@@ -156,3 +156,61 @@ test "a pinch whose second finger is a quarter of a second late sinks a pipe, wh
   tab.tap("Undo")
   expect settled_funds(tab) == 75_000
 }
+
+test "wherever another finger is, a finger works only if it has been alone for 0.15 seconds" {
+  set_time_limit(16m)
+  tab = open_phone_with_pipe()
+  tab.press("t")
+  for place in [
+    "canvas",
+    ".dashboard",
+    ".advice",
+    ".heat-scale",
+    ".tools [aria-pressed=true]",
+    "[aria-label=Undo]",
+    ".toast",
+  ] {
+    // This leaves a notice showing.
+    while tab.count(css(".toast")) > 0 { tab.click(css(".toast:first-child button")) }
+    Hand.finger.click(tab, ground_on_phone)
+    expect settled_funds(tab) == 66_000
+    tab.press("z")
+    wait(100ms)
+
+    other = center_of(tab, css(place))
+    for (first, delay, second, funds) in [
+      (other, if place == "canvas" { 140ms } else { 1s }, ground_on_phone, 75_000),
+      (ground_on_phone, 140ms, other, 75_000),
+      (ground_on_phone, 160ms, other, 66_000),
+    ] {
+      Hand.finger.put_down(tab, first)
+      wait(delay)
+      Hand.second_finger.put_down(tab, second)
+
+      // The one on the ground is then alone again, but it's too late for that to count.
+      hands: List<Hand> = [:finger, :second_finger]
+      for hand in (if first == other { hands } else { hands.reversed() }) {
+        hand.lift(tab)
+        wait(200ms)
+      }
+
+      expect settled_funds(tab) == funds
+      tab.press("z")
+    }
+  }
+}
+
+test "a finger on a panel doesn't hold up the mouse, nor the mouse on a panel a finger" {
+  set_time_limit(4m)
+  tab = open_laptop()
+  tab.press("3")
+  for (resting, working, x, funds) in [
+    (Hand.finger, Hand.mouse, 5.5, 66_000),
+    (:mouse, :finger, 10.7, 57_000),
+  ] {
+    resting.put_down(tab, center_of(tab, css(".dashboard")))
+    working.click(tab, ground_at(x))
+    resting.lift(tab)
+    expect settled_funds(tab) == funds
+  }
+}
