@@ -33,7 +33,10 @@ view Page() {
 
   <main
     class="dark"
-    on.pointerdown={presses.press(event)}
+    on.pointerdown={
+      presses.press(event)
+      input.press_anywhere(event)
+    }
     on.pointerup={presses.lift(event)}
     on.pointercancel={presses.lift(event)}
     on.pointerleave={presses.lift(event)}

@@ -1,4 +1,5 @@
 // Turns what the pointer and the keys do on the canvas into orders, which wait for the next frame.
+import browser
 import page
 import shading { Vec2, vec2 }
 import extra/gestures { Motion }
@@ -64,9 +65,20 @@ pub fn press(event: PointerEvent) {
 
 fn may_start_work(press: PointerEvent) -> Bool {
   @pointers.count() == 1
+    and not is_later_finger(press)
     and not closings.is_second_half(press)
     and not is_on(press, ".advice")
     and not is_on(press, ".heat-scale")
+}
+
+// Whether it's a finger that has landed while another is down, anywhere on the page.
+fn is_later_finger(press: PointerEvent) -> Bool {
+  press.touch and browser.event_of(press.handle)?.as<browser.PointerEvent>()?.is_primary == false
+}
+
+// A finger needn't land on the canvas to be the second of a pinch.
+pub fn press_anywhere(event: PointerEvent) {
+  if start_unless_pinching.running and is_later_finger(event) { stop_work() }
 }
 
 // The canvas hears the pointer through some words, so that it can aim, scroll and look there too.
