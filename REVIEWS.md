@@ -1,4 +1,5 @@
 # Reviews
+The three bugs below have since been fixed, and the owner has settled the questions. README.md has the rules that hold today.
 
 ## 2027-01-09, at 1f1c83b
 I found one bug, and changed no code. Places are measured from the road's left end.

@@ -76,11 +76,6 @@ fn is_later_finger(press: PointerEvent) -> Bool {
   press.touch and browser.event_of(press.handle)?.as<browser.PointerEvent>()?.is_primary == false
 }
 
-// A finger needn't land on the canvas to be the second of a pinch.
-pub fn press_anywhere(event: PointerEvent) {
-  if start_unless_pinching.running and is_later_finger(event) { stop_work() }
-}
-
 // The canvas hears the pointer through some words, so that it can aim, scroll and look there too.
 fn is_on(press: PointerEvent, words: Str) -> Bool {
   box = page.rect(words) else return false
@@ -93,6 +88,11 @@ action start_unless_pinching() {
 
   await sleep(150ms)
   start_work()
+}
+
+// A finger needn't land on the canvas to be the second of a pinch.
+pub fn press_anywhere(event: PointerEvent) {
+  if start_unless_pinching.running and is_later_finger(event) { stop_work() }
 }
 
 // A finger may have moved while it waited, so the stroke goes back for the part that it missed.
