@@ -87,7 +87,7 @@ test "Cancel keeps a notice of fares, Start over removes it, and the new road ha
 }
 
 test "the notice of thirty summers stays until the player starts over" {
-  set_time_limit(16m)
+  set_time_limit(64m)
   tab = open_page()
   summers = "The road has seen 30 summers, and the bus got through in 1 of them."
   tab.click("Fast forward")

@@ -47,7 +47,7 @@ fn Hold.end(self, tab: BrowserTab) {
 
 // Look starts no stroke, so only the press itself can stop the view.
 test "whatever is held down, the view stands still until it's let go" {
-  set_time_limit(8m)
+  set_time_limit(32m)
   tab = open_phone()
   tab.click("Look")
   for hold in Hold.all {

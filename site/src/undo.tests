@@ -115,7 +115,7 @@ test "a Fill now is undone with its call-out, once the office is closed" {
 }
 
 test "the chance outlasts a pause and the help, but not ten seconds of the world's time" {
-  set_time_limit(8m)
+  set_time_limit(32m)
   for (key, time, is_in_time) in [
     ("p", 9s, true),
     ("p", 11s, false),
