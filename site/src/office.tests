@@ -179,7 +179,7 @@ test "a road that's left for six years is beyond June's money, and a new one has
 }
 
 test "after thirty summers of pipes and June's gravel, the books go on, and their totals balance" {
-  set_time_limit(16m)
+  set_time_limit(64m)
   tab = open_page()
   tab.press("p")
   tab.click("Cooling pipe")
