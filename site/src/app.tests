@@ -1,6 +1,7 @@
 import test_tabs { open_tab, wait }
 import ./page_helpers {
-  color_at, draw, is_frozen_soil, is_gravel, is_ice, is_thawed_soil, is_water, open_page, reading,
+  color_at, drag, draw, is_frozen_soil, is_gravel, is_ice, is_thawed_soil, is_water, open_page,
+  reading,
 }
 
 with test_tabs
@@ -77,7 +78,7 @@ test "the browser asks before a reload, once anything has been built" {
   tab = open_page()
   for asked, key in ["5", "1", "2", "3"] {
     tab.press(key)
-    page_helpers.drag(tab, (24.4, 3.0), (24.4, 3.0))
+    drag(tab, (24.4, 3.0), (24.4, 3.0))
     tab.reload()
     wait(200ms)
     expect tab.browser_messages().count(message => message == "Leave site?") == asked

@@ -1,7 +1,8 @@
 import test_tabs { BrowserTab, becomes_true, css, wait }
 import ./commands
 import ./page_helpers {
-  Hand, Pixel, center_of, ground_at, is_about, open_laptop, open_phone, settled_funds,
+  Hand, Pixel, center_of, dollars_in, ground_at, is_about, open_paused, pause, resume,
+  settled_funds,
 }
 
 with test_tabs
@@ -14,7 +15,7 @@ fn double_click(tab: BrowserTab, pixel: Pixel, hand: Hand = :mouse) {
 
 test "a double click on the office's Back to the road buys nothing, so Z undoes the Fill now" {
   set_time_limit(4m)
-  tab = open_laptop()
+  tab = open_paused(:laptop)
   for key in ["3", "o"] { tab.press(key) }
   tab.click("Fill now")
   filled = settled_funds(tab)
@@ -29,7 +30,7 @@ test "a double click on the office's Back to the road buys nothing, so Z undoes 
 
 test "a double click on Cancel or Start over, or to close the help, buys nothing" {
   set_time_limit(4m)
-  tab = open_laptop()
+  tab = open_paused(:laptop)
   for (tool, key, button) in [
     ("3", "n", some("Cancel")),
     ("3", "?", some("Back to the road")),
@@ -46,16 +47,17 @@ test "a double click on Cancel or Start over, or to close the help, buys nothing
 
 test "a double tap on Cancel buys nothing" {
   set_time_limit(4m)
-  tab = open_phone()
-  for key in ["p", "3", "n"] { tab.press(key) }
+  tab = open_paused(:phone)
+  for key in ["3", "n"] { tab.press(key) }
   double_click(tab, center_of(tab, "Cancel"), hand: :finger)
   expect settled_funds(tab) == 75_000 and tab.count(css("dialog")) == 0
 }
 
 test "a double click on a notice's × buys nothing" {
   set_time_limit(4m)
-  tab = open_laptop()
-  for key in ["p", "3"] { tab.press(key) }
+  tab = open_paused(:laptop)
+  resume(tab)
+  tab.press("3")
   expect becomes_true(10s, () => tab.is_visible("A bumpy ride. Fares bring in only $4,000."))
 
   double_click(tab, center_of(tab, "Dismiss"))
@@ -64,7 +66,7 @@ test "a double click on a notice's × buys nothing" {
 
 test "after Cancel, a press there that's soon buys nothing, and one that's later or elsewhere does" {
   set_time_limit(4m)
-  tab = open_laptop()
+  tab = open_paused(:laptop)
   tab.press("3")
   for (delay, is_same_spot, held_for, funds) in [
     (400ms, true, 1s, 75_000),
@@ -82,7 +84,7 @@ test "after Cancel, a press there that's soon buys nothing, and one that's later
 
 test "a click in the ground just after Escape sinks a pipe" {
   set_time_limit(4m)
-  tab = open_laptop()
+  tab = open_paused(:laptop)
   for key in ["3", "o", "escape"] { tab.press(key) }
   wait(100ms)
   Hand.mouse.click(tab, ground_at(18.0))
@@ -91,7 +93,7 @@ test "a click in the ground just after Escape sinks a pipe" {
 
 // Whether a press sinks a pipe. That's then undone, with its notice left to fade.
 fn sinks_a_pipe(tab: BrowserTab, hand: Hand, pixel: Pixel, held_for: Duration = 0s) -> Bool {
-  funds = page_helpers.dollars_in(tab, ".funds dd")
+  funds = dollars_in(tab, ".funds dd")
   hand.click(tab, pixel, held_for: held_for)
   spent = funds - settled_funds(tab)
   expect spent is 0 | 9_000
@@ -108,7 +110,7 @@ fn places_to_click(tab: BrowserTab) -> List<Pixel> {
 
 test "whichever dialog is open and wherever it's clicked, the next press there is idle just if that closed it" {
   set_time_limit(16m)
-  tab = open_laptop()
+  tab = open_paused(:laptop)
   var closings = 0
   for command in commands.commands {
     key = command.keys.replace("plus", "+")
@@ -120,7 +122,8 @@ test "whichever dialog is open and wherever it's clicked, the next press there i
       for pixel in places {
         tab.reload()
         wait(200ms)
-        for pressed in ["p", "3", key] { tab.press(pressed) }
+        pause(tab)
+        for pressed in ["3", key] { tab.press(pressed) }
         hand.click(tab, pixel)
         wait(100ms)
         has_closed = tab.count(css("dialog")) == 0
@@ -144,7 +147,7 @@ fn show_notice(tab: BrowserTab) -> Pixel {
 
 test "a press after a closing is idle within 30 pixels and half a second, by any hand, however long" {
   set_time_limit(16m)
-  tab = open_laptop()
+  tab = open_paused(:laptop)
   tab.press("3")
   for (closer, presser) in [(Hand.mouse, Hand.mouse), (:finger, :finger), (:mouse, :finger)] {
     for (dx, dy, delay, held_for, is_idle) in [
@@ -165,7 +168,7 @@ test "a press after a closing is idle within 30 pixels and half a second, by any
 
 test "a closing isn't forgotten for a later one, nor for the notices that Start over removes" {
   set_time_limit(4m)
-  tab = open_laptop()
+  tab = open_paused(:laptop)
   tab.press("3")
   cross = show_notice(tab)
   Hand.mouse.click(tab, cross)
@@ -183,7 +186,7 @@ test "a closing isn't forgotten for a later one, nor for the notices that Start 
 
 test "a key that closes a dialog, or a click that closes nothing, leaves the next press working" {
   set_time_limit(4m)
-  tab = open_laptop()
+  tab = open_paused(:laptop)
   tab.press("3")
 
   // A browser reports Enter on a button as a click in the window's corner.

@@ -164,7 +164,7 @@ test "Escape from New road goes on at the pace that the world had" {
 // A finger holds Gravel on the hollow as each key is pressed, since the crew has a time of its own.
 test "whichever command opens a dialog, nothing happens behind it, and no time is made up after" {
   set_time_limit(16m)
-  tab = page_helpers.open_touch_page()
+  tab = open_page(:tablet)
   var dialogs = 0
   for command in commands {
     tab.reload()

@@ -1,13 +1,13 @@
 import test_tabs { BrowserTab, css, wait }
 import ./page_helpers {
-  color_at, drag, draw, is_frozen_soil, is_ice, open_page, open_touch_page, press_times, reading,
+  color_at, drag, draw, is_frozen_soil, is_ice, open_page, open_paused, pause, press_times, reading,
 }
 
 with test_tabs
 
 test "two fingers zoom in, and then the Look tool drags the view without spending" {
   set_time_limit(4m)
-  tab = open_touch_page()
+  tab = open_page(:tablet)
   tab.click("Cooling pipe")
 
   // This doubles the size of the picture. The places below are named by what was there before.
@@ -29,7 +29,7 @@ test "two fingers zoom in, and then the Look tool drags the view without spendin
 
 test "a tap and a long press each sink one pipe" {
   set_time_limit(4m)
-  tab = open_touch_page()
+  tab = open_page(:tablet)
   tab.click("Cooling pipe")
   for (x, time) in [(200.0, 10ms), (600.0, 1s)] {
     tab.finger_down(css("canvas"), x, 380.0)
@@ -94,8 +94,7 @@ test "a drag spends nothing more once Look has been chosen" {
 // Each drag starts on level road, and goes on over a hollow that could take gravel or boards.
 test "whichever tool is put down for whichever other, the drag that began with it does no more" {
   set_time_limit(16m)
-  tab = open_page()
-  tab.press("p")
+  tab = open_paused()
   for held in 1..=5 {
     for chosen in 1..=5 {
       if chosen == held { continue }
@@ -127,7 +126,7 @@ fn swipe(tab: BrowserTab, from_pixel: F64, before_moving: Duration, after_moving
 
 test "a finger that moves at once insulates all 13 columns that it passes" {
   set_time_limit(4m)
-  tab = open_touch_page()
+  tab = open_page(:tablet)
   tab.click("Insulation")
   swipe(tab, 78.0, 50ms, 300ms)
   expect reading(tab, ".funds dd") == "$69,150"
@@ -135,8 +134,7 @@ test "a finger that moves at once insulates all 13 columns that it passes" {
 
 test "however soon a finger moves or lifts, its stroke starts where it went down" {
   set_time_limit(4m)
-  tab = open_touch_page()
-  tab.press("p")
+  tab = open_paused(:tablet)
   var funds = 75_000
   for k, (before_moving, after_moving) in [(10ms, 10ms), (100ms, 300ms), (300ms, 10ms)] {
     from_pixel = 78.0 + F64(k) * 225.0
@@ -169,7 +167,7 @@ fn open_paused_in_winter() -> BrowserTab {
   tab = open_page()
   tab.press("f")
   wait(6s)
-  tab.press("p")
+  pause(tab)
   tab
 }
 
@@ -225,8 +223,7 @@ test "Space spends nothing before the crosshair shows, nor once a dialog or the 
 
 test "the keys zoom in, and the view moves when the crosshair reaches its edge" {
   set_time_limit(4m)
-  tab = open_page()
-  tab.press("p")
+  tab = open_paused()
 
   // This nearly doubles the size of the picture. Places are named by what was there before.
   press_times(tab, "+", 3)

@@ -1,6 +1,6 @@
 import test_tabs { BrowserTab, becomes_true, css, wait }
 import ./page_helpers {
-  book_rows, dollars_in, drag, first_dollars, is_about, open_page, open_phone, reading,
+  book_rows, dollars_in, drag, first_dollars, is_about, open_page, open_paused, reading,
   wait_for_date,
 }
 
@@ -16,8 +16,7 @@ fn quote_at(tab: BrowserTab, depth_cm: Int) -> Text {
 
 test "the office prices each depth of the first hollow, down to nothing" {
   set_time_limit(4m)
-  tab = open_page()
-  tab.press("p")
+  tab = open_paused()
   tab.click("Road office")
   expect reading(tab, ".order-depth") == "10 cm" and not tab.is_checked("Every June")
   expect quote_at(tab, 0) == "$22,808"
@@ -66,8 +65,7 @@ fn build_and_reopen(tab: BrowserTab, tool: Str, places: [F64]) {
 
 test "as the funds shrink, the office says how far they reach, and then that they don't" {
   set_time_limit(4m)
-  tab = open_page()
-  tab.press("p")
+  tab = open_paused()
   build_and_reopen(tab, "Cooling pipe", [2.0, 4.0, 6.0, 8.0, 10.0, 12.0])
   expect reading(tab, ".funds dd") == "$21,000"
   expect quote_at(tab, 0) == "$22,808 | The money reaches 3 cm, for $20,558."
@@ -83,8 +81,7 @@ test "as the funds shrink, the office says how far they reach, and then that the
 
 test "in a pause, a double click of Fill now pays once for the depth that the money reaches" {
   set_time_limit(4m)
-  tab = open_page()
-  tab.press("p")
+  tab = open_paused()
   build_and_reopen(tab, "Cooling pipe", [2.0, 4.0, 6.0, 8.0, 10.0, 12.0, 14.0, 16.0])
   tab.double_click("Fill now")
   wait(100ms)
@@ -93,7 +90,7 @@ test "in a pause, a double click of Fill now pays once for the depth that the mo
 
 test "on a phone, the bus waits behind the office, and goes on after Fill now" {
   set_time_limit(4m)
-  tab = open_phone()
+  tab = open_page(:phone)
   wait(45s)
   tab.tap("Road office")
   wait(10s)
@@ -180,8 +177,7 @@ test "a road that's left for six years is beyond June's money, and a new one has
 
 test "after thirty summers of pipes and June's gravel, the books go on, and their totals balance" {
   set_time_limit(64m)
-  tab = open_page()
-  tab.press("p")
+  tab = open_paused()
   tab.click("Cooling pipe")
   for x in [5.5, 10.7, 17.0, 24.2, 30.7] { drag(tab, (x, 7.0), (x, 7.0)) }
   switch_on_every_june(tab)

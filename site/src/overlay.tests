@@ -1,5 +1,5 @@
 import test_tabs { BrowserTab, css, wait }
-import ./page_helpers { dollars_in, drag, open_page, open_phone, point_at, press_times, reading }
+import ./page_helpers { dollars_in, drag, open_page, open_paused, point_at, press_times, reading }
 
 with test_tabs
 
@@ -11,8 +11,7 @@ fn middle(tab: BrowserTab, selector: Str) -> F64 {
 
 test "the first hollow has an amber label, which a tool works through, and which goes with it" {
   set_time_limit(4m)
-  tab = open_page()
-  tab.press("p")
+  tab = open_paused()
   expect reading(tab, ".depth") == "43 cm" and tab.count(css(".impassable")) == 0
   expect (middle(tab, ".depth") / 25.0 - 24.45).abs() < 0.05
 
@@ -23,8 +22,7 @@ test "the first hollow has an amber label, which a tool works through, and which
 
 test "a label stays with its hollow as the view zooms, and goes when that's out of view" {
   set_time_limit(4m)
-  tab = open_page()
-  tab.press("p")
+  tab = open_paused()
   press_times(tab, "+", 3)
   expect (middle(tab, ".depth") - 450.0 - 6.45 * 25.0 * 1.25 * 1.25 * 1.25).abs() < 1.0
 
@@ -34,15 +32,14 @@ test "a label stays with its hollow as the view zooms, and goes when that's out 
 
 test "on a phone, the hollow that the bus waits for has a red label" {
   set_time_limit(4m)
-  tab = open_phone()
+  tab = open_page(:phone)
   wait(45s)
   expect reading(tab, ".impassable") == "70 cm" and 0.0 < middle(tab, ".impassable") < 390.0
 }
 
 test "Gravel's marker shows the price of leveling its reach, for as long as there is one" {
   set_time_limit(4m)
-  tab = open_page()
-  tab.press("p")
+  tab = open_paused()
   for (key, x, price) in [("1", 2.0, ""), ("2", 24.5, ""), ("1", 24.5, "$20,808")] {
     tab.press(key)
     point_at(tab, x, -2.0)

@@ -3,43 +3,43 @@ import test_tabs { BrowserTab, TestColor, css, open_blank_tab, wait }
 
 const pixels_per_meter = 25.0
 
-pub fn open_page() -> BrowserTab {
-  tab = open_blank_tab()
-  visit_page(tab)
-  tab
+// A phone shows 12.5 m of the road. The others show all of it, across the window's middle. Fingers
+// work on any of them, but a touch screen has larger buttons.
+pub table Device | width: Int | height: Int | has_touch_screen: Bool {
+  desktop        | 900        | 600         | false
+  tablet         | 900        | 600         | true
+  laptop         | 1366       | 768         | false
+  phone          | 390        | 780         | true
 }
 
-pub fn open_touch_page() -> BrowserTab {
+// Opens the first road, with the world running.
+pub fn open_page(device: Device = :desktop) -> BrowserTab {
   tab = open_blank_tab()
-  tab.add_touch_screen()
-  visit_page(tab)
-  tab
-}
-
-// It shows 12.5 m of the road, so its places are in pixels.
-pub fn open_phone() -> BrowserTab {
-  tab = open_blank_tab()
-  tab.add_touch_screen()
-  visit_page(tab, width: 390, height: 780)
-  tab
-}
-
-// It's paused, and its places are in pixels too. Both the mouse and fingers work on it.
-pub fn open_laptop() -> BrowserTab {
-  tab = open_blank_tab()
-  visit_page(tab, width: 1366, height: 768)
-  tab.press("p")
-  tab
-}
-
-// The usual window shows the whole road, which runs across its middle.
-fn visit_page(tab: BrowserTab, width: Int = 900, height: Int = 600) {
+  if device.has_touch_screen { tab.add_touch_screen() }
   tab.add_gpu()
-  tab.resize(width, height)
+  tab.resize(device.width, device.height)
   tab.set_frame_rate(10)
   tab.set_gpu_drawing(false)
   tab.visit("/")
   wait(200ms)
+  tab
+}
+
+pub fn open_paused(device: Device = :desktop) -> BrowserTab {
+  tab = open_page(device)
+  pause(tab)
+  tab
+}
+
+// P does both of these, so each checks that it did what the test meant.
+pub fn pause(tab: BrowserTab) {
+  tab.press("p")
+  expect tab.attribute("Pause", "aria-pressed") == "true"
+}
+
+pub fn resume(tab: BrowserTab) {
+  tab.press("p")
+  expect tab.attribute("Pause", "aria-pressed") == "false"
 }
 
 // Drawing is slow in a test, so it's only turned on for a look.

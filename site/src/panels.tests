@@ -1,14 +1,14 @@
 // What a press does on the words and the panels that lie over the picture.
-import test_tabs { BrowserTab, css, wait }
+import test_tabs { css, wait }
 import ./page_helpers {
-  Hand, center_of, ground_at, open_laptop, open_phone, reading, settled_funds,
+  Hand, center_of, ground_at, open_paused, press_times, reading, settled_funds,
 }
 
 with test_tabs
 
 test "a click on the advice or the scale buys nothing, and one on a label sinks a pipe" {
   set_time_limit(4m)
-  tab = open_laptop()
+  tab = open_paused(:laptop)
   for key in ["3", "t"] { tab.press(key) }
   for (target, funds) in [(".advice", 75_000), (".heat-scale", 75_000), (".depth", 66_000)] {
     Hand.mouse.click(tab, center_of(tab, css(target)))
@@ -18,15 +18,15 @@ test "a click on the advice or the scale buys nothing, and one on a label sinks 
 
 test "a tap on the advice buys nothing" {
   set_time_limit(4m)
-  tab = open_phone()
-  for key in ["p", "3"] { tab.press(key) }
+  tab = open_paused(:phone)
+  tab.press("3")
   Hand.finger.click(tab, center_of(tab, css(".advice")))
   expect settled_funds(tab) == 75_000
 }
 
 test "a stroke that began on the picture goes on across the advice" {
   set_time_limit(4m)
-  tab = open_laptop()
+  tab = open_paused(:laptop)
   tab.press("2")
   (x, y) = center_of(tab, css(".advice"))
   Hand.mouse.put_down(tab, (ground_at(8.0).0, y))
@@ -39,8 +39,7 @@ test "a stroke that began on the picture goes on across the advice" {
 test "a press anywhere on a panel starts no work, even if it's dragged off, and one beside it does" {
   set_time_limit(16m)
   for hand in [Hand.mouse, :finger] {
-    tab = if hand == :mouse { open_laptop() } else { open_phone() }
-    if hand == :finger { tab.press("p") }
+    tab = open_paused(if hand == :mouse { :laptop } else { :phone })
     for key in ["3", "t"] { tab.press(key) }
     panels = tab.bounding_boxes(css("main > header > *, main > footer > *"))
     expect panels.size >= 5
@@ -69,14 +68,14 @@ test "a press anywhere on a panel starts no work, even if it's dragged off, and 
 
 test "the pointer still reads the ground, and Look still drags the view, through the advice" {
   set_time_limit(4m)
-  tab = open_laptop()
+  tab = open_paused(:laptop)
   for key in ["5", "t"] { tab.press(key) }
   (x, y) = center_of(tab, css(".advice"))
   Hand.mouse.move_to(tab, (x, y))
   wait(100ms)
   expect reading(tab, ".heat-scale strong").starts_with("Here -")
 
-  page_helpers.press_times(tab, "+", 1)
+  press_times(tab, "+", 1)
   zoomed = center_of(tab, css(".depth"))
   expect zoomed.0 > 950.0
   Hand.mouse.put_down(tab, (x, y))

@@ -1,12 +1,12 @@
 // Which of several fingers and the mouse may work the tool.
 import test_tabs { BrowserTab, css, wait }
-import ./page_helpers { Hand, Pixel, center_of, ground_at, open_laptop, open_phone, settled_funds }
+import ./page_helpers { Hand, Pixel, center_of, ground_at, open_paused, settled_funds }
 
 with test_tabs
 
 test "a nudge of the mouse neither moves nor ends a finger's stroke" {
   set_time_limit(4m)
-  tab = open_laptop()
+  tab = open_paused(:laptop)
   tab.press("2")
   (x, y) = ground_at(34.0)
   Hand.mouse.move_to(tab, (x, y))
@@ -70,7 +70,7 @@ fn cost_of_stroke(tab: BrowserTab, owner: Hand, delay: Duration, meddle: fn()) -
 
 test "whatever the mouse does, and however soon, a finger's stroke goes only where the finger does" {
   set_time_limit(16m)
-  tab = open_laptop()
+  tab = open_paused(:laptop)
   tab.press("2")
   for meddling in Meddling.all {
     for (delay, boards_by_then) in [(50ms, 0), (300ms, 3)] {
@@ -85,7 +85,7 @@ test "whatever the mouse does, and however soon, a finger's stroke goes only whe
 
 test "whatever a finger does, the mouse's stroke goes only where the mouse does" {
   set_time_limit(8m)
-  tab = open_laptop()
+  tab = open_paused(:laptop)
   tab.press("2")
   for meddling in [Meddling.drag_off_panel, :press] {
     cost = cost_of_stroke(tab, :mouse, 100ms, () => meddling.act(tab, :finger))
@@ -95,7 +95,7 @@ test "whatever a finger does, the mouse's stroke goes only where the mouse does"
 
 test "once a finger's stroke is over, however it ended, the mouse aims again" {
   set_time_limit(8m)
-  tab = open_laptop()
+  tab = open_paused(:laptop)
   for way in 0..3 {
     tab.press("2")
     Hand.finger.put_down(tab, ground_at(2.0))
@@ -117,8 +117,8 @@ test "once a finger's stroke is over, however it ended, the mouse aims again" {
 const ground_on_phone: Pixel = (150.0, 500.0)
 
 fn open_phone_with_pipe() -> BrowserTab {
-  tab = open_phone()
-  for key in ["p", "3"] { tab.press(key) }
+  tab = open_paused(:phone)
+  tab.press("3")
   tab
 }
 
@@ -202,7 +202,7 @@ test "wherever another finger is, a finger works only if it has been alone for 0
 
 test "a finger on a panel doesn't hold up the mouse, nor the mouse on a panel a finger" {
   set_time_limit(4m)
-  tab = open_laptop()
+  tab = open_paused(:laptop)
   tab.press("3")
   for (resting, working, x, funds) in [
     (Hand.finger, Hand.mouse, 5.5, 66_000),

@@ -1,14 +1,14 @@
 import test_tabs { BrowserTab, becomes_true, css, wait }
 import ./page_helpers {
-  color_at, draw, is_gravel, is_thawed_soil, is_water, open_page, open_phone, point_at, press_times,
-  reading, wedges_on_phone,
+  color_at, draw, is_gravel, is_thawed_soil, is_water, open_page, pause, point_at, press_times,
+  reading, resume, wedges_on_phone,
 }
 
 with test_tabs
 
 test "a view that's following the bus stops as soon as a finger is down" {
   set_time_limit(4m)
-  tab = open_phone()
+  tab = open_page(:phone)
   tab.click("Cooling pipe")
   wait(2s)
   pointed_at = wedges_on_phone(tab)
@@ -48,7 +48,7 @@ fn Hold.end(self, tab: BrowserTab) {
 // Look starts no stroke, so only the press itself can stop the view.
 test "whatever is held down, the view stands still until it's let go" {
   set_time_limit(32m)
-  tab = open_phone()
+  tab = open_page(:phone)
   tab.click("Look")
   for hold in Hold.all {
     pointed_at = wedges_on_phone(tab)
@@ -62,7 +62,7 @@ test "whatever is held down, the view stands still until it's let go" {
 
 test "a press that ends in a dialog doesn't hold the view for good" {
   set_time_limit(8m)
-  tab = open_phone()
+  tab = open_page(:phone)
   tab.click("Look")
   for hold in Hold.all {
     hold.begin(tab)
@@ -76,7 +76,7 @@ test "a press that ends in a dialog doesn't hold the view for good" {
 
 // The tap stops the view from following the bus. That reaches the hollow at 24 m after 42 seconds.
 fn open_tapped_phone() -> BrowserTab {
-  tab = open_phone()
+  tab = open_page(:phone)
   tab.click("Plow")
   tab.tap(css("canvas"))
   tab
@@ -181,7 +181,7 @@ test "wherever the view was left, it's on the hollow two seconds after each stop
     press_times(tab, "+", 7)
     expect becomes_true(15s, () => is_bus_waiting(tab))
 
-    tab.press("p")
+    pause(tab)
     tab.set_frame_rate(frame_rate)
     wait(1500ms)
     tab.set_frame_rate(10)
@@ -206,7 +206,7 @@ test "a crosshair that a glide has lifted into the sky no longer reads the groun
 
 test "however the view moves under a resting crosshair, aiming there afresh changes nothing" {
   set_time_limit(8m)
-  tab = open_phone()
+  tab = open_page(:phone)
   tab.press("t")
   press_times(tab, "down", 4)
 
@@ -214,11 +214,11 @@ test "however the view moves under a resting crosshair, aiming there afresh chan
   for height in [780, 1000] {
     tab.resize(390, height)
     wait(3s)
-    tab.press("p")
+    pause(tab)
     wait(5s)
     resting = reading(tab, ".heat-scale strong")
     for key in ["left", "right"] { press_times(tab, key, 1) }
     expect reading(tab, ".heat-scale strong") == resting
-    tab.press("p")
+    resume(tab)
   }
 }

@@ -1,7 +1,5 @@
-import test_tabs { css, wait }
-import ./page_helpers {
-  color_at, drag, draw, is_gravel, is_ice, is_water, open_page, point_at, reading,
-}
+import test_tabs { wait }
+import ./page_helpers { color_at, drag, draw, is_gravel, is_water, open_page, point_at, reading }
 
 with test_tabs
 

@@ -1,16 +1,10 @@
 import test_tabs { BrowserTab, becomes_true, css, wait }
 import ./page_helpers {
-  book_rows, color_at, drag, draw, is_gravel, is_water, open_page, open_phone, open_touch_page,
-  point_at, press_times, reading, wait_for_date,
+  Device, book_rows, color_at, drag, draw, is_gravel, is_water, open_page, open_paused, pause,
+  point_at, press_times, reading, resume, wait_for_date,
 }
 
 with test_tabs
-
-fn open_paused() -> BrowserTab {
-  tab = open_page()
-  tab.press("p")
-  tab
-}
 
 fn funds(tab: BrowserTab) -> Text { reading(tab, ".funds dd") }
 
@@ -144,7 +138,7 @@ test "gravel that the bus has crossed can't be undone" {
   set_time_limit(4m)
   tab = open_paused()
   drag(tab, (24.5, -2.0), (24.5, -2.0), time: 1s)
-  tab.press("p")
+  resume(tab)
   wait(1s)
   expect tab.is_enabled("Undo")
 
@@ -196,10 +190,9 @@ fn expect_controls_to_fit(tab: BrowserTab, width: Int, height: Int) {
 // A touch screen has larger buttons, and Insulation has the longest advice.
 test "every control fits a small window, clear of the funds and the advice, even with $103,000" {
   set_time_limit(8m)
-  for is_touched in [false, true] {
-    tab = if is_touched { open_touch_page() } else { open_page() }
+  for device in [Device.desktop, :tablet] {
+    tab = open_paused(device)
     windows = [(320, 568), (390, 780), (844, 390), (320, 480), (568, 320), (667, 375)]
-    tab.press("p")
     build(tab, "Insulation", 20.0)
     for key in ["z", "t"] { press_times(tab, key, 1) }
     expect tab.count(css(".toast")) == 1
@@ -208,7 +201,7 @@ test "every control fits a small window, clear of the funds and the advice, even
     tab.press("f")
     wait(53s)
     wait_for_date(tab, "Year 7 | February")
-    tab.press("p")
+    pause(tab)
     wait(6s)
     expect funds(tab) == "$103,000"
     for (width, height) in windows { expect_controls_to_fit(tab, width, height) }
@@ -218,7 +211,7 @@ test "every control fits a small window, clear of the funds and the advice, even
 
 test "the office's controls fit a window that's 320 pixels wide" {
   set_time_limit(4m)
-  tab = open_touch_page()
+  tab = open_page(:tablet)
   tab.resize(320, 568)
   tab.press("o")
   boxes = tab.bounding_boxes(css(".office, .office button, .office input"))
@@ -227,7 +220,7 @@ test "the office's controls fit a window that's 320 pixels wide" {
 
 test "a finger's pipe is undone by a tap, but not while a finger is down with a tool" {
   set_time_limit(4m)
-  tab = open_phone()
+  tab = open_page(:phone)
   tab.tap("Cooling pipe")
   tab.tap(css("canvas"))
   wait(100ms)

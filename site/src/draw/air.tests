@@ -1,5 +1,5 @@
 import test_tabs { BrowserTab, wait }
-import ../page_helpers { colors_along, draw, open_page }
+import ../page_helpers { colors_along, draw, open_page, point_at }
 
 with test_tabs
 
@@ -24,7 +24,7 @@ test "the plow throws snow into the air" {
   tab = open_page()
   tab.click("Plow")
   wait(22s)
-  page_helpers.point_at(tab, 10.5, -3.0)
+  point_at(tab, 10.5, -3.0)
   draw(tab)
   expect white_points(tab, 9.5, 12.5, -1.2, 25) == 0
 
