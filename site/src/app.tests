@@ -1,7 +1,7 @@
 import test_tabs { open_tab, wait }
 import ./page_helpers {
-  color_at, drag, draw, is_frozen_soil, is_gravel, is_ice, is_thawed_soil, is_water, open_page,
-  reading,
+  color_at, drag, draw, funds, is_frozen_soil, is_gravel, is_ice, is_thawed_soil, is_water,
+  open_page, reading,
 }
 
 with test_tabs
@@ -57,7 +57,7 @@ test "the dashboard follows the calendar, and the new year adds a grant to the f
 
   wait(23s)
   expect reading(tab, ".date dt") == "Year 2" and reading(tab, ".date dd") == "January"
-  expect reading(tab, ".air dd").starts_with("-2") and reading(tab, ".funds dd") == "$83,000"
+  expect reading(tab, ".air dd").starts_with("-2") and funds(tab) == 83_000
 }
 
 test "meltwater gathers on top of a wedge in August, and a year later a second pond has opened" {

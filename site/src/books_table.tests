@@ -1,5 +1,5 @@
 import test_tabs { css, wait }
-import ./page_helpers { book_rows, drag, open_page, point_at, reading, wait_for_date }
+import ./page_helpers { book_rows, drag, funds, open_page, point_at, reading, wait_for_date }
 
 with test_tabs
 
@@ -31,7 +31,7 @@ test "insulation that's held down over the new year is booked in both years, new
   wait(100ms)
 
   tab.press("o")
-  expect reading(tab, ".funds dd") == "$80,300"
+  expect funds(tab) == 80_300
   expect book_rows(tab) == [
     "Year 2 $4,000 $0 $0 $0 $1,350 $0 $80,300 0.00 m²",
     "Year 1 Bumpy $0 $4,000 $0 $0 $1,350 $0 $77,650 3.44 m²",

@@ -1,8 +1,7 @@
 import test_tabs { BrowserTab, becomes_true, css, wait }
 import ./commands
 import ./page_helpers {
-  Hand, Pixel, center_of, dollars_in, ground_at, is_about, open_paused, pause, resume,
-  settled_funds,
+  Hand, Pixel, center_of, funds, ground_at, is_about, open_paused, pause, resume,
 }
 
 with test_tabs
@@ -18,14 +17,14 @@ test "a double click on the office's Back to the road buys nothing, so Z undoes 
   tab = open_paused(:laptop)
   for key in ["3", "o"] { tab.press(key) }
   tab.click("Fill now")
-  filled = settled_funds(tab)
+  filled = funds(tab, after: 300ms)
   expect is_about(filled, 59_150)
 
   double_click(tab, center_of(tab, "Back to the road"))
-  expect settled_funds(tab) == filled and tab.count(css("dialog")) == 0
+  expect funds(tab, after: 300ms) == filled and tab.count(css("dialog")) == 0
 
   tab.press("z")
-  expect settled_funds(tab) == 75_000
+  expect funds(tab, after: 300ms) == 75_000
 }
 
 test "a double click on Cancel or Start over, or to close the help, buys nothing" {
@@ -40,7 +39,7 @@ test "a double click on Cancel or Start over, or to close the help, buys nothing
     tab.press(tool)
     tab.press(key)
     double_click(tab, if button is some(label) { center_of(tab, label) } else { ground_at(2.0) })
-    expect settled_funds(tab) == 75_000 and tab.count(css("dialog")) == 0
+    expect funds(tab, after: 300ms) == 75_000 and tab.count(css("dialog")) == 0
     wait(300ms)
   }
 }
@@ -50,7 +49,7 @@ test "a double tap on Cancel buys nothing" {
   tab = open_paused(:phone)
   for key in ["3", "n"] { tab.press(key) }
   double_click(tab, center_of(tab, "Cancel"), hand: :finger)
-  expect settled_funds(tab) == 75_000 and tab.count(css("dialog")) == 0
+  expect funds(tab, after: 300ms) == 75_000 and tab.count(css("dialog")) == 0
 }
 
 test "a double click on a notice's × buys nothing" {
@@ -61,14 +60,14 @@ test "a double click on a notice's × buys nothing" {
   expect becomes_true(10s, () => tab.is_visible("A bumpy ride. Fares bring in only $4,000."))
 
   double_click(tab, center_of(tab, "Dismiss"))
-  expect settled_funds(tab) == 79_000 and tab.count(css(".toast")) == 0
+  expect funds(tab, after: 300ms) == 79_000 and tab.count(css(".toast")) == 0
 }
 
 test "after Cancel, a press there that's soon buys nothing, and one that's later or elsewhere does" {
   set_time_limit(4m)
   tab = open_paused(:laptop)
   tab.press("3")
-  for (delay, is_same_spot, held_for, funds) in [
+  for (delay, is_same_spot, held_for, left) in [
     (400ms, true, 1s, 75_000),
     (700ms, true, 0s, 66_000),
     (200ms, false, 0s, 57_000),
@@ -78,7 +77,7 @@ test "after Cancel, a press there that's soon buys nothing, and one that's later
     Hand.mouse.click(tab, cancel)
     wait(delay)
     Hand.mouse.click(tab, if is_same_spot { cancel } else { ground_at(5.5) }, held_for: held_for)
-    expect settled_funds(tab) == funds
+    expect funds(tab, after: 300ms) == left
   }
 }
 
@@ -88,14 +87,14 @@ test "a click in the ground just after Escape sinks a pipe" {
   for key in ["3", "o", "escape"] { tab.press(key) }
   wait(100ms)
   Hand.mouse.click(tab, ground_at(18.0))
-  expect settled_funds(tab) == 66_000
+  expect funds(tab, after: 300ms) == 66_000
 }
 
 // Whether a press sinks a pipe. That's then undone, with its notice left to fade.
 fn sinks_a_pipe(tab: BrowserTab, hand: Hand, pixel: Pixel, held_for: Duration = 0s) -> Bool {
-  funds = dollars_in(tab, ".funds dd")
+  before = funds(tab)
   hand.click(tab, pixel, held_for: held_for)
-  spent = funds - settled_funds(tab)
+  spent = before - funds(tab, after: 300ms)
   expect spent is 0 | 9_000
   if spent > 0 { tab.press("z") }
   wait(600ms)

@@ -1,5 +1,5 @@
 import test_tabs { becomes_true, css, wait }
-import ./page_helpers { color_at, drag, draw, is_ice, open_page, point_at, reading }
+import ./page_helpers { color_at, date, drag, draw, funds, is_ice, open_page, point_at, reading }
 
 with test_tabs
 
@@ -10,7 +10,7 @@ test "a pause stops the calendar but not the crew, and fast forward is four time
   wait(8s)
   tab.press("3")
   drag(tab, (5.0, 3.0), (5.0, 3.0))
-  expect reading(tab, ".date dd") == "July" and reading(tab, ".funds dd") == "$66,000"
+  expect reading(tab, ".date dd") == "July" and funds(tab) == 66_000
 
   tab.press("f")
   wait(5750ms)
@@ -26,7 +26,7 @@ test "a new road is only started if that's confirmed" {
   tab.click("New road")
   tab.click("Cancel")
   wait(200ms)
-  expect reading(tab, ".funds dd") == "$79,000"
+  expect funds(tab) == 79_000
 
   tab.click("New road")
   tab.click("Start over")
@@ -56,7 +56,7 @@ test "the world outlasts the loss of the GPU" {
   tab.lose_gpu()
   wait(10s)
   draw(tab)
-  expect reading(tab, ".funds dd") == "$79,000"
+  expect funds(tab) == 79_000
   expect is_ice(color_at(tab, 17.0, 3.0))
 }
 
@@ -106,7 +106,7 @@ test "a new road that's confirmed while the GPU is away is there when it comes b
   wait(200ms)
   tab.click("Start over")
   wait(8s)
-  expect reading(tab, ".funds dd") == "$75,000" and tab.count(css(".marks li")) == 0
+  expect funds(tab) == 75_000 and tab.count(css(".marks li")) == 0
 }
 
 // The GPU goes for a second, and the page looks for it every two.
@@ -116,7 +116,7 @@ test "whenever the GPU goes, a confirmed new road replaces the old one" {
   tab.press("3")
   for step_before_loss in 0..3 {
     drag(tab, (5.0, 3.0), (5.0, 3.0))
-    expect reading(tab, ".funds dd") == "$66,000"
+    expect funds(tab) == 66_000
 
     if step_before_loss == 0 { tab.lose_gpu(missing_for: 1s) }
     tab.press("n")
@@ -124,7 +124,7 @@ test "whenever the GPU goes, a confirmed new road replaces the old one" {
     tab.click("Start over")
     if step_before_loss == 2 { tab.lose_gpu(missing_for: 1s) }
     wait(3s)
-    expect reading(tab, ".funds dd") == "$75,000"
+    expect funds(tab) == 75_000
   }
 }
 
@@ -134,7 +134,7 @@ test "the waiting bus can still be helped through after ten seconds of thought a
   wait(45s)
   tab.click("New road")
   wait(10s)
-  expect reading(tab, ".date dt, .date dd, .funds dd") == "Year 2 | August | $83,000"
+  expect date(tab) == "Year 2 | August" and funds(tab) == 83_000
   expect reading(tab, ".record") == "The bus got through in 1 of 1 summer."
 
   tab.click("Cancel")
@@ -150,7 +150,7 @@ test "Escape from New road goes on at the pace that the world had" {
     tab.click(pace)
     tab.click("New road")
     wait(20s)
-    expect reading(tab, ".date dt, .date dd") == "Year 1 | July"
+    expect date(tab) == "Year 1 | July"
 
     tab.press("escape")
     wait(200ms)

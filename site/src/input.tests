@@ -1,6 +1,7 @@
 import test_tabs { BrowserTab, css, wait }
 import ./page_helpers {
-  color_at, drag, draw, is_frozen_soil, is_ice, open_page, open_paused, pause, press_times, reading,
+  color_at, drag, draw, funds, is_frozen_soil, is_ice, open_page, open_paused, pause, press_times,
+  reading,
 }
 
 with test_tabs
@@ -24,7 +25,7 @@ test "two fingers zoom in, and then the Look tool drags the view without spendin
   tab.click("Look")
   drag(tab, (16.4, 2.0), (24.4, 2.0))
   draw(tab)
-  expect is_ice(color_at(tab, 24.4, 7.0)) and reading(tab, ".funds dd") == "$75,000"
+  expect is_ice(color_at(tab, 24.4, 7.0)) and funds(tab) == 75_000
 }
 
 test "a tap and a long press each sink one pipe" {
@@ -38,7 +39,7 @@ test "a tap and a long press each sink one pipe" {
     wait(300ms)
   }
 
-  expect reading(tab, ".funds dd") == "$57,000"
+  expect funds(tab) == 57_000
   expect reading(tab, ".advice").starts_with("Press in the ground")
 }
 
@@ -88,7 +89,7 @@ test "a drag spends nothing more once Look has been chosen" {
   tab.press("5")
   page_helpers.point_at(tab, 15.0, 0.0)
   wait(200ms)
-  expect reading(tab, ".funds dd") == "$73,650"
+  expect funds(tab) == 73_650
 }
 
 // Each drag starts on level road, and goes on over a hollow that could take gravel or boards.
@@ -103,13 +104,13 @@ test "whichever tool is put down for whichever other, the drag that began with i
       page_helpers.point_at(tab, F64(chosen) * 2.0, 0.0)
       tab.pointer_down()
       wait(100ms)
-      funds = reading(tab, ".funds dd")
+      before = funds(tab)
       tab.press("{chosen}")
       page_helpers.point_at(tab, 24.4, 0.0)
       wait(100ms)
       tab.pointer_up()
       wait(100ms)
-      expect reading(tab, ".funds dd") == funds
+      expect funds(tab) == before
     }
   }
 }
@@ -129,25 +130,25 @@ test "a finger that moves at once insulates all 13 columns that it passes" {
   tab = open_page(:tablet)
   tab.click("Insulation")
   swipe(tab, 78.0, 50ms, 300ms)
-  expect reading(tab, ".funds dd") == "$69,150"
+  expect funds(tab) == 69_150
 }
 
 test "however soon a finger moves or lifts, its stroke starts where it went down" {
   set_time_limit(4m)
   tab = open_paused(:tablet)
-  var funds = 75_000
+  var left = 75_000
   for k, (before_moving, after_moving) in [(10ms, 10ms), (100ms, 300ms), (300ms, 10ms)] {
     from_pixel = 78.0 + F64(k) * 225.0
     tab.press("2")
     swipe(tab, from_pixel, before_moving, after_moving)
     tab.press("3")
     swipe(tab, from_pixel, before_moving, after_moving)
-    funds -= 13 * 450 + 9_000
+    left -= 13 * 450 + 9_000
 
     // A second pipe is refused only if the first is there.
     drag(tab, (from_pixel / 25.0, 3.0), (from_pixel / 25.0, 3.0))
     expect reading(tab, ".advice") == "That's too near another pipe."
-    expect reading(tab, ".funds dd") == "${funds.with_commas()}"
+    expect funds(tab) == left
   }
 }
 
@@ -191,7 +192,8 @@ test "each tool does from the keyboard just what it does from the mouse" {
     wait(1s)
     by_keys.key_up("space")
     wait(100ms)
-    expect reading(by_keys, ".funds dd, .advice") == reading(by_mouse, ".funds dd, .advice")
+    expect funds(by_keys) == funds(by_mouse)
+    expect reading(by_keys, ".advice") == reading(by_mouse, ".advice")
   }
 
   for tab in [by_mouse, by_keys] { tab.press("t") }
@@ -205,7 +207,7 @@ test "Space spends nothing before the crosshair shows, nor once a dialog or the 
   tab.focus(css("canvas"))
   tab.press("space")
   wait(100ms)
-  expect reading(tab, ".funds dd") == "$75,000" and tab.count(css(".crosshair")) == 1
+  expect funds(tab) == 75_000 and tab.count(css(".crosshair")) == 1
 
   // Space is let go in the help, where the canvas doesn't hear it.
   tab.key_down("space")
@@ -213,12 +215,12 @@ test "Space spends nothing before the crosshair shows, nor once a dialog or the 
   tab.key_up("space")
   tab.press("escape")
   press_times(tab, "right", 5)
-  expect reading(tab, ".funds dd") == "$73,650"
+  expect funds(tab) == 73_650
 
   tab.key_down("space")
   page_helpers.point_at(tab, 2.0, 0.0)
   wait(100ms)
-  expect reading(tab, ".funds dd") == "$72,300" and tab.count(css(".crosshair")) == 0
+  expect funds(tab) == 72_300 and tab.count(css(".crosshair")) == 0
 }
 
 test "the keys zoom in, and the view moves when the crosshair reaches its edge" {

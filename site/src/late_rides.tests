@@ -1,9 +1,7 @@
 import test_tabs { BrowserTab, css, wait }
-import ./page_helpers { book_rows, open_page, reading, wait_for_date }
+import ./page_helpers { book_rows, date, open_page, reading, wait_for_date }
 
 with test_tabs
-
-fn date(tab: BrowserTab) -> Text { reading(tab, ".date dt, .date dd") }
 
 // Leaves a road alone until late in August of year 4, and then fills it as far as the money goes.
 fn open_filled_late(road: Int, reached_cm: Int) -> BrowserTab {

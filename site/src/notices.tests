@@ -1,5 +1,5 @@
 import test_tabs { TestColor, becomes_true, css, wait }
-import ./page_helpers { color_at, drag, draw, open_page, reading }
+import ./page_helpers { color_at, date, drag, draw, funds, open_page, reading }
 
 with test_tabs
 
@@ -76,7 +76,7 @@ test "Cancel keeps a notice of fares, Start over removes it, and the new road ha
   expect tab.count(css(".toast")) == 0 and tab.is_focused("New road")
 
   wait(200ms)
-  expect reading(tab, ".date dt, .date dd, .funds dd") == "Year 1 | July | $75,000"
+  expect date(tab) == "Year 1 | July" and funds(tab) == 75_000
   expect becomes_true(10s, () => tab.count(css(".toast")) > 0)
   expect tab.is_visible(fares) and tab.count(css(".mark-bumpy")) == 1
 

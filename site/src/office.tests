@@ -1,6 +1,6 @@
 import test_tabs { BrowserTab, becomes_true, css, wait }
 import ./page_helpers {
-  book_rows, dollars_in, drag, first_dollars, is_about, open_page, open_paused, reading,
+  book_rows, date, drag, first_dollars, funds, is_about, open_page, open_paused, reading,
   wait_for_date,
 }
 
@@ -42,7 +42,7 @@ test "by keys alone, Fill now levels the first hollow for a smooth ride" {
   tab = open_page()
   for key in ["o", "home", "tab", "tab", "enter"] { tab.press(key) }
   wait(100ms)
-  expect reading(tab, ".funds dd") == "$52,192" and quote(tab) == "Nothing to fill."
+  expect funds(tab) == 52_192 and quote(tab) == "Nothing to fill."
   expect reading(tab, ".order-funds") == "You have $52,192."
   expect book_rows(tab)[0] == "Year 1 $0 $0 $20,808 $2,000 $0 $0 $52,192 1.04 m²"
 
@@ -53,7 +53,7 @@ test "by keys alone, Fill now levels the first hollow for a smooth ride" {
   tab.press("escape")
   expect tab.count(css(".depth")) == 0
   expect becomes_true(10s, () => tab.is_visible("A smooth ride. Fares bring in $8,000."))
-  expect reading(tab, ".funds dd") == "$60,192"
+  expect funds(tab) == 60_192
 }
 
 fn build_and_reopen(tab: BrowserTab, tool: Str, places: [F64]) {
@@ -67,7 +67,7 @@ test "as the funds shrink, the office says how far they reach, and then that the
   set_time_limit(4m)
   tab = open_paused()
   build_and_reopen(tab, "Cooling pipe", [2.0, 4.0, 6.0, 8.0, 10.0, 12.0])
-  expect reading(tab, ".funds dd") == "$21,000"
+  expect funds(tab) == 21_000
   expect quote_at(tab, 0) == "$22,808 | The money reaches 3 cm, for $20,558."
 
   build_and_reopen(tab, "Cooling pipe", [14.0, 16.0])
@@ -85,7 +85,7 @@ test "in a pause, a double click of Fill now pays once for the depth that the mo
   build_and_reopen(tab, "Cooling pipe", [2.0, 4.0, 6.0, 8.0, 10.0, 12.0, 14.0, 16.0])
   tab.double_click("Fill now")
   wait(100ms)
-  expect reading(tab, ".depth, .funds dd") == "38 cm | $172"
+  expect reading(tab, ".depth") == "38 cm" and funds(tab) == 172
 }
 
 test "on a phone, the bus waits behind the office, and goes on after Fill now" {
@@ -116,7 +116,7 @@ test "a Fill now isn't lost with the GPU" {
   wait(200ms)
   tab.click("Fill now")
   wait(100ms)
-  expect reading(tab, ".funds dd") == "$52,192" and quote(tab) == "Nothing to fill."
+  expect funds(tab) == 52_192 and quote(tab) == "Nothing to fill."
 }
 
 fn switch_on_every_june(tab: BrowserTab) {
@@ -132,10 +132,10 @@ test "at either pace, Every June spends nothing until it fills the road for the 
     switch_on_every_june(tab)
     if speed == 4 { tab.press("f") }
     wait(35s / speed)
-    expect reading(tab, ".date dt, .date dd, .funds dd") == "Year 2 | June | $83,000"
+    expect date(tab) == "Year 2 | June" and funds(tab) == 83_000
 
     wait(2s / speed)
-    price = 83_000 - dollars_in(tab, ".funds dd")
+    price = 83_000 - funds(tab)
     expect is_about(price, 40_200)
     expect tab.is_visible("The crew filled the road to 10 cm for ${price.with_commas()}.")
     expect becomes_true(15s, () => tab.is_visible("A smooth ride. Fares bring in $8,500."))
@@ -158,14 +158,14 @@ test "a road that's left for six years is beyond June's money, and a new one has
   wait(53s)
   wait_for_date(tab, "Year 7 | February")
   tab.press("o")
-  expect book_rows(tab).size == 7 + 1 and reading(tab, ".funds dd") == "$103,000"
+  expect book_rows(tab).size == 7 + 1 and funds(tab) == 103_000
   expect is_about(first_dollars(quote_at(tab, 60)), 128_000)
   expect reading(tab, ".shortfall") == "There isn't enough money."
 
   tab.click("Every June")
   tab.press("escape")
   expect becomes_true(10s, () => tab.is_visible("There wasn't enough money for June's gravel."))
-  expect reading(tab, ".date dd, .funds dd") == "June | $103,000"
+  expect reading(tab, ".date dd") == "June" and funds(tab) == 103_000
 
   tab.click("New road")
   tab.click("Start over")
@@ -190,9 +190,8 @@ test "after thirty summers of pipes and June's gravel, the books go on, and thei
   rows = book_rows(tab)
   expect rows.size == 32 and rows[0].starts_with("Year 31 ") and rows[30].starts_with("Year 1 ")
   totals = rows[31].words().list()[1..8].map(word => first_dollars(word))
-  funds = dollars_in(tab, ".funds dd")
-  expect 75_000 + totals[..2].sum() - totals[2..6].sum() == totals[6] == funds
-  expect funds - 4_000 > 190_000
+  expect 75_000 + totals[..2].sum() - totals[2..6].sum() == totals[6] == funds(tab)
+  expect funds(tab) - 4_000 > 190_000
 
   // The keys bring the totals into view, clear of the notice of thirty summers.
   for key in ["tab", "tab", "tab", "tab", "end"] { tab.press(key) }

@@ -1,5 +1,7 @@
 import test_tabs { BrowserTab, css, wait }
-import ./page_helpers { dollars_in, drag, open_page, open_paused, point_at, press_times, reading }
+import ./page_helpers {
+  drag, first_dollars, funds, open_page, open_paused, point_at, press_times, reading,
+}
 
 with test_tabs
 
@@ -17,7 +19,7 @@ test "the first hollow has an amber label, which a tool works through, and which
 
   y = (tab.bounding_box(css(".depth")).y + 9.0 - 300.0) / 25.0
   drag(tab, (24.5, y), (24.5, y), time: 1s)
-  expect reading(tab, ".funds dd") == "$54,192" and tab.count(css(".depth")) == 0
+  expect funds(tab) == 54_192 and tab.count(css(".depth")) == 0
 }
 
 test "a label stays with its hollow as the view zooms, and goes when that's out of view" {
@@ -51,8 +53,8 @@ test "Gravel's marker shows the price of leveling its reach, for as long as ther
   expect not tab.bounding_box(css(".price")).overlaps(tab.bounding_box(css(".depth")))
 
   drag(tab, (24.5, -0.5), (24.5, -0.5))
-  expect dollars_in(tab, ".funds dd") - dollars_in(tab, ".price") == 75_000 - 20_808
-  expect 0 < dollars_in(tab, ".price") < 20_808
+  rest = first_dollars(reading(tab, ".price"))
+  expect 0 < rest < 20_808 and funds(tab) - rest == 75_000 - 20_808
 
   drag(tab, (24.5, -0.5), (24.5, -0.5), time: 1s)
   expect tab.count(css(".price")) == 0

@@ -144,12 +144,6 @@ pub fn Hand.click(self, tab: BrowserTab, pixel: Pixel, held_for: Duration = 0s) 
   @lift(tab)
 }
 
-// The funds, once a finger's wait is over and the world has had a frame.
-pub fn settled_funds(tab: BrowserTab) -> Int {
-  wait(300ms)
-  dollars_in(tab, ".funds dd")
-}
-
 pub fn press_times(tab: BrowserTab, key: Str, count: Int) {
   tab.key_down(key)
   for _ in 1..count { tab.key_repeat(key) }
@@ -165,20 +159,30 @@ pub fn first_dollars(text: Str) -> Int {
   after.cut(' ').0.replace(",", "").replace(".", "").to_int() else panic("can't read \"{text}\"")
 }
 
-pub fn dollars_in(tab: BrowserTab, selector: Str) -> Int { first_dollars(reading(tab, selector)) }
+// The funds on the dashboard. After 300 ms, a finger's wait is over and the world has had a frame.
+pub fn funds(tab: BrowserTab, after: Duration = 0s) -> Int {
+  if after > 0s { wait(after) }
+  shown = reading(tab, ".funds dd")
+  amount = first_dollars(shown)
+  expect shown == "${amount.with_commas()}"
+  amount
+}
+
+// The dashboard's date, which is written as "Year 2 | June".
+pub fn date(tab: BrowserTab) -> Text { reading(tab, ".date dt, .date dd") }
 
 // The rows of the books, which must be open.
 pub fn book_rows(tab: BrowserTab) -> List<Text> { tab.texts(css(".books tbody tr")) }
 
-// Waits up to 30 seconds for the dashboard to have that date, which is written as "Year 2 | June".
-pub fn wait_for_date(tab: BrowserTab, date: Str) {
+// Waits up to 30 seconds for the dashboard to have that date.
+pub fn wait_for_date(tab: BrowserTab, wanted: Str) {
   for _ in 0..150 {
-    if reading(tab, ".date dt, .date dd") == date { return }
+    if date(tab) == wanted { return }
     wait(200ms)
   }
 
-  panic("it never got to {date}")
+  panic("it never got to {wanted}")
 }
 
-// The owner's cases allow 2%, since the moment of a press and the rate of frames count a little.
+// Whether it's within 2%, since the moment of a press and the rate of frames move a price a little.
 pub fn is_about(amount: Int, expected: Int) -> Bool { (amount - expected).abs() * 50 <= expected }

@@ -1,8 +1,6 @@
 // What a press does on the words and the panels that lie over the picture.
 import test_tabs { css, wait }
-import ./page_helpers {
-  Hand, center_of, ground_at, open_paused, press_times, reading, settled_funds,
-}
+import ./page_helpers { Hand, center_of, funds, ground_at, open_paused, press_times, reading }
 
 with test_tabs
 
@@ -10,9 +8,9 @@ test "a click on the advice or the scale buys nothing, and one on a label sinks 
   set_time_limit(4m)
   tab = open_paused(:laptop)
   for key in ["3", "t"] { tab.press(key) }
-  for (target, funds) in [(".advice", 75_000), (".heat-scale", 75_000), (".depth", 66_000)] {
+  for (target, left) in [(".advice", 75_000), (".heat-scale", 75_000), (".depth", 66_000)] {
     Hand.mouse.click(tab, center_of(tab, css(target)))
-    expect settled_funds(tab) == funds
+    expect funds(tab, after: 300ms) == left
   }
 }
 
@@ -21,7 +19,7 @@ test "a tap on the advice buys nothing" {
   tab = open_paused(:phone)
   tab.press("3")
   Hand.finger.click(tab, center_of(tab, css(".advice")))
-  expect settled_funds(tab) == 75_000
+  expect funds(tab, after: 300ms) == 75_000
 }
 
 test "a stroke that began on the picture goes on across the advice" {
@@ -32,7 +30,7 @@ test "a stroke that began on the picture goes on across the advice" {
   Hand.mouse.put_down(tab, (ground_at(8.0).0, y))
   for along in [x, ground_at(28.0).0] { Hand.mouse.move_to(tab, (along, y)) }
   Hand.mouse.lift(tab)
-  expect settled_funds(tab) == 43_500
+  expect funds(tab, after: 300ms) == 43_500
 }
 
 // These are all that the two bars hold, so a panel that's added to them is tried too.
@@ -55,13 +53,13 @@ test "a press anywhere on a panel starts no work, even if it's dragged off, and 
         wait(200ms)
         hand.move_to(tab, (200.0, 450.0))
         hand.lift(tab)
-        expect settled_funds(tab) == 75_000
+        expect funds(tab, after: 300ms) == 75_000
       }
     }
 
     scale = tab.bounding_box(css(".heat-scale"))
     hand.click(tab, (scale.x + 40.0, scale.y - 2.0))
-    expect settled_funds(tab) == 66_000
+    expect funds(tab, after: 300ms) == 66_000
     tab.close()
   }
 }

@@ -1,6 +1,6 @@
 // Which of several fingers and the mouse may work the tool.
 import test_tabs { BrowserTab, css, wait }
-import ./page_helpers { Hand, Pixel, center_of, ground_at, open_paused, settled_funds }
+import ./page_helpers { Hand, Pixel, center_of, funds, ground_at, open_paused }
 
 with test_tabs
 
@@ -11,16 +11,16 @@ test "a nudge of the mouse neither moves nor ends a finger's stroke" {
   (x, y) = ground_at(34.0)
   Hand.mouse.move_to(tab, (x, y))
   Hand.finger.put_down(tab, ground_at(2.0))
-  expect settled_funds(tab) == 73_650
+  expect funds(tab, after: 300ms) == 73_650
 
   for pixel in [(x + 1.0, y), center_of(tab, css(".dashboard"))] {
     Hand.mouse.move_to(tab, pixel)
-    expect settled_funds(tab) == 73_650
+    expect funds(tab, after: 300ms) == 73_650
   }
 
   Hand.finger.move_to(tab, ground_at(5.0))
   Hand.finger.lift(tab)
-  expect settled_funds(tab) == 69_150
+  expect funds(tab, after: 300ms) == 69_150
 }
 
 // What another pointer may do, far from a stroke. Only a press on the picture or the wheel ends it.
@@ -62,7 +62,7 @@ fn cost_of_stroke(tab: BrowserTab, owner: Hand, delay: Duration, meddle: fn()) -
   wait(200ms)
   owner.move_to(tab, ground_at(5.0))
   owner.lift(tab)
-  cost = 75_000 - settled_funds(tab)
+  cost = 75_000 - funds(tab, after: 300ms)
   tab.press("z")
   wait(100ms)
   cost
@@ -140,21 +140,21 @@ test "a pinch with one finger on the dashboard buys nothing, and a tap afterward
   dashboard = center_of(tab, css(".dashboard"))
   for (first, second) in [(dashboard, ground_on_phone), (ground_on_phone, dashboard)] {
     pinch(tab, first, 50ms, second)
-    expect settled_funds(tab) == 75_000
+    expect funds(tab, after: 300ms) == 75_000
   }
 
   Hand.finger.click(tab, ground_on_phone)
-  expect settled_funds(tab) == 66_000
+  expect funds(tab, after: 300ms) == 66_000
 }
 
 test "a pinch whose second finger is a quarter of a second late sinks a pipe, which can be undone" {
   set_time_limit(4m)
   tab = open_phone_with_pipe()
   pinch(tab, ground_on_phone, 250ms, (250.0, 560.0))
-  expect settled_funds(tab) == 66_000
+  expect funds(tab, after: 300ms) == 66_000
 
   tab.tap("Undo")
-  expect settled_funds(tab) == 75_000
+  expect funds(tab, after: 300ms) == 75_000
 }
 
 test "wherever another finger is, a finger works only if it has been alone for 0.15 seconds" {
@@ -173,12 +173,12 @@ test "wherever another finger is, a finger works only if it has been alone for 0
     // This leaves a notice showing.
     while tab.count(css(".toast")) > 0 { tab.click(css(".toast:first-child button")) }
     Hand.finger.click(tab, ground_on_phone)
-    expect settled_funds(tab) == 66_000
+    expect funds(tab, after: 300ms) == 66_000
     tab.press("z")
     wait(100ms)
 
     other = center_of(tab, css(place))
-    for (first, delay, second, funds) in [
+    for (first, delay, second, left) in [
       (other, if place == "canvas" { 140ms } else { 1s }, ground_on_phone, 75_000),
       (ground_on_phone, 140ms, other, 75_000),
       (ground_on_phone, 160ms, other, 66_000),
@@ -194,7 +194,7 @@ test "wherever another finger is, a finger works only if it has been alone for 0
         wait(200ms)
       }
 
-      expect settled_funds(tab) == funds
+      expect funds(tab, after: 300ms) == left
       tab.press("z")
     }
   }
@@ -204,13 +204,13 @@ test "a finger on a panel doesn't hold up the mouse, nor the mouse on a panel a 
   set_time_limit(4m)
   tab = open_paused(:laptop)
   tab.press("3")
-  for (resting, working, x, funds) in [
+  for (resting, working, x, left) in [
     (Hand.finger, Hand.mouse, 5.5, 66_000),
     (:mouse, :finger, 10.7, 57_000),
   ] {
     resting.put_down(tab, center_of(tab, css(".dashboard")))
     working.click(tab, ground_at(x))
     resting.lift(tab)
-    expect settled_funds(tab) == funds
+    expect funds(tab, after: 300ms) == left
   }
 }

@@ -1,7 +1,7 @@
 import test_tabs { BrowserTab, becomes_true, css, wait }
 import ./page_helpers {
-  color_at, draw, is_gravel, is_thawed_soil, is_water, open_page, pause, point_at, press_times,
-  reading, resume, wedges_on_phone,
+  color_at, draw, funds, is_gravel, is_thawed_soil, is_water, open_page, pause, point_at,
+  press_times, reading, resume, wedges_on_phone,
 }
 
 with test_tabs
@@ -102,7 +102,7 @@ test "a phone shows the hollow that stops the bus, and then lets the player look
   set_time_limit(8m)
   tab = open_tapped_phone()
   wait(45s)
-  expect is_bus_waiting(tab) and reading(tab, ".funds dd") == "$83,000"
+  expect is_bus_waiting(tab) and funds(tab) == 83_000
   expect phone_is_on_hollow(tab)
 
   tab.click("Look")
@@ -132,11 +132,11 @@ test "the view doesn't go to the hollow until the tool is let go" {
 
   wait(3600ms)
   expect wedges_on_phone(tab) == pointed_at
-  expect is_bus_waiting(tab) and reading(tab, ".funds dd") == "$81,650"
+  expect is_bus_waiting(tab) and funds(tab) == 81_650
 
   Hold.finger.end(tab)
   wait(1800ms)
-  expect phone_is_on_hollow(tab) and reading(tab, ".funds dd") == "$81,650"
+  expect phone_is_on_hollow(tab) and funds(tab) == 81_650
 }
 
 test "a view that's zoomed in underground comes up to the hollow, at the same zoom" {

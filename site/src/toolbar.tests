@@ -1,5 +1,7 @@
 import test_tabs { wait }
-import ./page_helpers { color_at, drag, draw, is_gravel, is_water, open_page, point_at, reading }
+import ./page_helpers {
+  color_at, drag, draw, funds, is_gravel, is_water, open_page, point_at, reading,
+}
 
 with test_tabs
 
@@ -15,7 +17,7 @@ test "gravel fills the hollow, and the pond beside the road stays" {
   drag(tab, (24.4, -2.0), (24.4, -2.0), time: 1s)
   draw(tab)
   expect is_gravel(color_at(tab, 24.4, 0.3)) and is_water(color_at(tab, 24.4, -0.8))
-  expect reading(tab, ".funds dd") != "$75,000"
+  expect funds(tab) != 75_000
   expect reading(tab, ".advice") == "Hold over a hollow to fill it level."
 }
 
@@ -24,7 +26,7 @@ test "gravel on a level road costs nothing, and the page says why for a while" {
   tab = open_page()
   drag(tab, (2.0, 0.0), (2.0, 0.0))
   expect reading(tab, ".advice") == "The road is already level there."
-  expect reading(tab, ".funds dd") == "$75,000"
+  expect funds(tab) == 75_000
 
   wait(4s)
   expect reading(tab, ".advice") == "Hold over a hollow to fill it level."
@@ -38,7 +40,7 @@ test "insulation shows pink under the gravel, where it was dragged" {
   draw(tab)
   foam = color_at(tab, 2.0, 0.44)
   expect foam.r > 200 and foam.g < 150 and foam.b > foam.g
-  expect is_gravel(color_at(tab, 5.0, 0.44)) and reading(tab, ".funds dd") == "$70,500"
+  expect is_gravel(color_at(tab, 5.0, 0.44)) and funds(tab) == 70_500
 }
 
 test "a pipe goes where it's put, and glows with cold only in winter" {
@@ -47,7 +49,7 @@ test "a pipe goes where it's put, and glows with cold only in winter" {
   tab.click("Cooling pipe")
   drag(tab, (2.85, 4.1), (20.0, 4.1))
   draw(tab)
-  expect reading(tab, ".funds dd") == "$66,000"
+  expect funds(tab) == 66_000
   (cap, beside_end) = (color_at(tab, 2.85, -3.35), color_at(tab, 3.25, 4.1))
   expect cap.r > 200 and cap.b < 100 and beside_end.b < 160
 
@@ -61,7 +63,7 @@ test "the money runs out after eight pipes" {
   tab = open_page()
   tab.click("Cooling pipe")
   for k in 1..=9 { drag(tab, (F64(k) * 3.0, 3.0), (F64(k) * 3.0, 3.0)) }
-  expect reading(tab, ".funds dd") == "$3,000"
+  expect funds(tab) == 3_000
   expect reading(tab, ".advice") == "There isn't enough money. More comes each year."
 }
 

@@ -1,12 +1,10 @@
 import test_tabs { BrowserTab, becomes_true, css, wait }
 import ./page_helpers {
-  Device, book_rows, color_at, drag, draw, is_gravel, is_water, open_page, open_paused, pause,
-  point_at, press_times, reading, resume, wait_for_date,
+  Device, book_rows, color_at, date, drag, draw, funds, is_gravel, is_water, open_page, open_paused,
+  pause, point_at, press_times, reading, resume, wait_for_date,
 }
 
 with test_tabs
-
-fn funds(tab: BrowserTab) -> Text { reading(tab, ".funds dd") }
 
 fn build(tab: BrowserTab, tool: Str, x: F64) {
   tab.click(tool)
@@ -34,7 +32,7 @@ test "Z takes back a stroke of Gravel once it's let go, and the pond and its lab
   wait(1s)
   press_times(tab, "z", 1)
   draw(tab)
-  expect funds(tab) == "$54,192" and tab.is_disabled("Undo") and is_gravel(color_at(tab, 24.4, 0.3))
+  expect funds(tab) == 54_192 and tab.is_disabled("Undo") and is_gravel(color_at(tab, 24.4, 0.3))
 
   tab.pointer_up()
   wait(100ms)
@@ -42,7 +40,7 @@ test "Z takes back a stroke of Gravel once it's let go, and the pond and its lab
 
   press_times(tab, "z", 1)
   draw(tab)
-  expect tab.is_visible("Undone. You got back $20,808.") and funds(tab) == "$75,000"
+  expect tab.is_visible("Undone. You got back $20,808.") and funds(tab) == 75_000
   expect reading(tab, ".depth, .price") == "43 cm | $20,808" and tab.count(css(".impassable")) == 0
   expect is_water(color_at(tab, 24.4, 0.3)) and tab.is_disabled("Undo")
 }
@@ -51,15 +49,15 @@ test "Undo takes out just the last pipe, after a refused press and the plow, and
   set_time_limit(4m)
   tab = open_paused()
   for x in [5.5, 10.7, 11.0] { build(tab, "Cooling pipe", x) }
-  expect funds(tab) == "$57,000" and has_pipe_at(tab, 10.65)
+  expect funds(tab) == 57_000 and has_pipe_at(tab, 10.65)
 
   tab.click("Plow")
   drag(tab, (1.0, 0.0), (35.0, 0.0))
   click_undo(tab)
-  expect funds(tab) == "$66,000" and has_pipe_at(tab, 5.55) and not has_pipe_at(tab, 10.65)
+  expect funds(tab) == 66_000 and has_pipe_at(tab, 5.55) and not has_pipe_at(tab, 10.65)
 
   press_times(tab, "z", 1)
-  expect funds(tab) == "$66,000" and tab.count(css(".toast")) == 1
+  expect funds(tab) == 66_000 and tab.count(css(".toast")) == 1
 
   build(tab, "Cooling pipe", 11.0)
   tab.press("o")
@@ -70,12 +68,12 @@ test "Undo takes out the second layer of insulation, and leaves the road as high
   set_time_limit(4m)
   tab = open_paused()
   for _ in 0..2 { build(tab, "Insulation", 20.0) }
-  expect funds(tab) == "$72,300"
+  expect funds(tab) == 72_300
 
   click_undo(tab)
   draw(tab)
   foam = color_at(tab, 20.0, 0.44)
-  expect funds(tab) == "$73,650" and foam.r > 200 and foam.g < 150
+  expect funds(tab) == 73_650 and foam.r > 200 and foam.g < 150
   expect is_gravel(color_at(tab, 20.0, 0.34))
 
   build(tab, "Gravel", 20.0)
@@ -83,7 +81,7 @@ test "Undo takes out the second layer of insulation, and leaves the road as high
 
   for _ in 0..2 {
     build(tab, "Insulation", 20.0)
-    expect funds(tab) == "$72,300"
+    expect funds(tab) == 72_300
   }
 
   expect reading(tab, ".advice") == "There's no room for more insulation there."
@@ -97,7 +95,7 @@ test "a Fill now is undone with its call-out, once the office is closed" {
   tab.click("Fill now")
   wait(100ms)
   press_times(tab, "z", 1)
-  expect funds(tab) == "$52,192" and tab.count(css("[aria-label=Undo]:disabled")) == 1
+  expect funds(tab) == 52_192 and tab.count(css("[aria-label=Undo]:disabled")) == 1
 
   tab.click("Back to the road")
   press_times(tab, "z", 1)
@@ -124,10 +122,10 @@ test "the chance outlasts a pause and the help, but not ten seconds of the world
     tab.press("escape")
     tab.press(key)
     wait(time)
-    expect funds(tab) == "$70,000" and tab.is_enabled("Undo") == is_in_time
+    expect funds(tab) == 70_000 and tab.is_enabled("Undo") == is_in_time
 
     if is_in_time { click_undo(tab) } else { press_times(tab, "z", 1) }
-    expect funds(tab) == (if is_in_time { "$79,000" } else { "$70,000" })
+    expect funds(tab) == (if is_in_time { 79_000 } else { 70_000 })
     expect not is_in_time or reading(tab, ".date dd") == "August"
     expect has_pipe_at(tab, 5.55) == not is_in_time
     tab.close()
@@ -145,7 +143,7 @@ test "gravel that the bus has crossed can't be undone" {
   wait(5s)
   expect tab.is_disabled("Undo")
   expect becomes_true(4s, () => tab.is_visible("A smooth ride. Fares bring in $8,000."))
-  expect funds(tab) == "$62,192"
+  expect funds(tab) == 62_192
 }
 
 test "June's order ends the chance, and so does a new road" {
@@ -156,7 +154,7 @@ test "June's order ends the chance, and so does a new road" {
   tab.press("escape")
   wait(34s)
   build(tab, "Insulation", 20.0)
-  expect reading(tab, ".date dt, .date dd") == "Year 2 | June" and tab.is_enabled("Undo")
+  expect date(tab) == "Year 2 | June" and tab.is_enabled("Undo")
   expect becomes_true(5s, () => reading(tab, ".toast").starts_with("The crew filled the road"))
   expect tab.is_disabled("Undo")
 
@@ -169,7 +167,7 @@ test "June's order ends the chance, and so does a new road" {
 
   press_times(tab, "z", 3)
   wait(200ms)
-  expect funds(tab) == "$75,000" and tab.count(css(".toast")) == 0
+  expect funds(tab) == 75_000 and tab.count(css(".toast")) == 0
 }
 
 fn expect_controls_to_fit(tab: BrowserTab, width: Int, height: Int) {
@@ -203,7 +201,7 @@ test "every control fits a small window, clear of the funds and the advice, even
     wait_for_date(tab, "Year 7 | February")
     pause(tab)
     wait(6s)
-    expect funds(tab) == "$103,000"
+    expect funds(tab) == 103_000
     for (width, height) in windows { expect_controls_to_fit(tab, width, height) }
     tab.close()
   }
@@ -224,7 +222,7 @@ test "a finger's pipe is undone by a tap, but not while a finger is down with a 
   tab.tap("Cooling pipe")
   tab.tap(css("canvas"))
   wait(100ms)
-  expect funds(tab) == "$66,000"
+  expect funds(tab) == 66_000
 
   // The first wait ends before the finger's stroke starts.
   tab.tap("Plow")
@@ -237,11 +235,11 @@ test "a finger's pipe is undone by a tap, but not while a finger is down with a 
 
   tab.finger_up()
   wait(100ms)
-  expect funds(tab) == "$66,000"
+  expect funds(tab) == 66_000
 
   tab.tap("Undo")
   wait(100ms)
-  expect funds(tab) == "$75,000"
+  expect funds(tab) == 75_000
 }
 
 test "within one frame, Z takes back the stroke before it, and never a Fill now after it" {
@@ -252,12 +250,12 @@ test "within one frame, Z takes back the stroke before it, and never a Fill now 
   tab.pointer_down()
   tab.pointer_up()
   press_times(tab, "z", 1)
-  expect funds(tab) == "$75,000" and tab.is_visible("Undone. You got back $9,000.")
+  expect funds(tab) == 75_000 and tab.is_visible("Undone. You got back $9,000.")
 
   for key in ["z", "o", "home"] { tab.press(key) }
   tab.click("Fill now")
   wait(100ms)
-  expect funds(tab) == "$52,192"
+  expect funds(tab) == 52_192
 }
 
 test "an Undo isn't lost with the GPU" {
@@ -267,7 +265,7 @@ test "an Undo isn't lost with the GPU" {
   tab.lose_gpu()
   wait(200ms)
   click_undo(tab)
-  expect funds(tab) == "$75,000" and tab.is_visible("Undone. You got back $9,000.")
+  expect funds(tab) == 75_000 and tab.is_visible("Undone. You got back $9,000.")
   expect tab.is_disabled("Undo")
 }
 
