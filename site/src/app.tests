@@ -1,7 +1,7 @@
 import test_tabs { open_tab, wait }
 import ./page_helpers {
-  color_at, drag, draw, funds, is_frozen_soil, is_gravel, is_ice, is_thawed_soil, is_water,
-  open_page, reading,
+  Hand, color_at, draw, funds, is_frozen_soil, is_gravel, is_ice, is_thawed_soil, is_water,
+  open_page, reading, spot_at,
 }
 
 with test_tabs
@@ -78,7 +78,7 @@ test "the browser asks before a reload, once anything has been built" {
   tab = open_page()
   for asked, key in ["5", "1", "2", "3"] {
     tab.press(key)
-    drag(tab, (24.4, 3.0), (24.4, 3.0))
+    Hand.mouse.work_at(tab, spot_at(24.4, 3.0))
     tab.reload()
     wait(200ms)
     expect tab.browser_messages().count(message => message == "Leave site?") == asked

@@ -1,5 +1,5 @@
 import test_tabs { css, wait }
-import ./page_helpers { book_rows, drag, funds, open_page, point_at, reading, wait_for_date }
+import ./page_helpers { Hand, book_rows, funds, open_page, reading, spot_at, wait_for_date }
 
 with test_tabs
 
@@ -23,11 +23,10 @@ test "insulation that's held down over the new year is booked in both years, new
   tab.click("Insulation")
   wait(19s)
   wait_for_date(tab, "Year 1 | December")
-  point_at(tab, 3.15, 0.0)
-  tab.pointer_down()
+  Hand.mouse.put_down(tab, spot_at(3.15, 0.0))
   wait_for_date(tab, "Year 2 | January")
-  point_at(tab, 4.05, 0.0)
-  tab.pointer_up()
+  Hand.mouse.move_to(tab, spot_at(4.05, 0.0))
+  Hand.mouse.lift(tab)
   wait(100ms)
 
   tab.press("o")
@@ -49,7 +48,7 @@ test "a pipe that's undone in the new year is refunded there, and leaves the tot
   tab.click("Cooling pipe")
   wait(19s)
   wait_for_date(tab, "Year 1 | December")
-  drag(tab, (5.5, 3.0), (5.5, 3.0))
+  Hand.mouse.work_at(tab, spot_at(5.5, 3.0))
   wait_for_date(tab, "Year 2 | January")
   tab.click("Undo")
   wait(100ms)

@@ -1,15 +1,15 @@
 import test_tabs { BrowserTab, becomes_true, css, wait }
 import ./commands
 import ./page_helpers {
-  Hand, Pixel, center_of, funds, ground_at, is_about, open_paused, pause, resume,
+  Hand, Spot, center_of, funds, ground_at, is_about, open_paused, pause, pixel, resume,
 }
 
 with test_tabs
 
-fn double_click(tab: BrowserTab, pixel: Pixel, hand: Hand = :mouse) {
-  hand.click(tab, pixel)
+fn double_click(tab: BrowserTab, spot: Spot, hand: Hand = :mouse) {
+  hand.click(tab, spot)
   wait(80ms)
-  hand.click(tab, pixel)
+  hand.click(tab, spot)
 }
 
 test "a double click on the office's Back to the road buys nothing, so Z undoes the Fill now" {
@@ -91,9 +91,9 @@ test "a click in the ground just after Escape sinks a pipe" {
 }
 
 // Whether a press sinks a pipe. That's then undone, with its notice left to fade.
-fn sinks_a_pipe(tab: BrowserTab, hand: Hand, pixel: Pixel, held_for: Duration = 0s) -> Bool {
+fn sinks_a_pipe(tab: BrowserTab, hand: Hand, spot: Spot, held_for: Duration = 0s) -> Bool {
   before = funds(tab)
-  hand.click(tab, pixel, held_for: held_for)
+  hand.click(tab, spot, held_for: held_for)
   spent = before - funds(tab, after: 300ms)
   expect spent is 0 | 9_000
   if spent > 0 { tab.press("z") }
@@ -102,9 +102,9 @@ fn sinks_a_pipe(tab: BrowserTab, hand: Hand, pixel: Pixel, held_for: Duration = 
 }
 
 // Each button of the open dialog, and a place outside it.
-fn places_to_click(tab: BrowserTab) -> List<Pixel> {
+fn places_to_click(tab: BrowserTab) -> List<Spot> {
   buttons = tab.bounding_boxes(css("dialog button:enabled"))
-  buttons.map(box => (box.x + box.width / 2.0, box.y + box.height / 2.0)) + [ground_at(2.0)]
+  buttons.map(box => pixel(box.x + box.width / 2.0, box.y + box.height / 2.0)) + [ground_at(2.0)]
 }
 
 test "whichever dialog is open and wherever it's clicked, the next press there is idle just if that closed it" {
@@ -118,16 +118,16 @@ test "whichever dialog is open and wherever it's clicked, the next press there i
 
     places = places_to_click(tab)
     for hand in [Hand.mouse, :finger] {
-      for pixel in places {
+      for spot in places {
         tab.reload()
         wait(200ms)
         pause(tab)
         for pressed in ["3", key] { tab.press(pressed) }
-        hand.click(tab, pixel)
+        hand.click(tab, spot)
         wait(100ms)
         has_closed = tab.count(css("dialog")) == 0
         if has_closed { closings += 1 } else { tab.press("escape") }
-        expect sinks_a_pipe(tab, hand, pixel) == not has_closed
+        expect sinks_a_pipe(tab, hand, spot) == not has_closed
       }
     }
 
@@ -138,7 +138,7 @@ test "whichever dialog is open and wherever it's clicked, the next press there i
 }
 
 // Leaves one notice showing, and returns where its × is.
-fn show_notice(tab: BrowserTab) -> Pixel {
+fn show_notice(tab: BrowserTab) -> Spot {
   while tab.count(css(".toast")) > 0 { tab.click(css(".toast:first-child button")) }
   expect sinks_a_pipe(tab, :mouse, ground_at(5.5))
   center_of(tab, "Dismiss")
@@ -157,10 +157,10 @@ test "a press after a closing is idle within 30 pixels and half a second, by any
       (-29.0, 0.0, 300ms, 300ms, true),
       (0.0, 31.0, 300ms, 300ms, false),
     ] {
-      (x, y) = show_notice(tab)
-      closer.click(tab, (x, y))
+      cross = show_notice(tab)
+      closer.click(tab, cross)
       wait(delay)
-      expect sinks_a_pipe(tab, presser, (x + dx, y + dy), held_for: held_for) == not is_idle
+      expect sinks_a_pipe(tab, presser, cross.moved(dx, dy), held_for: held_for) == not is_idle
     }
   }
 }
@@ -191,11 +191,11 @@ test "a key that closes a dialog, or a click that closes nothing, leaves the nex
   // A browser reports Enter on a button as a click in the window's corner.
   tab.press("n")
   tab.press_in("Cancel", "enter")
-  expect sinks_a_pipe(tab, :mouse, (4.0, 4.0))
+  expect sinks_a_pipe(tab, :mouse, pixel(4.0, 4.0))
 
   for target in [css(".toast"), "Cooling pipe"] {
     box = tab.bounding_box(target)
-    Hand.mouse.click(tab, (box.x + 20.0, box.y + box.height - 5.0))
-    expect sinks_a_pipe(tab, :mouse, (box.x + 20.0, box.y + box.height + 10.0))
+    Hand.mouse.click(tab, pixel(box.x + 20.0, box.y + box.height - 5.0))
+    expect sinks_a_pipe(tab, :mouse, pixel(box.x + 20.0, box.y + box.height + 10.0))
   }
 }

@@ -1,5 +1,5 @@
 import test_tabs { becomes_true, css, wait }
-import ./page_helpers { color_at, date, drag, draw, funds, is_ice, open_page, point_at, reading }
+import ./page_helpers { Hand, color_at, date, draw, funds, is_ice, open_page, reading, spot_at }
 
 with test_tabs
 
@@ -9,7 +9,7 @@ test "a pause stops the calendar but not the crew, and fast forward is four time
   tab.click("Pause")
   wait(8s)
   tab.press("3")
-  drag(tab, (5.0, 3.0), (5.0, 3.0))
+  Hand.mouse.work_at(tab, spot_at(5.0, 3.0))
   expect reading(tab, ".date dd") == "July" and funds(tab) == 66_000
 
   tab.press("f")
@@ -69,7 +69,7 @@ test "the view of temperatures shows thawed ground warm and frozen ground cold, 
   expect thawed.r > 180 and thawed.r > thawed.b + 40 and frozen.b > 180 and frozen.b > frozen.r + 50
   expect reading(tab, ".heat-scale strong") == "Point at the ground"
 
-  point_at(tab, 2.0, 9.0)
+  Hand.mouse.move_to(tab, spot_at(2.0, 9.0))
   wait(100ms)
   expect reading(tab, ".heat-scale strong") == "Here -3.0 °C"
 }
@@ -115,7 +115,7 @@ test "whenever the GPU goes, a confirmed new road replaces the old one" {
   tab = open_page()
   tab.press("3")
   for step_before_loss in 0..3 {
-    drag(tab, (5.0, 3.0), (5.0, 3.0))
+    Hand.mouse.work_at(tab, spot_at(5.0, 3.0))
     expect funds(tab) == 66_000
 
     if step_before_loss == 0 { tab.lose_gpu(missing_for: 1s) }
@@ -138,7 +138,7 @@ test "the waiting bus can still be helped through after ten seconds of thought a
   expect reading(tab, ".record") == "The bus got through in 1 of 1 summer."
 
   tab.click("Cancel")
-  drag(tab, (24.0, 0.0), (24.0, 0.0), time: 1s)
+  Hand.mouse.work_at(tab, spot_at(24.0, 0.0), held_for: 1s)
   expect becomes_true(8s, () => tab.is_visible("A bumpy ride. Fares bring in only $4,500."))
   expect reading(tab, ".record") == "The bus got through in 2 of 2 summers."
 }
@@ -169,7 +169,7 @@ test "whichever command opens a dialog, nothing happens behind it, and no time i
   for command in commands {
     tab.reload()
     wait(200ms)
-    tab.finger_down(css("canvas"), 610.0, 300.0)
+    Hand.finger.put_down(tab, spot_at(24.4, 0.0))
     wait(200ms)
     tab.press(command.keys.replace("plus", "+"))
     if tab.count(css("dialog")) > 0 {
@@ -183,7 +183,7 @@ test "whichever command opens a dialog, nothing happens behind it, and no time i
       expect reading(tab, ".date dd") == "July"
     }
 
-    tab.finger_up()
+    Hand.finger.lift(tab)
   }
 
   expect dialogs >= 3

@@ -1,7 +1,7 @@
 import test_tabs { BrowserTab, css, wait }
 import ./page_helpers {
-  color_at, drag, draw, funds, is_frozen_soil, is_ice, open_page, open_paused, pause, press_times,
-  reading,
+  Hand, color_at, draw, funds, is_frozen_soil, is_ice, open_page, open_paused, pause, press_times,
+  reading, spot_at,
 }
 
 with test_tabs
@@ -12,18 +12,17 @@ test "two fingers zoom in, and then the Look tool drags the view without spendin
   tab.click("Cooling pipe")
 
   // This doubles the size of the picture. The places below are named by what was there before.
-  tab.finger_down(css("canvas"), 400.0, 300.0)
+  Hand.finger.put_down(tab, spot_at(16.0, 0.0))
   wait(100ms)
-  tab.finger_down(css("canvas"), 500.0, 300.0, finger: 2)
-  tab.finger_move(css("canvas"), 350.0, 300.0)
-  tab.finger_move(css("canvas"), 550.0, 300.0, finger: 2)
-  tab.finger_up()
-  tab.finger_up(finger: 2)
+  Hand.second_finger.put_down(tab, spot_at(20.0, 0.0))
+  Hand.finger.move_to(tab, spot_at(14.0, 0.0))
+  Hand.second_finger.move_to(tab, spot_at(22.0, 0.0))
+  for hand in [Hand.finger, :second_finger] { hand.lift(tab) }
   draw(tab)
   expect is_ice(color_at(tab, 14.8, 4.0)) and is_frozen_soil(color_at(tab, 24.4, 7.0))
 
   tab.click("Look")
-  drag(tab, (16.4, 2.0), (24.4, 2.0))
+  Hand.mouse.drag(tab, spot_at(16.4, 2.0), spot_at(24.4, 2.0))
   draw(tab)
   expect is_ice(color_at(tab, 24.4, 7.0)) and funds(tab) == 75_000
 }
@@ -32,10 +31,8 @@ test "a tap and a long press each sink one pipe" {
   set_time_limit(4m)
   tab = open_page(:tablet)
   tab.click("Cooling pipe")
-  for (x, time) in [(200.0, 10ms), (600.0, 1s)] {
-    tab.finger_down(css("canvas"), x, 380.0)
-    wait(time)
-    tab.finger_up()
+  for (x, time) in [(8.0, 10ms), (24.0, 1s)] {
+    Hand.finger.click(tab, spot_at(x, 3.2), held_for: time)
     wait(300ms)
   }
 
@@ -84,10 +81,9 @@ test "a drag spends nothing more once Look has been chosen" {
   set_time_limit(4m)
   tab = open_page()
   tab.press("2")
-  page_helpers.point_at(tab, 3.15, 0.0)
-  tab.pointer_down()
+  Hand.mouse.put_down(tab, spot_at(3.15, 0.0))
   tab.press("5")
-  page_helpers.point_at(tab, 15.0, 0.0)
+  Hand.mouse.move_to(tab, spot_at(15.0, 0.0))
   wait(200ms)
   expect funds(tab) == 73_650
 }
@@ -101,52 +97,49 @@ test "whichever tool is put down for whichever other, the drag that began with i
       if chosen == held { continue }
 
       tab.press("{held}")
-      page_helpers.point_at(tab, F64(chosen) * 2.0, 0.0)
-      tab.pointer_down()
+      Hand.mouse.put_down(tab, spot_at(F64(chosen) * 2.0, 0.0))
       wait(100ms)
       before = funds(tab)
       tab.press("{chosen}")
-      page_helpers.point_at(tab, 24.4, 0.0)
+      Hand.mouse.move_to(tab, spot_at(24.4, 0.0))
       wait(100ms)
-      tab.pointer_up()
+      Hand.mouse.lift(tab)
       wait(100ms)
       expect funds(tab) == before
     }
   }
 }
 
-// A finger goes down, moves 3 m to the right after a while, and lifts after another.
-fn swipe(tab: BrowserTab, from_pixel: F64, before_moving: Duration, after_moving: Duration) {
-  tab.finger_down(css("canvas"), from_pixel, 380.0)
-  wait(before_moving)
-  tab.finger_move(css("canvas"), from_pixel + 75.0, 380.0)
-  wait(after_moving)
-  tab.finger_up()
-  wait(300ms)
-}
-
 test "a finger that moves at once insulates all 13 columns that it passes" {
   set_time_limit(4m)
   tab = open_page(:tablet)
   tab.click("Insulation")
-  swipe(tab, 78.0, 50ms, 300ms)
-  expect funds(tab) == 69_150
+  Hand.finger.drag(tab, spot_at(3.12, 3.2), spot_at(6.12, 3.2), delay: 50ms, held_for: 300ms)
+  expect funds(tab, after: 300ms) == 69_150
 }
 
 test "however soon a finger moves or lifts, its stroke starts where it went down" {
   set_time_limit(4m)
   tab = open_paused(:tablet)
   var left = 75_000
-  for k, (before_moving, after_moving) in [(10ms, 10ms), (100ms, 300ms), (300ms, 10ms)] {
-    from_pixel = 78.0 + F64(k) * 225.0
-    tab.press("2")
-    swipe(tab, from_pixel, before_moving, after_moving)
-    tab.press("3")
-    swipe(tab, from_pixel, before_moving, after_moving)
+  for k, (delay, held_for) in [(10ms, 10ms), (100ms, 300ms), (300ms, 10ms)] {
+    x = 3.12 + F64(k) * 9.0
+    for key in ["2", "3"] {
+      tab.press(key)
+      Hand.finger.drag(
+        tab,
+        spot_at(x, 3.2),
+        spot_at(x + 3.0, 3.2),
+        delay: delay,
+        held_for: held_for,
+      )
+      wait(200ms)
+    }
+
     left -= 13 * 450 + 9_000
 
     // A second pipe is refused only if the first is there.
-    drag(tab, (from_pixel / 25.0, 3.0), (from_pixel / 25.0, 3.0))
+    Hand.mouse.work_at(tab, spot_at(x, 3.0))
     expect reading(tab, ".advice") == "That's too near another pipe."
     expect funds(tab) == left
   }
@@ -182,7 +175,7 @@ test "each tool does from the keyboard just what it does from the mouse" {
   // Look does nothing, and the second plow finds the snow gone.
   for key in ["5", "1", "2", "3", "4", "4"] {
     by_mouse.press(key)
-    drag(by_mouse, (21.96, 3.0), (24.2, 3.0), time: 1s)
+    Hand.mouse.drag(by_mouse, spot_at(21.96, 3.0), spot_at(24.2, 3.0), held_for: 1s)
 
     by_keys.press(key)
     press_times(by_keys, "left", 4)
@@ -218,7 +211,7 @@ test "Space spends nothing before the crosshair shows, nor once a dialog or the 
   expect funds(tab) == 73_650
 
   tab.key_down("space")
-  page_helpers.point_at(tab, 2.0, 0.0)
+  Hand.mouse.move_to(tab, spot_at(2.0, 0.0))
   wait(100ms)
   expect funds(tab) == 72_300 and tab.count(css(".crosshair")) == 0
 }

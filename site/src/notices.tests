@@ -1,5 +1,5 @@
 import test_tabs { TestColor, becomes_true, css, wait }
-import ./page_helpers { color_at, date, drag, draw, funds, open_page, reading }
+import ./page_helpers { Hand, color_at, date, draw, funds, open_page, reading, spot_at }
 
 with test_tabs
 
@@ -24,7 +24,7 @@ test "the bus drives along the road, and a hollow makes the ride bumpy" {
 test "a hollow that's filled in time gives a smooth ride" {
   set_time_limit(4m)
   tab = open_page()
-  drag(tab, (24.4, -2.0), (24.4, -2.0), time: 1s)
+  Hand.mouse.work_at(tab, spot_at(24.4, -2.0), held_for: 1s)
   wait(7s)
   expect tab.is_visible("A smooth ride. Fares bring in $8,000.")
 }

@@ -1,6 +1,6 @@
 import test_tabs { BrowserTab, becomes_true, css, wait }
 import ./page_helpers {
-  book_rows, date, drag, first_dollars, funds, is_about, open_page, open_paused, reading,
+  Hand, book_rows, date, first_dollars, funds, is_about, open_page, open_paused, reading, spot_at,
   wait_for_date,
 }
 
@@ -59,7 +59,7 @@ test "by keys alone, Fill now levels the first hollow for a smooth ride" {
 fn build_and_reopen(tab: BrowserTab, tool: Str, places: [F64]) {
   tab.press("escape")
   tab.click(tool)
-  for x in places { drag(tab, (x, 3.0), (x, 3.0)) }
+  for x in places { Hand.mouse.work_at(tab, spot_at(x, 3.0)) }
   tab.press("o")
 }
 
@@ -179,7 +179,7 @@ test "after thirty summers of pipes and June's gravel, the books go on, and thei
   set_time_limit(64m)
   tab = open_paused()
   tab.click("Cooling pipe")
-  for x in [5.5, 10.7, 17.0, 24.2, 30.7] { drag(tab, (x, 7.0), (x, 7.0)) }
+  for x in [5.5, 10.7, 17.0, 24.2, 30.7] { Hand.mouse.work_at(tab, spot_at(x, 7.0)) }
   switch_on_every_june(tab)
   tab.press("f")
   wait(280s)

@@ -1,6 +1,6 @@
 import test_tabs { BrowserTab, css, wait }
 import ./page_helpers {
-  drag, first_dollars, funds, open_page, open_paused, point_at, press_times, reading,
+  Hand, first_dollars, funds, open_page, open_paused, press_times, reading, spot_at,
 }
 
 with test_tabs
@@ -18,7 +18,7 @@ test "the first hollow has an amber label, which a tool works through, and which
   expect (middle(tab, ".depth") / 25.0 - 24.45).abs() < 0.05
 
   y = (tab.bounding_box(css(".depth")).y + 9.0 - 300.0) / 25.0
-  drag(tab, (24.5, y), (24.5, y), time: 1s)
+  Hand.mouse.work_at(tab, spot_at(24.5, y), held_for: 1s)
   expect funds(tab) == 54_192 and tab.count(css(".depth")) == 0
 }
 
@@ -44,7 +44,7 @@ test "Gravel's marker shows the price of leveling its reach, for as long as ther
   tab = open_paused()
   for (key, x, price) in [("1", 2.0, ""), ("2", 24.5, ""), ("1", 24.5, "$20,808")] {
     tab.press(key)
-    point_at(tab, x, -2.0)
+    Hand.mouse.move_to(tab, spot_at(x, -2.0))
     wait(100ms)
     expect reading(tab, ".price") == price
   }
@@ -52,10 +52,10 @@ test "Gravel's marker shows the price of leveling its reach, for as long as ther
   expect middle(tab, ".price") == middle(tab, ".depth")
   expect not tab.bounding_box(css(".price")).overlaps(tab.bounding_box(css(".depth")))
 
-  drag(tab, (24.5, -0.5), (24.5, -0.5))
+  Hand.mouse.work_at(tab, spot_at(24.5, -0.5))
   rest = first_dollars(reading(tab, ".price"))
   expect 0 < rest < 20_808 and funds(tab) - rest == 75_000 - 20_808
 
-  drag(tab, (24.5, -0.5), (24.5, -0.5), time: 1s)
+  Hand.mouse.work_at(tab, spot_at(24.5, -0.5), held_for: 1s)
   expect tab.count(css(".price")) == 0
 }

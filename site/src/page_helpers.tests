@@ -1,4 +1,5 @@
-// Ways for a test to open the page and look at its picture. Places are in the world's meters.
+// Ways for a test to open the page, look at its picture, press it and read its words. Places are in
+// the world's meters, unless they're called pixels.
 import test_tabs { BrowserTab, TestColor, css, open_blank_tab, wait }
 
 const pixels_per_meter = 25.0
@@ -50,7 +51,8 @@ pub fn draw(tab: BrowserTab) {
 }
 
 pub fn color_at(tab: BrowserTab, x: F64, y: F64) -> TestColor {
-  tab.color_at(css("canvas"), x * pixels_per_meter, 300.0 + y * pixels_per_meter)
+  spot = spot_at(x, y)
+  tab.color_at(css("canvas"), spot.x, spot.y)
 }
 
 // The colors at evenly spaced points on a level line.
@@ -77,51 +79,52 @@ pub fn is_water(color: TestColor) -> Bool { color.b > color.r + 60 and color.g >
 
 pub fn is_gravel(color: TestColor) -> Bool { color.b < color.r < color.b + 40 and color.b > 80 }
 
-pub fn point_at(tab: BrowserTab, x: F64, y: F64) {
-  tab.point_at(css("canvas"), x * pixels_per_meter, 300.0 + y * pixels_per_meter)
+// Somewhere to press, in pixels from the window's top left corner. A press goes to whatever is in
+// front there, and if the spot `is_on_picture`, the test fails unless that's the canvas.
+pub data Spot { x: F64, y: F64, is_on_picture: Bool = false }
+
+pub fn pixel(x: F64, y: F64) -> Spot { Spot { x, y } }
+
+pub fn picture_pixel(x: F64, y: F64) -> Spot { Spot { x, y, is_on_picture: true } }
+
+// Where a desktop or a tablet shows that place, until its view is moved.
+pub fn spot_at(x: F64, y: F64) -> Spot {
+  picture_pixel(x * pixels_per_meter, 300.0 + y * pixels_per_meter)
 }
 
-// Presses at one place, moves to another, and stays there for a while before letting go.
-pub fn drag(tab: BrowserTab, from: (F64, F64), to: (F64, F64), time: Duration = 100ms) {
-  point_at(tab, from.0, from.1)
-  tab.pointer_down()
-  point_at(tab, to.0, to.1)
-  wait(time)
-  tab.pointer_up()
-  wait(100ms)
-}
+// Where a laptop shows the ground 3 m down, this many meters along the road.
+pub fn ground_at(meters: F64) -> Spot { pixel(meters * 1366.0 / 36.0, 498.0) }
 
-// A pixel of the window, from its top left corner.
-pub type Pixel = (F64, F64)
-
-pub fn center_of(tab: BrowserTab, target: Str) -> Pixel {
+pub fn center_of(tab: BrowserTab, target: Str) -> Spot {
   box = tab.bounding_box(target)
-  ((box.x + box.width / 2.0).round(), (box.y + box.height / 2.0).round())
+  pixel((box.x + box.width / 2.0).round(), (box.y + box.height / 2.0).round())
 }
 
-// The pixel of a laptop that's 3 m underground, this many meters along the road.
-pub fn ground_at(meters: F64) -> Pixel { (meters * 1366.0 / 36.0, 498.0) }
-
-// These press whatever is at a pixel, as a person would.
-pub type Hand = mouse | finger | second_finger
+pub fn Spot.moved(self, right: F64, down: F64) -> Spot {
+  Spot { ..self, x: @x + right, y: @y + down }
+}
 
 // A step has to name an element, and may not name one that's behind a dialog.
-fn locate(tab: BrowserTab, pixel: Pixel) -> (Text, F64, F64) {
+fn Spot.locate(self, tab: BrowserTab) -> (Text, F64, F64) {
+  if @is_on_picture { return (css("canvas"), @x, @y) }
+
   front = css(if tab.count(css("dialog")) > 0 { "dialog" } else { "main" })
   box = tab.bounding_box(front)
-  (front, pixel.0 - box.x, pixel.1 - box.y)
+  (front, @x - box.x, @y - box.y)
 }
 
-pub fn Hand.move_to(self, tab: BrowserTab, pixel: Pixel) {
-  (target, x, y) = locate(tab, pixel)
+pub type Hand = mouse | finger | second_finger
+
+pub fn Hand.move_to(self, tab: BrowserTab, spot: Spot) {
+  (target, x, y) = spot.locate(tab)
   match self {
     :mouse => tab.point_at(target, x, y)
     :finger | :second_finger => tab.finger_move(target, x, y, finger: Int(self))
   }
 }
 
-pub fn Hand.put_down(self, tab: BrowserTab, pixel: Pixel) {
-  (target, x, y) = locate(tab, pixel)
+pub fn Hand.put_down(self, tab: BrowserTab, spot: Spot) {
+  (target, x, y) = spot.locate(tab)
   match self {
     :mouse => {
       tab.point_at(target, x, y)
@@ -138,10 +141,34 @@ pub fn Hand.lift(self, tab: BrowserTab) {
   }
 }
 
-pub fn Hand.click(self, tab: BrowserTab, pixel: Pixel, held_for: Duration = 0s) {
-  @put_down(tab, pixel)
+// No time passes after this one, so that the next press can follow at once.
+pub fn Hand.click(self, tab: BrowserTab, spot: Spot, held_for: Duration = 0s) {
+  @put_down(tab, spot)
   wait(held_for)
   @lift(tab)
+}
+
+// Presses at one spot, moves to another after a delay, and is held there. Then it lets go, and the
+// world has a frame.
+pub fn Hand.drag(
+  self,
+  tab: BrowserTab,
+  from: Spot,
+  to: Spot,
+  delay: Duration = 0s,
+  held_for: Duration = 100ms,
+) {
+  @put_down(tab, from)
+  wait(delay)
+  @move_to(tab, to)
+  wait(held_for)
+  @lift(tab)
+  wait(100ms)
+}
+
+// Uses the tool in hand on one spot, and gives the world a frame.
+pub fn Hand.work_at(self, tab: BrowserTab, spot: Spot, held_for: Duration = 100ms) {
+  @drag(tab, spot, spot, held_for: held_for)
 }
 
 pub fn press_times(tab: BrowserTab, key: Str, count: Int) {

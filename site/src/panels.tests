@@ -1,6 +1,8 @@
 // What a press does on the words and the panels that lie over the picture.
 import test_tabs { css, wait }
-import ./page_helpers { Hand, center_of, funds, ground_at, open_paused, press_times, reading }
+import ./page_helpers {
+  Hand, center_of, funds, ground_at, open_paused, pixel, press_times, reading,
+}
 
 with test_tabs
 
@@ -26,9 +28,9 @@ test "a stroke that began on the picture goes on across the advice" {
   set_time_limit(4m)
   tab = open_paused(:laptop)
   tab.press("2")
-  (x, y) = center_of(tab, css(".advice"))
-  Hand.mouse.put_down(tab, (ground_at(8.0).0, y))
-  for along in [x, ground_at(28.0).0] { Hand.mouse.move_to(tab, (along, y)) }
+  advice = center_of(tab, css(".advice"))
+  Hand.mouse.put_down(tab, pixel(ground_at(8.0).x, advice.y))
+  for spot in [advice, pixel(ground_at(28.0).x, advice.y)] { Hand.mouse.move_to(tab, spot) }
   Hand.mouse.lift(tab)
   expect funds(tab, after: 300ms) == 43_500
 }
@@ -43,22 +45,22 @@ test "a press anywhere on a panel starts no work, even if it's dragged off, and 
     expect panels.size >= 5
     for box in panels {
       (x, y) = (box.x + box.width / 2.0, box.y + box.height / 2.0)
-      for pixel in [
-        (box.x + 2.0, y),
-        (box.x + box.width - 2.0, y),
-        (x, box.y + 2.0),
-        (x, box.y + box.height - 2.0),
+      for spot in [
+        pixel(box.x + 2.0, y),
+        pixel(box.x + box.width - 2.0, y),
+        pixel(x, box.y + 2.0),
+        pixel(x, box.y + box.height - 2.0),
       ] {
-        hand.put_down(tab, pixel)
+        hand.put_down(tab, spot)
         wait(200ms)
-        hand.move_to(tab, (200.0, 450.0))
+        hand.move_to(tab, pixel(200.0, 450.0))
         hand.lift(tab)
         expect funds(tab, after: 300ms) == 75_000
       }
     }
 
     scale = tab.bounding_box(css(".heat-scale"))
-    hand.click(tab, (scale.x + 40.0, scale.y - 2.0))
+    hand.click(tab, pixel(scale.x + 40.0, scale.y - 2.0))
     expect funds(tab, after: 300ms) == 66_000
     tab.close()
   }
@@ -68,17 +70,17 @@ test "the pointer still reads the ground, and Look still drags the view, through
   set_time_limit(4m)
   tab = open_paused(:laptop)
   for key in ["5", "t"] { tab.press(key) }
-  (x, y) = center_of(tab, css(".advice"))
-  Hand.mouse.move_to(tab, (x, y))
+  advice = center_of(tab, css(".advice"))
+  Hand.mouse.move_to(tab, advice)
   wait(100ms)
   expect reading(tab, ".heat-scale strong").starts_with("Here -")
 
   press_times(tab, "+", 1)
   zoomed = center_of(tab, css(".depth"))
-  expect zoomed.0 > 950.0
-  Hand.mouse.put_down(tab, (x, y))
-  Hand.mouse.move_to(tab, (x + 20.0, y))
+  expect zoomed.x > 950.0
+  Hand.mouse.put_down(tab, advice)
+  Hand.mouse.move_to(tab, advice.moved(20.0, 0.0))
   Hand.mouse.lift(tab)
   wait(100ms)
-  expect (center_of(tab, css(".depth")).0 - zoomed.0 - 20.0).abs() <= 1.0
+  expect (center_of(tab, css(".depth")).x - zoomed.x - 20.0).abs() <= 1.0
 }

@@ -1,6 +1,6 @@
 // Which of several fingers and the mouse may work the tool.
 import test_tabs { BrowserTab, css, wait }
-import ./page_helpers { Hand, Pixel, center_of, funds, ground_at, open_paused }
+import ./page_helpers { Hand, Spot, center_of, funds, ground_at, open_paused, pixel }
 
 with test_tabs
 
@@ -8,13 +8,13 @@ test "a nudge of the mouse neither moves nor ends a finger's stroke" {
   set_time_limit(4m)
   tab = open_paused(:laptop)
   tab.press("2")
-  (x, y) = ground_at(34.0)
-  Hand.mouse.move_to(tab, (x, y))
+  far = ground_at(34.0)
+  Hand.mouse.move_to(tab, far)
   Hand.finger.put_down(tab, ground_at(2.0))
   expect funds(tab, after: 300ms) == 73_650
 
-  for pixel in [(x + 1.0, y), center_of(tab, css(".dashboard"))] {
-    Hand.mouse.move_to(tab, pixel)
+  for spot in [far.moved(1.0, 0.0), center_of(tab, css(".dashboard"))] {
+    Hand.mouse.move_to(tab, spot)
     expect funds(tab, after: 300ms) == 73_650
   }
 
@@ -39,9 +39,9 @@ fn Meddling.act(self, tab: BrowserTab, other: Hand) {
   match self {
     :hover => other.move_to(tab, ground_at(33.0))
     :leave => other.move_to(tab, dashboard)
-    :come_back => for pixel in [dashboard, far] { other.move_to(tab, pixel) }
+    :come_back => for spot in [dashboard, far] { other.move_to(tab, spot) }
     :right_click => {
-      tab.point_at(css("canvas"), far.0, far.1)
+      tab.point_at(css("canvas"), far.x, far.y)
       tab.right_click(css("canvas"))
     }
     :drag_off_panel => {
@@ -114,7 +114,7 @@ test "once a finger's stroke is over, however it ended, the mouse aims again" {
   }
 }
 
-const ground_on_phone: Pixel = (150.0, 500.0)
+const ground_on_phone = pixel(150.0, 500.0)
 
 fn open_phone_with_pipe() -> BrowserTab {
   tab = open_paused(:phone)
@@ -123,14 +123,14 @@ fn open_phone_with_pipe() -> BrowserTab {
 }
 
 // Two fingers land, one after the other. They move apart, and lift.
-fn pinch(tab: BrowserTab, first: Pixel, delay: Duration, second: Pixel) {
+fn pinch(tab: BrowserTab, first: Spot, delay: Duration, second: Spot) {
   Hand.finger.put_down(tab, first)
   wait(delay)
   Hand.second_finger.put_down(tab, second)
   wait(200ms)
-  apart = if first.1 < second.1 { 8.0 } else { -8.0 }
-  Hand.finger.move_to(tab, (first.0, first.1 - apart))
-  Hand.second_finger.move_to(tab, (second.0, second.1 + apart))
+  apart = if first.y < second.y { 8.0 } else { -8.0 }
+  Hand.finger.move_to(tab, first.moved(0.0, -apart))
+  Hand.second_finger.move_to(tab, second.moved(0.0, apart))
   for hand in [Hand.finger, :second_finger] { hand.lift(tab) }
 }
 
@@ -150,7 +150,7 @@ test "a pinch with one finger on the dashboard buys nothing, and a tap afterward
 test "a pinch whose second finger is a quarter of a second late sinks a pipe, which can be undone" {
   set_time_limit(4m)
   tab = open_phone_with_pipe()
-  pinch(tab, ground_on_phone, 250ms, (250.0, 560.0))
+  pinch(tab, ground_on_phone, 250ms, pixel(250.0, 560.0))
   expect funds(tab, after: 300ms) == 66_000
 
   tab.tap("Undo")

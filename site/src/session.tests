@@ -1,7 +1,7 @@
 import test_tabs { BrowserTab, becomes_true, css, wait }
 import ./page_helpers {
-  color_at, draw, funds, is_gravel, is_thawed_soil, is_water, open_page, pause, point_at,
-  press_times, reading, resume, wedges_on_phone,
+  Hand, Spot, center_of, color_at, draw, funds, is_gravel, is_thawed_soil, is_water, open_page,
+  pause, picture_pixel, press_times, reading, resume, spot_at, wedges_on_phone,
 }
 
 with test_tabs
@@ -12,37 +12,29 @@ test "a view that's following the bus stops as soon as a finger is down" {
   tab.click("Cooling pipe")
   wait(2s)
   pointed_at = wedges_on_phone(tab)
-  tab.finger_down(css("canvas"), 60.0, 500.0)
+  Hand.finger.put_down(tab, picture_pixel(60.0, 500.0))
   expect wedges_on_phone(tab) == pointed_at
 }
 
-type Hold = finger | mouse | space | mouse_on_panel | finger_on_disabled_undo
+const middle_of_phone = picture_pixel(195.0, 390.0)
 
-fn Hold.begin(self, tab: BrowserTab) {
-  match self {
-    :finger => tab.finger_down(css("canvas"), 195.0, 390.0)
-    :mouse => {
-      tab.point_at(css("canvas"), 195.0, 390.0)
-      tab.pointer_down()
-    }
-    :space => {
-      tab.focus(css("canvas"))
-      tab.key_down("space")
-    }
-    :mouse_on_panel => {
-      tab.hover(css(".dashboard"))
-      tab.pointer_down()
-    }
-    :finger_on_disabled_undo => tab.finger_down(css(".controls"), 26.0, 26.0)
-  }
+// Each hand on the picture, the mouse on a panel, and a finger on Undo, which is disabled.
+fn presses_on_phone(tab: BrowserTab) -> List<(Hand, Spot)> {
+  [
+    (:finger, middle_of_phone),
+    (:mouse, middle_of_phone),
+    (:mouse, center_of(tab, css(".dashboard"))),
+    (:finger, center_of(tab, "Undo")),
+  ]
 }
 
-fn Hold.end(self, tab: BrowserTab) {
-  match self {
-    :finger | :finger_on_disabled_undo => tab.finger_up()
-    :mouse | :mouse_on_panel => tab.pointer_up()
-    :space => tab.key_up("space")
-  }
+fn expect_to_hold_view(tab: BrowserTab, press: fn(), let_go: fn()) {
+  pointed_at = wedges_on_phone(tab)
+  press()
+  expect wedges_on_phone(tab) == pointed_at
+
+  let_go()
+  expect wedges_on_phone(tab) != pointed_at
 }
 
 // Look starts no stroke, so only the press itself can stop the view.
@@ -50,28 +42,34 @@ test "whatever is held down, the view stands still until it's let go" {
   set_time_limit(32m)
   tab = open_page(:phone)
   tab.click("Look")
-  for hold in Hold.all {
-    pointed_at = wedges_on_phone(tab)
-    hold.begin(tab)
-    expect wedges_on_phone(tab) == pointed_at
-
-    hold.end(tab)
-    expect wedges_on_phone(tab) != pointed_at
+  for (hand, spot) in presses_on_phone(tab) {
+    expect_to_hold_view(tab, () => hand.put_down(tab, spot), () => hand.lift(tab))
   }
+
+  tab.focus(css("canvas"))
+  expect_to_hold_view(tab, () => tab.key_down("space"), () => tab.key_up("space"))
+}
+
+fn expect_to_free_view_in_help(tab: BrowserTab, let_go: fn()) {
+  pointed_at = wedges_on_phone(tab)
+  tab.press("?")
+  let_go()
+  tab.press("escape")
+  expect wedges_on_phone(tab) != pointed_at
 }
 
 test "a press that ends in a dialog doesn't hold the view for good" {
   set_time_limit(8m)
   tab = open_page(:phone)
   tab.click("Look")
-  for hold in Hold.all {
-    hold.begin(tab)
-    pointed_at = wedges_on_phone(tab)
-    tab.press("?")
-    hold.end(tab)
-    tab.press("escape")
-    expect wedges_on_phone(tab) != pointed_at
+  for (hand, spot) in presses_on_phone(tab) {
+    hand.put_down(tab, spot)
+    expect_to_free_view_in_help(tab, () => hand.lift(tab))
   }
+
+  tab.focus(css("canvas"))
+  tab.key_down("space")
+  expect_to_free_view_in_help(tab, () => tab.key_up("space"))
 }
 
 // The tap stops the view from following the bus. That reaches the hollow at 24 m after 42 seconds.
@@ -107,9 +105,9 @@ test "a phone shows the hollow that stops the bus, and then lets the player look
 
   tab.click("Look")
   for _ in 0..2 {
-    tab.finger_down(css("canvas"), 10.0, 450.0)
-    tab.finger_move(css("canvas"), 380.0, 450.0)
-    tab.finger_up()
+    Hand.finger.put_down(tab, picture_pixel(10.0, 450.0))
+    Hand.finger.move_to(tab, picture_pixel(380.0, 450.0))
+    Hand.finger.lift(tab)
   }
 
   left_end = wedges_on_phone(tab)
@@ -126,7 +124,7 @@ test "the view doesn't go to the hollow until the tool is let go" {
   tab = open_tapped_phone()
   wait(40s)
   tab.click("Insulation")
-  Hold.finger.begin(tab)
+  Hand.finger.put_down(tab, middle_of_phone)
   pointed_at = wedges_on_phone(tab)
   expect not is_bus_waiting(tab)
 
@@ -134,7 +132,7 @@ test "the view doesn't go to the hollow until the tool is let go" {
   expect wedges_on_phone(tab) == pointed_at
   expect is_bus_waiting(tab) and funds(tab) == 81_650
 
-  Hold.finger.end(tab)
+  Hand.finger.lift(tab)
   wait(1800ms)
   expect phone_is_on_hollow(tab) and funds(tab) == 81_650
 }
@@ -142,7 +140,7 @@ test "the view doesn't go to the hollow until the tool is let go" {
 test "a view that's zoomed in underground comes up to the hollow, at the same zoom" {
   set_time_limit(8m)
   tab = open_page()
-  point_at(tab, 0.5, 8.0)
+  Hand.mouse.move_to(tab, spot_at(0.5, 8.0))
   press_times(tab, "+", 7)
   wait(45s)
   expect has_hollow_in_middle(tab)
@@ -176,7 +174,7 @@ test "wherever the view was left, it's on the hollow two seconds after each stop
     tab.press("f")
     expect becomes_true(5s, () => not is_bus_waiting(tab))
 
-    tab.point_at(css("canvas"), x, y)
+    Hand.mouse.move_to(tab, picture_pixel(x, y))
     press_times(tab, "-", 7)
     press_times(tab, "+", 7)
     expect becomes_true(15s, () => is_bus_waiting(tab))
@@ -195,7 +193,7 @@ test "a crosshair that a glide has lifted into the sky no longer reads the groun
   tab = open_page()
   tab.press("t")
   tab.press("f")
-  point_at(tab, 0.5, 8.0)
+  Hand.mouse.move_to(tab, spot_at(0.5, 8.0))
   press_times(tab, "+", 7)
   press_times(tab, "up", 35)
   expect reading(tab, ".heat-scale strong").starts_with("Here -")

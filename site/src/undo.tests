@@ -1,14 +1,14 @@
 import test_tabs { BrowserTab, becomes_true, css, wait }
 import ./page_helpers {
-  Device, book_rows, color_at, date, drag, draw, funds, is_gravel, is_water, open_page, open_paused,
-  pause, point_at, press_times, reading, resume, wait_for_date,
+  Device, Hand, book_rows, color_at, date, draw, funds, is_gravel, is_water, open_page, open_paused,
+  pause, picture_pixel, press_times, reading, resume, spot_at, wait_for_date,
 }
 
 with test_tabs
 
 fn build(tab: BrowserTab, tool: Str, x: F64) {
   tab.click(tool)
-  drag(tab, (x, 3.0), (x, 3.0))
+  Hand.mouse.work_at(tab, spot_at(x, 3.0))
 }
 
 fn click_undo(tab: BrowserTab) {
@@ -27,14 +27,13 @@ test "Z takes back a stroke of Gravel once it's let go, and the pond and its lab
   tab = open_paused()
   expect tab.is_disabled("Undo")
 
-  point_at(tab, 24.5, -2.0)
-  tab.pointer_down()
+  Hand.mouse.put_down(tab, spot_at(24.5, -2.0))
   wait(1s)
   press_times(tab, "z", 1)
   draw(tab)
   expect funds(tab) == 54_192 and tab.is_disabled("Undo") and is_gravel(color_at(tab, 24.4, 0.3))
 
-  tab.pointer_up()
+  Hand.mouse.lift(tab)
   wait(100ms)
   expect tab.is_enabled("Undo")
 
@@ -52,7 +51,7 @@ test "Undo takes out just the last pipe, after a refused press and the plow, and
   expect funds(tab) == 57_000 and has_pipe_at(tab, 10.65)
 
   tab.click("Plow")
-  drag(tab, (1.0, 0.0), (35.0, 0.0))
+  Hand.mouse.drag(tab, spot_at(1.0, 0.0), spot_at(35.0, 0.0))
   click_undo(tab)
   expect funds(tab) == 66_000 and has_pipe_at(tab, 5.55) and not has_pipe_at(tab, 10.65)
 
@@ -135,7 +134,7 @@ test "the chance outlasts a pause and the help, but not ten seconds of the world
 test "gravel that the bus has crossed can't be undone" {
   set_time_limit(4m)
   tab = open_paused()
-  drag(tab, (24.5, -2.0), (24.5, -2.0), time: 1s)
+  Hand.mouse.work_at(tab, spot_at(24.5, -2.0), held_for: 1s)
   resume(tab)
   wait(1s)
   expect tab.is_enabled("Undo")
@@ -226,14 +225,14 @@ test "a finger's pipe is undone by a tap, but not while a finger is down with a 
 
   // The first wait ends before the finger's stroke starts.
   tab.tap("Plow")
-  tab.finger_down(css("canvas"), 195.0, 390.0)
+  Hand.finger.put_down(tab, picture_pixel(195.0, 390.0))
   for time in [100ms, 300ms] {
     expect tab.is_disabled("Undo")
     tab.press("z")
     wait(time)
   }
 
-  tab.finger_up()
+  Hand.finger.lift(tab)
   wait(100ms)
   expect funds(tab) == 66_000
 
@@ -246,9 +245,8 @@ test "within one frame, Z takes back the stroke before it, and never a Fill now 
   set_time_limit(4m)
   tab = open_paused()
   tab.press("3")
-  point_at(tab, 5.5, 3.0)
-  tab.pointer_down()
-  tab.pointer_up()
+  Hand.mouse.put_down(tab, spot_at(5.5, 3.0))
+  Hand.mouse.lift(tab)
   press_times(tab, "z", 1)
   expect funds(tab) == 75_000 and tab.is_visible("Undone. You got back $9,000.")
 

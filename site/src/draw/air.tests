@@ -1,5 +1,5 @@
 import test_tabs { BrowserTab, wait }
-import ../page_helpers { colors_along, draw, open_page, point_at }
+import ../page_helpers { Hand, colors_along, draw, open_page, spot_at }
 
 with test_tabs
 
@@ -24,11 +24,11 @@ test "the plow throws snow into the air" {
   tab = open_page()
   tab.click("Plow")
   wait(22s)
-  point_at(tab, 10.5, -3.0)
+  Hand.mouse.move_to(tab, spot_at(10.5, -3.0))
   draw(tab)
   expect white_points(tab, 9.5, 12.5, -1.2, 25) == 0
 
-  tab.pointer_down()
+  Hand.mouse.put_down(tab, spot_at(10.5, -3.0))
   wait(100ms)
   draw(tab)
   expect white_points(tab, 9.5, 12.5, -1.2, 25) > 0
