@@ -1,7 +1,8 @@
 import test_tabs { BrowserTab, becomes_true, css, wait }
 import ./commands
 import ./page_helpers {
-  Hand, Spot, center_of, funds, ground_at, is_about, open_paused, pause, pixel, resume,
+  Hand, Spot, center_of, funds, ground_at, is_about, open_paused, pause, pixel, press_command,
+  resume,
 }
 
 with test_tabs
@@ -112,8 +113,7 @@ test "whichever dialog is open and wherever it's clicked, the next press there i
   tab = open_paused(:laptop)
   var closings = 0
   for command in commands.commands {
-    key = command.keys.replace("plus", "+")
-    tab.press(key)
+    press_command(tab, command)
     if tab.count(css("dialog")) == 0 { continue }
 
     places = places_to_click(tab)
@@ -122,7 +122,8 @@ test "whichever dialog is open and wherever it's clicked, the next press there i
         tab.reload()
         wait(200ms)
         pause(tab)
-        for pressed in ["3", key] { tab.press(pressed) }
+        tab.press("3")
+        press_command(tab, command)
         hand.click(tab, spot)
         wait(100ms)
         has_closed = tab.count(css("dialog")) == 0

@@ -1,5 +1,8 @@
-import test_tabs { becomes_true, css, wait }
-import ./page_helpers { Hand, color_at, date, draw, funds, is_ice, open_page, reading, spot_at }
+import test_tabs { BoundingBox, BrowserTab, becomes_true, css, wait }
+import ./page_helpers {
+  Hand, color_at, date, draw, funds, is_ice, key_of, open_page, open_paused, press_command,
+  press_times, reading, spot_at,
+}
 
 with test_tabs
 
@@ -83,11 +86,32 @@ test "holding P down leaves the world paused" {
   expect tab.attribute("Pause", "aria-pressed") == "true"
 }
 
+// The page's words and buttons, and where the first hollow's label and any crosshair are.
+fn appearance(tab: BrowserTab) -> (Text, List<BoundingBox>) {
+  wait(100ms)
+  (tab.screen(), tab.bounding_boxes(css(".depth, .crosshair")))
+}
+
+// Without this, a loop over the commands could skip one unnoticed.
+test "every command's key changes the page" {
+  set_time_limit(4m)
+  tab = open_paused()
+  tab.press("3")
+  Hand.mouse.work_at(tab, spot_at(18.0, 0.0))
+  press_times(tab, "up", 1)
+  for command in commands {
+    before = appearance(tab)
+    press_command(tab, command)
+    expect appearance(tab) != before
+    if tab.count(css("dialog")) > 0 { tab.press("escape") }
+  }
+}
+
 test "whichever key is held down, its repeats switch nothing on or off" {
   set_time_limit(4m)
   tab = open_page()
   for command in commands {
-    key = command.keys.replace("plus", "+")
+    key = key_of(command)
     tab.key_down(key)
     pressed = tab.texts(css("[aria-pressed=true]"))
     tab.key_repeat(key)
@@ -171,7 +195,7 @@ test "whichever command opens a dialog, nothing happens behind it, and no time i
     wait(200ms)
     Hand.finger.put_down(tab, spot_at(24.4, 0.0))
     wait(200ms)
-    tab.press(command.keys.replace("plus", "+"))
+    press_command(tab, command)
     if tab.count(css("dialog")) > 0 {
       dialogs += 1
       before = reading(tab, ".dashboard")

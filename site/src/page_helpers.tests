@@ -1,6 +1,8 @@
 // Ways for a test to open the page, look at its picture, press it and read its words. Places are in
 // the world's meters, unless they're called pixels.
 import test_tabs { BrowserTab, TestColor, css, open_blank_tab, wait }
+import widgets/shortcuts { Command }
+import ./commands { Action }
 
 const pixels_per_meter = 25.0
 
@@ -169,6 +171,15 @@ pub fn Hand.drag(
 // Uses the tool in hand on one spot, and gives the world a frame.
 pub fn Hand.work_at(self, tab: BrowserTab, spot: Spot, held_for: Duration = 100ms) {
   @drag(tab, spot, spot, held_for: held_for)
+}
+
+// What a test calls a command's key.
+pub fn key_of(command: Command<Action>) -> Text { command.keys.replace("plus", "+") }
+
+// `tab.press` won't do for every command, since the page hears no + from it.
+pub fn press_command(tab: BrowserTab, command: Command<Action>) {
+  tab.key_down(key_of(command))
+  tab.key_up(key_of(command))
 }
 
 pub fn press_times(tab: BrowserTab, key: Str, count: Int) {
