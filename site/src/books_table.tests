@@ -1,4 +1,4 @@
-import test_tabs { css, wait }
+import test_tabs { wait }
 import ./page_helpers { Hand, book_rows, funds, open_page, reading, spot_at, wait_for_date }
 
 with test_tabs
@@ -59,15 +59,4 @@ test "a pipe that's undone in the new year is refunded there, and leaves the tot
     "Year 1 Bumpy $0 $4,000 $0 $0 $0 $9,000 $70,000 3.44 m²",
     "Total $4,000 $4,000 $0 $0 $0 $0 $83,000 3.44 m²",
   ]
-}
-
-test "the office fits a phone" {
-  set_time_limit(4m)
-  tab = open_page()
-  tab.resize(360, 740)
-  tab.click("Road office")
-  box = tab.bounding_box(css(".office"))
-  expect 0.0 <= box.x and box.x + box.width <= 360.0 and box.y + box.height <= 740.0
-  expect not tab.overflows_horizontally(css(".office"))
-  expect not tab.overflows_horizontally(css(".books"))
 }

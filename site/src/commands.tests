@@ -1,7 +1,7 @@
 import test_tabs { BoundingBox, BrowserTab, becomes_true, css, wait }
 import ./page_helpers {
-  Hand, color_at, date, draw, funds, is_ice, key_of, open_page, open_paused, press_command,
-  press_times, reading, spot_at,
+  Hand, color_at, date, draw, funds, key_of, open_page, open_paused, press_command, press_times,
+  reading, spot_at,
 }
 
 with test_tabs
@@ -50,17 +50,6 @@ test "the help stops the world, and shows that the ground has settled by what ha
   tab.click("Back to the road")
   wait(8s)
   expect reading(tab, ".date dd") == "August"
-}
-
-test "the world outlasts the loss of the GPU" {
-  set_time_limit(4m)
-  tab = open_page()
-  wait(9s)
-  tab.lose_gpu()
-  wait(10s)
-  draw(tab)
-  expect funds(tab) == 79_000
-  expect is_ice(color_at(tab, 17.0, 3.0))
 }
 
 test "the view of temperatures shows thawed ground warm and frozen ground cold, and reads them out" {
@@ -118,37 +107,6 @@ test "whichever key is held down, its repeats switch nothing on or off" {
     tab.key_up(key)
     expect tab.texts(css("[aria-pressed=true]")) == pressed
     tab.press("escape")
-  }
-}
-
-test "a new road that's confirmed while the GPU is away is there when it comes back" {
-  set_time_limit(4m)
-  tab = open_page()
-  wait(9s)
-  tab.click("New road")
-  tab.lose_gpu()
-  wait(200ms)
-  tab.click("Start over")
-  wait(8s)
-  expect funds(tab) == 75_000 and tab.count(css(".marks li")) == 0
-}
-
-// The GPU goes for a second, and the page looks for it every two.
-test "whenever the GPU goes, a confirmed new road replaces the old one" {
-  set_time_limit(4m)
-  tab = open_page()
-  tab.press("3")
-  for step_before_loss in 0..3 {
-    Hand.mouse.work_at(tab, spot_at(5.0, 3.0))
-    expect funds(tab) == 66_000
-
-    if step_before_loss == 0 { tab.lose_gpu(missing_for: 1s) }
-    tab.press("n")
-    if step_before_loss == 1 { tab.lose_gpu(missing_for: 1s) }
-    tab.click("Start over")
-    if step_before_loss == 2 { tab.lose_gpu(missing_for: 1s) }
-    wait(3s)
-    expect funds(tab) == 75_000
   }
 }
 

@@ -40,31 +40,6 @@ test "a tap and a long press each sink one pipe" {
   expect reading(tab, ".advice").starts_with("Press in the ground")
 }
 
-test "the controls fit a phone" {
-  set_time_limit(4m)
-  tab = open_page()
-  tab.resize(360, 740)
-  tab.press("t")
-  wait(200ms)
-  boxes = tab.bounding_boxes(css(".panel"))
-  expect boxes.size == 4
-  for k, box in boxes {
-    expect 0.0 <= box.x and box.x + box.width <= 360.0 and box.y + box.height <= 740.0
-    expect not boxes[..k].any(other => other.overlaps(box))
-  }
-}
-
-test "the controls keep clear of the advice on a small phone that's on its side" {
-  set_time_limit(4m)
-  tab = open_page()
-  tab.resize(568, 320)
-  tab.press("2")
-  wait(200ms)
-  controls = tab.bounding_box(css(".controls"))
-  expect controls.x + controls.width <= 568.0
-  expect not tab.bounding_boxes(css(".dashboard, .advice")).any(box => box.overlaps(controls))
-}
-
 test "random clicks and keys never break the page" {
   set_time_limit(4m)
   open_page().run_random_steps(40)

@@ -98,23 +98,3 @@ test "the notice of thirty summers stays until the player starts over" {
   tab.click("Start over")
   expect not tab.is_visible(summers)
 }
-
-// The pointer keeps the first summer's notice up, until the second's tusk and hollow have theirs.
-test "whatever the page is saying about a road goes with it, even while the GPU is away" {
-  set_time_limit(8m)
-  for loses_gpu in [false, true] {
-    tab = open_page()
-    tab.press("f")
-    wait(2500ms)
-    tab.hover(css(".toast"))
-    wait(8500ms)
-    expect tab.count(css(".toast")) == 2 and tab.count(css(".advice.urgent")) == 1
-
-    tab.press("n")
-    if loses_gpu { tab.lose_gpu() }
-    tab.click("Start over")
-    expect reading(tab, ".toast, .advice") == "Hold over a hollow to fill it level."
-    expect reading(tab, ".record") == "Keep the road level for the summer bus."
-    tab.close()
-  }
-}

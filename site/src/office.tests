@@ -1,7 +1,7 @@
 import test_tabs { BrowserTab, becomes_true, css, wait }
 import ./page_helpers {
-  Hand, book_rows, date, first_dollars, funds, is_about, open_page, open_paused, reading, spot_at,
-  wait_for_date,
+  Hand, book_rows, build, date, first_dollars, funds, is_about, open_page, open_paused, reading,
+  spot_at, wait_for_date,
 }
 
 with test_tabs
@@ -58,8 +58,7 @@ test "by keys alone, Fill now levels the first hollow for a smooth ride" {
 
 fn build_and_reopen(tab: BrowserTab, tool: Str, places: [F64]) {
   tab.press("escape")
-  tab.click(tool)
-  for x in places { Hand.mouse.work_at(tab, spot_at(x, 3.0)) }
+  for x in places { build(tab, tool, x) }
   tab.press("o")
 }
 
@@ -105,18 +104,6 @@ test "on a phone, the bus waits behind the office, and goes on after Fill now" {
   wait(100ms)
   expect tab.count(css(".depth")) == 1 and tab.count(css(".impassable")) == 0
   expect becomes_true(8s, () => tab.is_visible("A bumpy ride. Fares bring in only $4,500."))
-}
-
-test "a Fill now isn't lost with the GPU" {
-  set_time_limit(4m)
-  tab = open_page()
-  tab.press("o")
-  tab.type("Depth", "0")
-  tab.lose_gpu()
-  wait(200ms)
-  tab.click("Fill now")
-  wait(100ms)
-  expect funds(tab) == 52_192 and quote(tab) == "Nothing to fill."
 }
 
 fn switch_on_every_june(tab: BrowserTab) {

@@ -173,6 +173,12 @@ pub fn Hand.work_at(self, tab: BrowserTab, spot: Spot, held_for: Duration = 100m
   @drag(tab, spot, spot, held_for: held_for)
 }
 
+// Chooses a tool by its button, and clicks 3 m underground, `x` meters along the road.
+pub fn build(tab: BrowserTab, tool: Str, x: F64) {
+  tab.click(tool)
+  Hand.mouse.work_at(tab, spot_at(x, 3.0))
+}
+
 // What a test calls a command's key.
 pub fn key_of(command: Command<Action>) -> Text { command.keys.replace("plus", "+") }
 

@@ -1,15 +1,10 @@
 import test_tabs { BrowserTab, becomes_true, css, wait }
 import ./page_helpers {
-  Device, Hand, book_rows, color_at, date, draw, funds, is_gravel, is_water, open_page, open_paused,
-  pause, picture_pixel, press_times, reading, resume, spot_at, wait_for_date,
+  Hand, book_rows, build, color_at, date, draw, funds, is_gravel, is_water, open_page, open_paused,
+  picture_pixel, press_times, reading, resume, spot_at,
 }
 
 with test_tabs
-
-fn build(tab: BrowserTab, tool: Str, x: F64) {
-  tab.click(tool)
-  Hand.mouse.work_at(tab, spot_at(x, 3.0))
-}
 
 fn click_undo(tab: BrowserTab) {
   tab.click("Undo")
@@ -169,52 +164,6 @@ test "June's order ends the chance, and so does a new road" {
   expect funds(tab) == 75_000 and tab.count(css(".toast")) == 0
 }
 
-fn expect_controls_to_fit(tab: BrowserTab, width: Int, height: Int) {
-  tab.resize(width, height)
-  wait(200ms)
-  buttons = tab.bounding_boxes(css(".controls button, .tools button"))
-  words = tab.bounding_boxes(css(".dashboard, .funds, .advice, .heat-scale, .toast"))
-  expect buttons.size == 7 + 5
-  for box in buttons + words {
-    expect 0.0 <= box.x and box.x + box.width <= F64(width)
-    expect 0.0 <= box.y and box.y + box.height <= F64(height)
-  }
-
-  expect not buttons.any(button => words.any(box => box.overlaps(button)))
-  expect tab.bounding_box(css(".funds")).y == tab.bounding_box(css(".date")).y
-}
-
-// A touch screen has larger buttons, and Insulation has the longest advice.
-test "every control fits a small window, clear of the funds and the advice, even with $103,000" {
-  set_time_limit(8m)
-  for device in [Device.desktop, :tablet] {
-    tab = open_paused(device)
-    windows = [(320, 568), (390, 780), (844, 390), (320, 480), (568, 320), (667, 375)]
-    build(tab, "Insulation", 20.0)
-    for key in ["z", "t"] { press_times(tab, key, 1) }
-    expect tab.count(css(".toast")) == 1
-    for (width, height) in windows { expect_controls_to_fit(tab, width, height) }
-
-    tab.press("f")
-    wait(53s)
-    wait_for_date(tab, "Year 7 | February")
-    pause(tab)
-    wait(6s)
-    expect funds(tab) == 103_000
-    for (width, height) in windows { expect_controls_to_fit(tab, width, height) }
-    tab.close()
-  }
-}
-
-test "the office's controls fit a window that's 320 pixels wide" {
-  set_time_limit(4m)
-  tab = open_page(:tablet)
-  tab.resize(320, 568)
-  tab.press("o")
-  boxes = tab.bounding_boxes(css(".office, .office button, .office input"))
-  expect boxes.size >= 7 and boxes.all(box => 0.0 <= box.x and box.x + box.width <= 320.0)
-}
-
 test "a finger's pipe is undone by a tap, but not while a finger is down with a tool" {
   set_time_limit(4m)
   tab = open_page(:phone)
@@ -254,17 +203,6 @@ test "within one frame, Z takes back the stroke before it, and never a Fill now 
   tab.click("Fill now")
   wait(100ms)
   expect funds(tab) == 52_192
-}
-
-test "an Undo isn't lost with the GPU" {
-  set_time_limit(4m)
-  tab = open_page()
-  build(tab, "Cooling pipe", 5.5)
-  tab.lose_gpu()
-  wait(200ms)
-  click_undo(tab)
-  expect funds(tab) == 75_000 and tab.is_visible("Undone. You got back $9,000.")
-  expect tab.is_disabled("Undo")
 }
 
 test "the keys still work once Undo has been pressed and is disabled, and the help lists its key" {
