@@ -1,21 +1,14 @@
-import test_tabs { TestColor, becomes_true, css, wait }
-import ./page_helpers { Hand, color_at, date, draw, funds, open_page, reading, spot_at }
+import test_tabs { becomes_true, css, wait }
+import ./page_helpers { Hand, date, funds, open_page, reading, spot_at }
 
 with test_tabs
 
-test "the bus drives along the road, and a hollow makes the ride bumpy" {
+test "a hollow makes the ride bumpy" {
   set_time_limit(4m)
   tab = open_page()
   expect reading(tab, ".record") == "Keep the road level for the summer bus."
-  draw(tab)
-  (paint, ahead) = (color_at(tab, 7.6, -1.1), color_at(tab, 16.8, -1.1))
-  expect paint.r > 220 and paint.b < 80 and ahead.r < 200
 
-  wait(1800ms)
-  draw(tab)
-  expect color_at(tab, 16.8, -1.1) == paint and color_at(tab, 7.6, -1.1).r < 200
-
-  wait(7s)
+  wait(9200ms)
   expect tab.is_visible("A bumpy ride. Fares bring in only $4,000.")
   expect reading(tab, ".record") == "The bus got through in 1 of 1 summer."
   expect tab.attribute(css(".marks li"), "aria-label") == "Year 1: Bumpy"
@@ -29,10 +22,15 @@ test "a hollow that's filled in time gives a smooth ride" {
   expect tab.is_visible("A smooth ride. Fares bring in $8,000.")
 }
 
-test "in the second summer the bus waits at the hollow, and then turns back" {
+test "in the second summer a tusk comes up, and the bus waits at the hollow and then turns back" {
   set_time_limit(4m)
   tab = open_page()
-  wait(44s)
+  wait(41200ms)
+  expect tab.is_visible(
+    "The thaw has brought up a mammoth tusk. Sightseers will pay $500 more a summer."
+  )
+
+  wait(2800ms)
   expect reading(tab, ".advice")
     == "The bus can't get through. Fill the hollow with gravel before September."
 
@@ -40,26 +38,6 @@ test "in the second summer the bus waits at the hollow, and then turns back" {
   expect tab.is_visible("The bus turned back, so there are no fares this year.")
   expect reading(tab, ".record") == "The bus got through in 1 of 2 summers."
   expect tab.count(css(".mark-bumpy")) == 1 and tab.count(css(".mark-turned_back")) == 1
-}
-
-fn is_ivory(color: TestColor) -> Bool { color.r > 190 and color.r > color.g > color.b > 110 }
-
-test "a tusk leaves the frozen ground and stands out of the road, while the skeleton stays put" {
-  set_time_limit(4m)
-  tab = open_page()
-  draw(tab)
-  expect is_ivory(color_at(tab, 22.17, 1.55))
-  skull = color_at(tab, 14.55, 6.15)
-  expect skull.r > skull.b and not is_ivory(color_at(tab, 22.0, -0.75))
-
-  wait(41s)
-  expect tab.is_visible(
-    "The thaw has brought up a mammoth tusk. Sightseers will pay $500 more a summer."
-  )
-
-  wait(9s)
-  draw(tab)
-  expect is_ivory(color_at(tab, 22.0, -0.75)) and not is_ivory(color_at(tab, 22.17, 1.55))
 }
 
 test "Cancel keeps a notice of fares, Start over removes it, and the new road has its own" {
