@@ -1,5 +1,8 @@
 import test_tabs { open_tab, wait }
-import ./page_helpers { Hand, color_at, draw, funds, is_frozen_soil, is_gravel, is_ice, is_thawed_soil, is_water, open_page, reading, spot_at }
+import ./page_helpers {
+  Hand, color_at, draw, funds, is_frozen_soil, is_gravel, is_ice, is_thawed_soil, is_water,
+  open_page, reading, spot_at,
+}
 
 with test_tabs
 

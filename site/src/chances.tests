@@ -1,24 +1,10 @@
 import shading { vec2 }
 import ./books { Year }
-import ./climate { Date, Month }
 import ./road { Road, middle_of, place_at }
 import ./tools { Tool }
 import ./work_orders { DepthCm }
 import ./world { World }
-
-fn press(edit world: World, tool: Tool, x: F32) {
-  world.point(vec2(x, 3))
-  world.start_work(tool)
-}
-
-fn click(edit world: World, tool: Tool, x: F32) {
-  press(edit world, tool, x)
-  world.stop_work()
-}
-
-fn run_until(edit world: World, year: Int, month: Month) {
-  while world.road.date.ticks < Date.first_of(year, month).ticks { world.advance(0.1) }
-}
+import ./world_helpers { click, press, run_until }
 
 fn refund(edit world: World) -> Int {
   funds = world.funds
@@ -161,7 +147,9 @@ type Move =
   | wait(tenths: u8)
   | undo
 
-// The ticket's words, by whole copies of the road. `frames` have run since the work ended.
+// A slow model of the README's rules for Undo, which keeps whole copies of the road. It shares no
+// code with Chances or Job, so that one slip can't change both. `frames` have run since the work
+// ended.
 data Work {
   before: Road,
   paid: Int,

@@ -1,6 +1,9 @@
 import test_tabs { BrowserTab, becomes_true, css, wait }
 import ./commands
-import ./page_helpers { Hand, Spot, center_of, funds, ground_at, is_about, open_paused, pause, pixel, press_command, resume }
+import ./page_helpers {
+  Hand, Spot, center_of, funds, ground_at, is_about, open_paused, pause, pixel, press_command,
+  resume,
+}
 
 with test_tabs
 

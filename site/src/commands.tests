@@ -1,5 +1,8 @@
 import test_tabs { BoundingBox, BrowserTab, becomes_true, css, wait }
-import ./page_helpers { Hand, color_at, date, draw, funds, key_of, open_page, open_paused, press_command, press_times, reading, spot_at }
+import ./page_helpers {
+  Hand, color_at, date, draw, funds, key_of, open_page, open_paused, press_command, press_times,
+  reading, spot_at,
+}
 
 with test_tabs
 

@@ -1,5 +1,8 @@
 import test_tabs { BrowserTab, css, wait }
-import ./page_helpers { Hand, color_at, draw, funds, is_frozen_soil, is_ice, open_page, open_paused, pause, press_times, reading, spot_at }
+import ./page_helpers {
+  Hand, color_at, draw, funds, is_frozen_soil, is_ice, open_page, open_paused, pause, press_times,
+  reading, spot_at,
+}
 
 with test_tabs
 

@@ -1,10 +1,8 @@
-import ./climate { Date }
-import ./geology
+import ./world_helpers { road_with_a_hollow }
 
-// The hollow is deepest at column 81, where its pond has a skin of ice.
+// The pond has a skin of ice, where the hollow is deepest.
 fn road_with_a_pond() -> Road {
-  var road = Road(1, Date.first_of(0, :may))
-  road.start_hollow(geology.wedges(1)[3])
+  var road = road_with_a_hollow()
   (road.covers[81].pond, road.covers[81].pond_ice) = (0.27, 0.05)
   road
 }

@@ -1,6 +1,8 @@
 // Whether the page and the office fit a small window.
 import test_tabs { BrowserTab, css, wait }
-import ./page_helpers { Device, build, funds, open_page, open_paused, pause, press_times, wait_for_date }
+import ./page_helpers {
+  Device, build, funds, open_page, open_paused, pause, press_times, wait_for_date,
+}
 
 with test_tabs
 

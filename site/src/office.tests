@@ -1,5 +1,8 @@
 import test_tabs { BrowserTab, becomes_true, css, wait }
-import ./page_helpers { Hand, book_rows, build, date, first_dollars, funds, is_about, open_page, open_paused, reading, spot_at, wait_for_date }
+import ./page_helpers {
+  Hand, book_rows, build, date, first_dollars, funds, is_about, open_page, open_paused, reading,
+  spot_at, wait_for_date,
+}
 
 with test_tabs
 

@@ -1,5 +1,7 @@
 import test_tabs { BrowserTab, css, wait }
-import ./page_helpers { Hand, first_dollars, funds, open_page, open_paused, press_times, reading, spot_at }
+import ./page_helpers {
+  Hand, first_dollars, funds, open_page, open_paused, press_times, reading, spot_at,
+}
 
 with test_tabs
 

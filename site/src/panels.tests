@@ -1,6 +1,8 @@
 // What a press does on the words and the panels that lie over the picture.
 import test_tabs { css, wait }
-import ./page_helpers { Hand, center_of, funds, ground_at, open_paused, pixel, press_times, reading }
+import ./page_helpers {
+  Hand, center_of, funds, ground_at, open_paused, pixel, press_times, reading,
+}
 
 with test_tabs
 

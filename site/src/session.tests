@@ -1,5 +1,8 @@
 import test_tabs { BrowserTab, becomes_true, css, wait }
-import ./page_helpers { Hand, Spot, center_of, color_at, draw, funds, is_gravel, is_thawed_soil, is_water, open_page, pause, picture_pixel, press_times, reading, resume, spot_at, wedges_on_phone }
+import ./page_helpers {
+  Hand, Spot, center_of, color_at, draw, funds, is_gravel, is_thawed_soil, is_water, open_page,
+  pause, picture_pixel, press_times, reading, resume, spot_at, wedges_on_phone,
+}
 
 with test_tabs
 

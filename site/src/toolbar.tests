@@ -1,5 +1,7 @@
 import test_tabs { wait }
-import ./page_helpers { Hand, color_at, draw, funds, is_gravel, is_water, open_page, reading, spot_at }
+import ./page_helpers {
+  Hand, color_at, draw, funds, is_gravel, is_water, open_page, reading, spot_at,
+}
 
 with test_tabs
 

@@ -1,20 +1,14 @@
 import shading { vec2 }
 import ./climate { Date }
-import ./geology
 import ./pipe { Pipe }
 import ./road { middle_of }
+import ./world_helpers { road_with_a_hollow }
 
 // Drags a tool from one x to another in a single frame, and then holds it there for a second.
 fn drag(tool: Tool, from: F32, to: F32, edit road: Road, edit funds: Size) {
   var stroke = Stroke(tool, vec2(from, 3.0), road)
   _ = stroke.extend(vec2(from, 3.0), 0.0, edit road, edit funds)
   for _ in 0..10 { _ = stroke.extend(vec2(to, 3.0), 0.1, edit road, edit funds) }
-}
-
-fn road_with_a_hollow() -> Road {
-  var road = Road(1, Date.first_of(0, :may))
-  road.start_hollow(geology.wedges(1)[3])
-  road
 }
 
 test "a click of gravel fills the bottom of a hollow first" {

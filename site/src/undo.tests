@@ -1,5 +1,8 @@
 import test_tabs { BrowserTab, becomes_true, css, wait }
-import ./page_helpers { Hand, book_rows, build, color_at, date, draw, funds, is_gravel, is_water, open_page, open_paused, picture_pixel, press_times, reading, resume, spot_at }
+import ./page_helpers {
+  Hand, book_rows, build, color_at, date, draw, funds, is_gravel, is_water, open_page, open_paused,
+  picture_pixel, press_times, reading, resume, spot_at,
+}
 
 with test_tabs
 

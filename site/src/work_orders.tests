@@ -1,5 +1,4 @@
-import ./climate { Date }
-import ./geology
+import ./world_helpers { road_with_a_hollow }
 
 fn fill(depth_cm: DepthCm, price: Size) -> Fill? { Fill { depth_cm, price } }
 
@@ -25,8 +24,7 @@ test "an order leaves the road and its ponds as a pour by hand to that depth wou
   depth_cm: DepthCm,
   budget: u16,
 ) {
-  var road = Road(1, Date.first_of(0, :may)), funds: Size = budget
-  road.start_hollow(geology.wedges(1)[3])
+  var road = road_with_a_hollow(), funds: Size = budget
   var by_hand = copy road, purse: Size = budget
   if carry_out(depth_cm, edit road, edit funds).fill is some(done) {
     purse -= 2_000

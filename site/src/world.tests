@@ -3,10 +3,7 @@ import ./books { Year }
 import ./ground { column_count }
 import ./road { middle_of, place_at }
 import ./works
-
-fn run_until(edit world: World, year: Int, month: climate.Month) {
-  while world.road.date.ticks < Date.first_of(year, month).ticks { world.advance(0.1) }
-}
+import ./world_helpers { click, run_until }
 
 // Drags gravel along the whole road.
 fn level_road(edit world: World) {
@@ -43,12 +40,7 @@ test "with a pipe in each wedge as well, the road stays open for thirty summers"
   var world = World(1)
   for year in 1..=30 {
     level_road(edit world)
-    for wedge in geology.wedges(1) {
-      world.point(vec2(wedge.middle * 0.3, 2.5))
-      world.start_work(:pipe)
-      world.stop_work()
-    }
-
+    for wedge in geology.wedges(1) { click(edit world, :pipe, wedge.middle * 0.3, depth: 2.5) }
     run_until(edit world, year, :june)
   }
 
@@ -96,9 +88,7 @@ fn patch_road(edit world: World) {
       else return
     if world.road.sag_mm(deepest) <= 600 { return }
 
-    world.point(vec2(middle_of(deepest), 0))
-    world.start_work(:gravel)
-    world.stop_work()
+    click(edit world, :gravel, middle_of(deepest))
   }
 }
 
@@ -122,19 +112,13 @@ test "on a road that's only patched while the bus waits, no wheel rolls on in a 
   expect stops_in_a_hollow > 0 and world.rides[..5].all(ride => ride == :bumpy)
 }
 
-fn click(edit world: World, tool: Tool, x: F32) {
-  world.point(vec2(x, 9))
-  world.start_work(tool)
-  world.stop_work()
-}
-
 test "the books open with the first hollow, and enter each tool's work under its own heading" {
   var world = World(1)
   expect world.books.finished.is_empty()
   expect world.books.present == Year { opening: 75_000, settled_mm: 3_468 }
 
   level_road(edit world)
-  for tool in Tool.all { click(edit world, tool, 10.0) }
+  for tool in Tool.all { click(edit world, tool, 10.0, depth: 9) }
   expect world.books.present
     == Year { opening: 75_000, gravel: 20_808, insulation: 1_350, pipes: 9_000, settled_mm: 3_468 }
 }
@@ -198,7 +182,7 @@ test "a June that was missed isn't made up, and one with nothing to fill has no 
 
 test "June's notice gives the depth that the money reached" {
   var world = World(1)
-  for k in 1..=6 { click(edit world, :pipe, F32(k) * 2) }
+  for k in 1..=6 { click(edit world, :pipe, F32(k) * 2, depth: 9) }
   world.set_june_order(0)
   run_until(edit world, 1, :july)
   [:june_filled(fill)] = june_news(edit world) else panic("there was no fill")
@@ -214,7 +198,7 @@ fn is_balanced(world: World) -> Bool {
 test "Every June alone doesn't last thirty summers, but does with a deep pipe in each wedge" {
   set_time_limit(8m)
   var unpiped = World(1), piped = World(1)
-  for x in [F32(5.5), 10.7, 17, 24.2, 30.7] { click(edit piped, :pipe, x) }
+  for x in [F32(5.5), 10.7, 17, 24.2, 30.7] { click(edit piped, :pipe, x, depth: 9) }
   unpiped.set_june_order(10)
   piped.set_june_order(10)
   run_until(edit unpiped, 29, :december)
