@@ -49,6 +49,19 @@ test "gravel under a wheel can be undone until the world runs, and a board or a 
   }
 }
 
+// The front wheels are past the hollow, and the rear ones leave its gravel in the very next step.
+test "gravel under a wheel that's just leaving it can't be undone once the world has run" {
+  var world = World(1)
+  while (world.bus?.x else 0) < 27.3 { world.advance(1.0 / 60.0) }
+  press(edit world, :gravel, 24.5)
+  for _ in 0..20 { world.work(0.1) }
+  world.stop_work()
+  expect world.road.sag_mm(place_at(24.5)) == 0 and world.can_undo()
+
+  world.advance(1.0 / 60.0)
+  expect not world.can_undo()
+}
+
 test "the chance ends just as a wheel first reaches the gravel, by hand or by Fill now" {
   for is_by_hand in [true, false] {
     var world = World(1)

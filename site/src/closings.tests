@@ -91,6 +91,15 @@ test "a click in the ground just after Escape sinks a pipe" {
   expect funds(tab, after: 300ms) == 66_000
 }
 
+test "Space just after a click on Cancel sinks a pipe" {
+  set_time_limit(4m)
+  tab = open_paused(:laptop)
+  for key in ["3", "right", "n"] { tab.press(key) }
+  Hand.mouse.click(tab, center_of(tab, "Cancel"))
+  for key in ["left", "space"] { tab.press(key) }
+  expect funds(tab, after: 100ms) == 66_000
+}
+
 // Whether a press sinks a pipe. That's then undone, with its notice left to fade.
 fn sinks_a_pipe(tab: BrowserTab, hand: Hand, spot: Spot, held_for: Duration = 0s) -> Bool {
   before = funds(tab)

@@ -1,7 +1,7 @@
 import test_tabs { BrowserTab, css, wait }
 import ./page_helpers {
-  Hand, color_at, draw, funds, is_frozen_soil, is_ice, open_page, open_paused, pause, press_times,
-  reading, spot_at,
+  Hand, color_at, draw, funds, ground_at, is_frozen_soil, is_ice, open_page, open_paused, pause,
+  press_times, reading, spot_at,
 }
 
 with test_tabs
@@ -189,6 +189,37 @@ test "Space spends nothing before the crosshair shows, nor once a dialog or the 
   Hand.mouse.move_to(tab, spot_at(2.0, 0.0))
   wait(100ms)
   expect funds(tab) == 72_300 and tab.count(css(".crosshair")) == 0
+}
+
+test "the arrows carry Space's stroke along, unless a zoom has ended it" {
+  set_time_limit(4m)
+  for (zooms, left) in [(false, 69_150), (true, 73_650)] {
+    tab = open_paused(:laptop)
+    for key in ["2", "right"] { tab.press(key) }
+    tab.key_down("space")
+    expect funds(tab, after: 100ms) == 73_650
+
+    if zooms { press_times(tab, "+", 1) }
+    press_times(tab, "right", 5)
+    expect funds(tab) == left
+    tab.close()
+  }
+}
+
+test "an arrow key ends the mouse's stroke, which can then be undone" {
+  set_time_limit(4m)
+  tab = open_paused(:laptop)
+  tab.press("2")
+  Hand.mouse.put_down(tab, ground_at(2.0))
+  expect funds(tab, after: 100ms) == 73_650
+
+  tab.press("right")
+  Hand.mouse.move_to(tab, ground_at(15.0))
+  Hand.mouse.lift(tab)
+  expect funds(tab, after: 100ms) == 73_650
+
+  tab.press("z")
+  expect funds(tab, after: 100ms) == 75_000
 }
 
 test "the keys zoom in, and the view moves when the crosshair reaches its edge" {

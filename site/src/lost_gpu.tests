@@ -1,6 +1,8 @@
 // What the page does while the browser has taken its GPU away.
 import test_tabs { css, wait }
-import ./page_helpers { Hand, build, color_at, draw, funds, is_ice, open_page, reading, spot_at }
+import ./page_helpers {
+  Hand, build, color_at, draw, funds, ground_at, is_ice, open_page, open_paused, reading, spot_at,
+}
 
 with test_tabs
 
@@ -13,6 +15,37 @@ test "the world outlasts the loss of the GPU" {
   draw(tab)
   expect funds(tab) == 79_000
   expect is_ice(color_at(tab, 17.0, 3.0))
+}
+
+test "a click while there's no picture buys nothing, then or once it's back" {
+  set_time_limit(4m)
+  tab = open_paused(:laptop)
+  tab.press("3")
+  tab.lose_gpu(missing_for: 1s)
+  wait(200ms)
+  Hand.mouse.click(tab, ground_at(5.5))
+  wait(4s)
+  draw(tab)
+  ground = ground_at(17.0)
+  expect is_ice(tab.color_at(css("canvas"), ground.x, ground.y)) and funds(tab) == 75_000
+
+  Hand.mouse.click(tab, ground_at(5.5))
+  expect funds(tab, after: 100ms) == 66_000
+}
+
+test "a stroke ends with the picture, and can be undone before that's back" {
+  set_time_limit(4m)
+  tab = open_paused()
+  tab.press("2")
+  Hand.mouse.put_down(tab, spot_at(2.0, 3.0))
+  wait(100ms)
+  tab.lose_gpu()
+  wait(200ms)
+  Hand.mouse.move_to(tab, spot_at(15.0, 3.0))
+  expect funds(tab, after: 100ms) == 73_650
+
+  tab.press("z")
+  expect funds(tab, after: 100ms) == 75_000
 }
 
 test "a Fill now isn't lost with the GPU" {

@@ -1,5 +1,5 @@
 import test_tabs { becomes_true, css, wait }
-import ./page_helpers { Hand, date, funds, open_page, reading, spot_at }
+import ./page_helpers { Hand, date, funds, open_page, reading, spot_at, wait_for_date }
 
 with test_tabs
 
@@ -64,12 +64,20 @@ test "Cancel keeps a notice of fares, Start over removes it, and the new road ha
   expect not tab.is_visible(fares)
 }
 
+// Thirty summers are slow to play, so this reads the dashboard's record on the way.
 test "the notice of thirty summers stays until the player starts over" {
   set_time_limit(64m)
   tab = open_page()
   summers = "The road has seen 30 summers, and the bus got through in 1 of them."
   tab.click("Fast forward")
-  wait(310s)
+  wait(280s)
+  wait_for_date(tab, "Year 31 | January")
+  expect reading(tab, ".record") == "The bus got through in 1 of 30 summers."
+  expect tab.count(css(".marks li")) == 20
+  expect tab.attribute(css(".marks li:first-child"), "aria-label") == "Year 11: Turned back"
+  expect tab.attribute(css(".marks li:last-child"), "aria-label") == "Year 30: Turned back"
+
+  wait(30s)
   expect tab.is_visible(summers)
 
   tab.click("New road")

@@ -24,6 +24,17 @@ test "a tap on the advice buys nothing" {
   expect funds(tab, after: 300ms) == 75_000
 }
 
+test "Space works through the advice" {
+  set_time_limit(4m)
+  tab = open_paused(:laptop)
+  tab.press("3")
+  press_times(tab, "down", 26)
+  expect tab.bounding_box(css(".crosshair")).overlaps(tab.bounding_box(css(".advice")))
+
+  tab.press("space")
+  expect funds(tab, after: 100ms) == 66_000
+}
+
 test "a stroke that began on the picture goes on across the advice" {
   set_time_limit(4m)
   tab = open_paused(:laptop)

@@ -122,6 +122,30 @@ fn open_phone_with_pipe() -> BrowserTab {
   tab
 }
 
+test "a touch that's canceled while it waits buys nothing, and a tap there then sinks a pipe" {
+  set_time_limit(4m)
+  tab = open_phone_with_pipe()
+  Hand.finger.put_down(tab, ground_on_phone)
+  wait(50ms)
+  tab.cancel_touch()
+  expect funds(tab, after: 300ms) == 75_000
+
+  Hand.finger.click(tab, ground_on_phone)
+  expect funds(tab, after: 300ms) == 66_000
+}
+
+test "a touch that's canceled once it has started keeps its pipe, which can be undone" {
+  set_time_limit(4m)
+  tab = open_phone_with_pipe()
+  Hand.finger.put_down(tab, ground_on_phone)
+  wait(400ms)
+  tab.cancel_touch()
+  expect funds(tab, after: 300ms) == 66_000
+
+  tab.tap("Undo")
+  expect funds(tab, after: 300ms) == 75_000
+}
+
 // Two fingers land, one after the other. They move apart, and lift.
 fn pinch(tab: BrowserTab, first: Spot, delay: Duration, second: Spot) {
   Hand.finger.put_down(tab, first)
