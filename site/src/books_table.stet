@@ -2,9 +2,7 @@
 import fields
 import extra/data_table { Column, Query }
 import ./books { Books, Year }
-import ./dashboard { ride_label }
-import ./help { area }
-import ./notices { dollars }
+import ./wording { area, dollars, ride_label }
 
 data Line {
   title: Text,

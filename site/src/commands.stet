@@ -5,6 +5,7 @@ import widgets/shortcuts { Command }
 import ./input { Direction }
 import ./session
 import ./tools { Tool }
+import ./wording { look_label }
 
 pub type Action =
   | choose(Tool?)
@@ -19,11 +20,11 @@ pub type Action =
   | help
 
 pub const commands: List<Command<Action>> = [
-  Command { id: :choose(:gravel), label: "Gravel", keys: "1" },
-  Command { id: :choose(:insulation), label: "Insulation", keys: "2" },
-  Command { id: :choose(:pipe), label: "Cooling pipe", keys: "3" },
-  Command { id: :choose(:plow), label: "Plow", keys: "4" },
-  Command { id: :choose(none), label: "Look", keys: "5" },
+  Command { id: :choose(:gravel), label: Tool.gravel.label, keys: "1" },
+  Command { id: :choose(:insulation), label: Tool.insulation.label, keys: "2" },
+  Command { id: :choose(:pipe), label: Tool.pipe.label, keys: "3" },
+  Command { id: :choose(:plow), label: Tool.plow.label, keys: "4" },
+  Command { id: :choose(none), label: look_label, keys: "5" },
   Command { id: :zoom(true), label: "Zoom in", keys: "plus" },
   Command { id: :zoom(false), label: "Zoom out", keys: "-" },
   Command { id: :steer(:left), label: "Aim left", keys: "left" },

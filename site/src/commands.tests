@@ -75,6 +75,14 @@ test "holding P down leaves the world paused" {
   expect tab.attribute("Pause", "aria-pressed") == "true"
 }
 
+test "the help lists each tool's key under the name that's on its button" {
+  set_time_limit(4m)
+  tab = open_page()
+  tab.press("?")
+  expect reading(tab, ".help .shortcuts")
+    .starts_with("Gravel 1 Insulation 2 Cooling pipe 3 Plow 4 Look 5")
+}
+
 // The page's words and buttons, and where the first hollow's label and any crosshair are.
 fn appearance(tab: BrowserTab) -> (Text, List<BoundingBox>) {
   wait(100ms)

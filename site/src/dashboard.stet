@@ -1,7 +1,7 @@
-// The date, the weather the money and the bus's record, in the page's top corner.
+// The date, the weather, the money and the bus's record, in the page's top corner.
 import ./bus { Ride }
-import ./notices { dollars }
 import ./status { Status }
+import ./wording { dollars, ride_label }
 
 // Only this many of the latest summers get a mark.
 const most_marks = 20
@@ -16,12 +16,6 @@ pub view Dashboard(status: Status) {
     </dl>
     <Record rides={status.rides} crossings={status.crossings}/>
   </section>
-}
-
-pub table ride_label(ride: Ride) -> Str {
-  :smooth      => "Smooth"
-  :bumpy       => "Bumpy"
-  :turned_back => "Turned back"
 }
 
 view Record(rides: [Ride], crossings: Int) {

@@ -1,11 +1,10 @@
-// Explains the picture, and shows that the ground's books balance.
+// Explains the picture, lists the keys, and shows that the ground has settled by just what drained.
 import widgets/dialog
 import widgets/shortcuts
 import ./commands
-import ./layer { layer_mm }
-import ./notices { dollars }
 import ./session
 import ./status { Ledger }
+import ./wording { area, dollars }
 import ./work_orders { call_out_price }
 
 table Swatch | label: Str {
@@ -15,9 +14,6 @@ table Swatch | label: Str {
   meltwater  | "Meltwater"
   foam       | "Insulation"
 }
-
-// The ground counts in millimeters of one column.
-pub fn area(column_mm: Int) -> Text { "{(F64(column_mm * layer_mm) / 1_000_000).to_fixed(2)} m²" }
 
 pub view Help(ledger: Ledger) {
   <dialog.Dialog class="help" aria-label="How it works" on.close={session.show_help(false)}>

@@ -1,11 +1,7 @@
 // Tells the player the world's news.
 import widgets/toasts
+import ./wording { dollars }
 import ./world { News, summers_to_last, tusk_fares }
-
-pub fn dollars(amount: Int) -> Text {
-  sign = if amount < 0 { "−" } else { "" }
-  "{sign}${amount.abs().with_commas()}"
-}
 
 pub fn announce(news: News) {
   match news {

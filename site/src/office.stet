@@ -4,9 +4,9 @@ import widgets/dialog
 import ./books { first_funds }
 import ./books_table { BooksTable }
 import ./input
-import ./notices { dollars }
 import ./session
 import ./status { Status }
+import ./wording { dollars }
 import ./work_orders { DepthCm, call_out_price, deepest_order_cm }
 
 const first_depth_cm = 10

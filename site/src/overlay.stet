@@ -1,9 +1,9 @@
 // The words that lie over the picture. The pointer goes straight through them.
 import ./input
 import ./labels { Frame, Viewport }
-import ./notices { dollars }
 import ./status { Status }
 import ./tools
+import ./wording { dollars }
 
 pub view Overlay(status: Status, viewport: Viewport) {
   <div class="overlay">

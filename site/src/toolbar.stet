@@ -2,10 +2,10 @@
 import icons { Icon }
 import ./input
 import ./layer
-import ./notices { dollars }
 import ./session
 import ./status { Status }
 import ./tools { Tool }
+import ./wording { dollars, look_label }
 import ./works { Refusal }
 
 table advice(tool: Tool) -> Str {
@@ -70,11 +70,11 @@ pub view Toolbar(status: Status) {
       }
       <button
         class="ghost"
-        aria-label="Look"
+        aria-label={look_label}
         aria-pressed={input.tool is none}
         on.click={input.choose(none)}
       >
-        <Icon name={icons.hand}/><span>"Look"</span>
+        <Icon name={icons.hand}/><span>{look_label}</span>
       </button>
     </div>
   </footer>
