@@ -1,18 +1,11 @@
-// Turns what the pointer and the keys do on the canvas into orders, which wait for the next frame.
+// Turns what the pointer and the keys do on the canvas into requests.
 import browser
 import page
 import shading { Vec2, vec2 }
 import extra/gestures { Motion }
 import ./closings
+import ./requests { send }
 import ./tools { Tool }
-
-// A point runs from (0, 0) to (1, 1) across the window.
-pub type Order =
-  | point(Vec2?)
-  | start_work(Tool)
-  | stop_work
-  | undo
-  | drag_view(from: Vec2, to: Vec2, scale: F32)
 
 pub table Direction | x: F32 | y: F32 {
   left              | -1     | 0
@@ -28,7 +21,6 @@ const key_zoom: F32 = 1.25
 // With no tool in hand, dragging moves the view.
 pub var tool: Tool? = :gravel
 
-var orders: List<Order> = []
 var pointers = gestures.Pointers.new()
 
 // The id of the finger, pen or mouse whose stroke is under way, or is waiting to start.
@@ -46,10 +38,6 @@ pub fn choose(chosen: Tool?) {
   if chosen != @tool { stop_work() }
   @tool = chosen
 }
-
-fn send(order: Order) { @orders.push(order) }
-
-pub fn take_orders() -> List<Order> { replace(edit @orders, []) }
 
 pub fn press(event: PointerEvent) {
   if event.button != 0 { return }
@@ -118,8 +106,6 @@ pub live is_tool_waiting = start_unless_pinching.running
 pub fn undo() {
   if not @is_tool_waiting { send(:undo) }
 }
-
-pub fn forget_undo() { @orders.retain(order => order != :undo) }
 
 // Two fingers move the view, whatever is in hand.
 pub fn move(event: PointerEvent) {

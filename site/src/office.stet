@@ -3,7 +3,7 @@ import icons { Icon }
 import widgets/dialog
 import ./books { first_funds }
 import ./books_table { BooksTable }
-import ./input
+import ./requests
 import ./session
 import ./status { Status }
 import ./wording { dollars }
@@ -15,21 +15,15 @@ var depth_cm: DepthCm = first_depth_cm
 var is_every_june = false
 pub live june_order: DepthCm? = if @is_every_june { @depth_cm } else { none }
 
-// The depth of each Fill now that's waiting for the next frame.
-var fills: List<DepthCm> = []
-
-pub fn take_fills() -> List<DepthCm> { replace(edit @fills, []) }
-
 pub fn reset() {
-  (@depth_cm, @is_every_june, @fills) = (first_depth_cm, false, [])
+  (@depth_cm, @is_every_june) = (first_depth_cm, false)
+  requests.drop_fills()
 }
 
 fn nudge_depth(by_cm: Int) { @depth_cm = DepthCm.of(@depth_cm + by_cm) else return }
 
 fn fill_now() {
-  // An Undo that's still waiting for its frame was meant for earlier work, and not for this.
-  input.forget_undo()
-  @fills.push(@depth_cm)
+  requests.send(:fill_now(@depth_cm))
 
   // The button is about to be disabled. If the focus were lost with it, keys would reach the road.
   Window.focus("depth")

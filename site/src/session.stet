@@ -7,11 +7,12 @@ import shading { vec2 }
 import ./camera { Camera }
 import ./commands
 import ./draw/picture
-import ./input { Order }
+import ./input
 import ./labels { Viewport }
 import ./notices { announce }
 import ./office
 import ./presses
+import ./requests { Request }
 import ./status { Status }
 import ./world { World }
 
@@ -61,16 +62,17 @@ pub fn start_over() {
   office.reset()
 }
 
-fn obey(order: Order, edit world: World, edit camera: Camera) {
-  match order {
+fn obey(request: Request, edit world: World, edit camera: Camera) {
+  match request {
     :point(point) => world.point(point.map(seen => camera.place_at(seen)))
     :start_work(tool) => {
       camera.stop_following()
       world.start_work(tool)
     }
     :stop_work => world.stop_work()
-    :undo => world.undo()
     :drag_view(from, to, scale) => camera.drag(from, to, scale)
+    :undo => world.undo()
+    :fill_now(depth_cm) => world.fill_now(depth_cm)
   }
 }
 
@@ -114,23 +116,14 @@ task play {
     seconds = min(real_seconds, longest_frame_seconds)
     last_frame = now
 
-    // These come first, so the road and the funds are still those that the office priced.
-    for depth_cm in office.take_fills() {
-      world.fill_now(depth_cm)
-      @status = Status.of(world)
-    }
-
-    // While there's no picture, there's nothing to point at, but work can still be undone.
-    orders = input.take_orders()
-    if @has_gpu != true {
-      world.stop_work()
-      if orders.has(:undo) { world.undo() }
+    has_picture = @has_gpu == true
+    for request in requests.take_all(has_picture) { obey(request, edit world, edit camera) }
+    if not has_picture {
       for news in world.take_news() { announce(news) }
       if @status is not none { @status = Status.of(world) }
       continue
     }
 
-    for order in orders { obey(order, edit world, edit camera) }
     if not @is_behind_dialog {
       world.set_june_order(office.june_order)
       world.work(seconds)
