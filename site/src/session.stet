@@ -1,4 +1,4 @@
-// The running world. On each frame this passes it the player's input, steps it and draws it.
+// The running world. On each frame this passes it the player's requests, steps it and draws it.
 import browser
 import gpu
 import graphics
@@ -62,20 +62,6 @@ pub fn start_over() {
   office.reset()
 }
 
-fn obey(request: Request, edit world: World, edit camera: Camera) {
-  match request {
-    :point(point) => world.point(point.map(seen => camera.place_at(seen)))
-    :start_work(tool) => {
-      camera.stop_following()
-      world.start_work(tool)
-    }
-    :stop_work => world.stop_work()
-    :drag_view(from, to, scale) => camera.drag(from, to, scale)
-    :undo => world.undo()
-    :fill_now(depth_cm) => world.fill_now(depth_cm)
-  }
-}
-
 // A browser may take its GPU away, as after a long sleep, and then have none for a while.
 task find_gpu {
   loop {
@@ -102,12 +88,7 @@ task play {
   restart on @seed
 
   var world = World(@seed), camera = Camera()
-
-  // What the page said about the old road goes now, since the next picture may be a while coming.
-  if @status is not none {
-    notices.dismiss_all()
-    @status = Status.of(world)
-  }
+  if @status is not none { forget_old_road(world) }
 
   var last_frame = await Window.next_frame()
   loop {
@@ -118,34 +99,74 @@ task play {
 
     has_picture = @has_gpu == true
     for request in requests.take_all(has_picture) { obey(request, edit world, edit camera) }
-    if not has_picture {
-      for news in world.take_news() { announce(news) }
-      if @status is not none { @status = Status.of(world) }
-      continue
+    if has_picture {
+      if not @is_behind_dialog { pass_time(edit world, seconds) }
+      move_view(canvas, world, edit camera, seconds, real_seconds)
+      aim_again(edit world, camera)
+      show_picture(canvas, world, camera)
     }
 
-    if not @is_behind_dialog {
-      world.set_june_order(office.june_order)
-      world.work(seconds)
-      world.advance(seconds * @pace.speed)
-    }
-
-    for news in world.take_news() { announce(news) }
-
-    graphics.resize_to_display(canvas, most_pixels: 2_500_000)
-    camera.resize(F32(max(canvas.width, 1)) / F32(max(canvas.height, 1)))
-    camera.set_held(presses.is_any_down or world.crew.stroke is not none)
-    camera.show_hollow(world.bus?.waits_for(world.road), real_seconds)
-    camera.follow(world.bus?.x, seconds)
-
-    // The view may have moved under a resting pointer.
-    if world.crew.pointer is not none and world.crew.stroke is none {
-      world.point(camera.place_at(input.spot))
-    }
-
-    @status = Status.of(world)
-    size = vec2(F32(canvas.client_width), F32(canvas.client_height))
-    @viewport = Viewport { view: camera.view(), size }
-    picture.draw(canvas, world, camera.view(), input.tool, @shows_heat)
+    // The page says nothing about the world until its first picture.
+    if has_picture or @status is not none { report(edit world) }
   }
+}
+
+// What the page said about the old road goes at once, since the next picture may be a while coming.
+fn forget_old_road(new_world: World) {
+  notices.dismiss_all()
+  @status = Status.of(new_world)
+}
+
+fn obey(request: Request, edit world: World, edit camera: Camera) {
+  match request {
+    :point(point) => world.point(point.map(seen => camera.place_at(seen)))
+    :start_work(tool) => {
+      camera.stop_following()
+      world.start_work(tool)
+    }
+    :stop_work => world.stop_work()
+    :drag_view(from, to, scale) => camera.drag(from, to, scale)
+    :undo => world.undo()
+    :fill_now(depth_cm) => world.fill_now(depth_cm)
+  }
+}
+
+// The crew works at the same speed, whatever the pace.
+fn pass_time(edit world: World, seconds: F32) {
+  world.set_june_order(office.june_order)
+  world.work(seconds)
+  world.advance(seconds * @pace.speed)
+}
+
+// A glide goes by real time, so that slow frames don't make it late.
+fn move_view(
+  canvas: HTMLCanvasElement,
+  world: World,
+  edit camera: Camera,
+  seconds: F32,
+  real_seconds: F32,
+) {
+  graphics.resize_to_display(canvas, most_pixels: 2_500_000)
+  camera.resize(F32(max(canvas.width, 1)) / F32(max(canvas.height, 1)))
+  camera.set_held(presses.is_any_down or world.crew.stroke is not none)
+  camera.show_hollow(world.bus?.waits_for(world.road), real_seconds)
+  camera.follow(world.bus?.x, seconds)
+}
+
+// The view may have moved under a resting pointer.
+fn aim_again(edit world: World, camera: Camera) {
+  if world.crew.pointer is not none and world.crew.stroke is none {
+    world.point(camera.place_at(input.spot))
+  }
+}
+
+fn show_picture(canvas: HTMLCanvasElement, world: World, camera: Camera) {
+  size = vec2(F32(canvas.client_width), F32(canvas.client_height))
+  @viewport = Viewport { view: camera.view(), size }
+  picture.draw(canvas, world, camera.view(), input.tool, @shows_heat)
+}
+
+fn report(edit world: World) {
+  for news in world.take_news() { announce(news) }
+  @status = Status.of(world)
 }
