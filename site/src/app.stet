@@ -12,7 +12,6 @@ import ./layer { Layer }
 import ./office { Office }
 import ./overlay { Overlay }
 import ./pipe { Pipe }
-import ./presses
 import ./road { Road }
 import ./session
 import ./toolbar { Toolbar }
@@ -33,16 +32,13 @@ view Page() {
 
   <main
     class="dark"
-    on.pointerdown={
-      presses.press(event)
-      input.press_anywhere(event)
-    }
-    on.pointerup={presses.lift(event)}
-    on.pointercancel={presses.lift(event)}
-    on.pointerleave={presses.lift(event)}
-    on.keyup={presses.lift_key(event)}
+    on.pointerdown={input.press_anywhere(event)}
+    on.pointerup={input.lift_anywhere(event)}
+    on.pointercancel={input.lift_anywhere(event)}
+    on.pointerleave={input.lift_anywhere(event)}
+    on.keyup={input.lift_key_anywhere(event)}
     on.keydown={
-      presses.press_key(event)
+      input.press_key_anywhere(event)
       chosen = @listener.press(event, commands.commands) else return
       if not event.repeat or chosen.repeats() { commands.run(chosen) }
     }
@@ -54,15 +50,15 @@ view Page() {
       aria-label="A road across the tundra, cut open to show the frozen ground and its wedges of ice."
       class.looking={input.tool is none}
       on.mount={session.show_on(element)}
-      on.pointerdown={input.press(event)}
-      on.pointermove={input.move(event)}
-      on.pointerup={input.lift(event)}
-      on.pointercancel={input.leave(event)}
-      on.pointerleave={input.leave(event)}
+      on.pointerdown={input.press_picture(event)}
+      on.pointermove={input.move_over_picture(event)}
+      on.pointerup={input.lift_from_picture(event)}
+      on.pointercancel={input.leave_picture(event)}
+      on.pointerleave={input.leave_picture(event)}
       on.wheel={input.turn_wheel(event)}
-      on.keydown={input.press_key(event)}
-      on.keyup={input.lift_key(event)}
-      on.blur={input.stop_work()}
+      on.keydown={input.press_key_on_picture(event)}
+      on.keyup={input.lift_key_on_picture(event)}
+      on.blur={input.blur_picture()}
     ></canvas>
     if input.crosshair is some(at) {
       <div class="crosshair" style.left="{at.x * 100}%" style.top="{at.y * 100}%"></div>

@@ -1,10 +1,10 @@
-// Turns what the pointer and the keys do on the canvas into requests.
+// Hears the pointers and the keys. It keeps track of what's down and where the tool is aimed, and
+// moves the view. What any of that means for a stroke is up to strokes.stet.
 import browser
-import page
 import shading { Vec2, vec2 }
 import extra/gestures { Motion }
-import ./closings
 import ./requests { send }
+import ./strokes
 import ./tools { Tool }
 
 pub table Direction | x: F32 | y: F32 {
@@ -21,126 +21,112 @@ const key_zoom: F32 = 1.25
 // With no tool in hand, dragging moves the view.
 pub var tool: Tool? = :gravel
 
-var pointers = gestures.Pointers.new()
-
-// The id of the finger, pen or mouse whose stroke is under way, or is waiting to start.
-var stroke_owner: Int? = none
-
-// Where the pointer was last seen, and where it was last pressed.
+// Where the tool is aimed. The keys move the same spot as a pointer does, and a crosshair then
+// shows where it is.
 pub var spot = vec2(0.5, 0.5)
-var pressed_at = vec2(0.5, 0.5)
+var is_aimed_by_keys = false
+pub live crosshair: Vec2? = if @is_aimed_by_keys { @spot } else { none }
 
-// The keys move the same spot as the pointer does, and a crosshair then shows where it is.
-var is_on_keys = false
-pub live crosshair: Vec2? = if @is_on_keys { @spot } else { none }
+// Three records say which pointers are down, since each has a job that the others can't do.
+// - `on_picture` turns its pointers' moves into drags and pinches, so it mustn't have one that was
+//   pressed on a panel.
+// - `on_page` has those too, since any press holds the view still. It forgets them all when the
+//   window loses the focus, or one that's let go elsewhere would hold the view for good.
+// - The browser's own, which `is_later_finger` asks, tells fingers from the mouse and forgets none.
+pub var on_picture = gestures.Pointers.new()
+var on_page = Set<Int>()
 
-pub fn choose(chosen: Tool?) {
-  if chosen != @tool { stop_work() }
-  @tool = chosen
-}
-
-pub fn press(event: PointerEvent) {
-  if event.button != 0 { return }
-
-  @pointers.press(event)
-  stop_work()
-  point_at(event)
-  if @tool is none or not may_start_work(event) { return }
-
-  (@stroke_owner, @pressed_at) = (event.id, @spot)
-  if event.touch { start_unless_pinching() } else { start_work() }
-}
-
-fn may_start_work(press: PointerEvent) -> Bool {
-  @pointers.count() == 1
-    and not is_later_finger(press)
-    and not closings.is_second_half(press)
-    and not is_on(press, ".advice")
-    and not is_on(press, ".heat-scale")
-}
+var is_space_down = false
+pub live is_any_down = @is_space_down or @on_page.size > 0
 
 // Whether it's a finger that has landed while another is down, anywhere on the page.
-fn is_later_finger(press: PointerEvent) -> Bool {
+pub fn is_later_finger(press: PointerEvent) -> Bool {
   press.touch and browser.event_of(press.handle)?.as<browser.PointerEvent>()?.is_primary == false
 }
 
-// The canvas hears the pointer through some words, so that it can aim, scroll and look there too.
-fn is_on(press: PointerEvent, words: Str) -> Bool {
-  box = page.rect(words) else return false
-  0 <= press.client_x - box.x < box.width and 0 <= press.client_y - box.y < box.height
+task let_go_on_blur {
+  loop {
+    await Window.wait_for(["blur"])
+    (@on_page, @is_space_down) = (Set(), false)
+  }
 }
 
-// The first finger of a pinch mustn't spend any money, so it waits a moment for a second.
-action start_unless_pinching() {
-  restart if running
-
-  await sleep(150ms)
-  start_work()
-}
-
-// A finger needn't land on the canvas to be the second of a pinch.
+// These four hear the whole page. An event on the picture reaches them after the canvas's handler.
 pub fn press_anywhere(event: PointerEvent) {
-  if start_unless_pinching.running and is_later_finger(event) { stop_work() }
+  if event.button == 0 { @on_page.add(event.id) }
+  if is_later_finger(event) { strokes.hear(:later_finger_landed) }
 }
 
-// A finger may have moved while it waited, so the stroke goes back for the part that it missed.
-fn start_work() {
-  in_hand = @tool else return
-  send(:point(@pressed_at))
-  send(:start_work(in_hand))
-  send(:point(@spot))
+pub fn lift_anywhere(event: PointerEvent) { @on_page.swap_remove(event.id) }
+
+pub fn press_key_anywhere(event: KeyEvent) {
+  if event.key == " " { @is_space_down = true }
 }
 
-pub fn stop_work() {
-  start_unless_pinching.stop()
-  @stroke_owner = none
-  send(:stop_work)
+pub fn lift_key_anywhere(event: KeyEvent) {
+  if event.key == " " { @is_space_down = false }
 }
 
-// During a stroke, other pointers aren't heard until one is pressed or turns its wheel.
-fn is_bystander(event: PointerEvent) -> Bool { @stroke_owner is some(id) and id != event.id }
+pub fn press_picture(event: PointerEvent) {
+  if event.button != 0 { return }
 
-// The world doesn't know yet of a finger that's waiting, though its tool is down.
-pub live is_tool_waiting = start_unless_pinching.running
-
-pub fn undo() {
-  if not @is_tool_waiting { send(:undo) }
+  @on_picture.press(event)
+  strokes.hear(:picture_pressed)
+  aim_by_pointer(event)
+  strokes.press_pointer(event)
 }
 
 // Two fingers move the view, whatever is in hand.
-pub fn move(event: PointerEvent) {
-  if is_bystander(event) { return }
+pub fn move_over_picture(event: PointerEvent) {
+  if strokes.is_bystander(event) { return }
 
-  if @pointers.move(event) is some(motion) and (@tool is none or motion.pointer_count > 1) {
+  if @on_picture.move(event) is some(motion) and (@tool is none or motion.pointer_count > 1) {
     drag_view(event, motion)
   }
 
-  point_at(event)
+  aim_by_pointer(event)
 }
 
-pub fn lift(event: PointerEvent) {
-  if is_bystander(event) { return }
+pub fn lift_from_picture(event: PointerEvent) {
+  if strokes.is_bystander(event) { return }
 
-  @pointers.lift(event)
-  point_at(event)
-  if start_unless_pinching.running { start_work() }
-  stop_work()
+  @on_picture.lift(event)
+  aim_by_pointer(event)
+  strokes.hear(:pointer_lifted)
 }
 
-pub fn leave(event: PointerEvent) {
-  if is_bystander(event) { return }
+pub fn leave_picture(event: PointerEvent) {
+  if strokes.is_bystander(event) { return }
 
-  @pointers.cancel(event)
-  stop_work()
+  @on_picture.cancel(event)
+  strokes.hear(:pointer_lost)
   send(:point(none))
 }
 
-// A stroke ends first, or the road would slide under it and be worked on by accident.
 pub fn turn_wheel(event: PointerEvent) {
   event.prevent_default()
-  stop_work()
+  strokes.hear(:zoomed)
   drag_view(event, gestures.wheel(event, always_zooms: true))
-  point_at(event)
+  aim_by_pointer(event)
+}
+
+// If there's no crosshair yet, Space brings it up.
+pub fn press_key_on_picture(event: KeyEvent) {
+  if event.key != " " or event.repeat { return }
+
+  strokes.press_space()
+  if not @is_aimed_by_keys { aim_by_keys(@spot) }
+}
+
+pub fn lift_key_on_picture(event: KeyEvent) {
+  if event.key == " " { strokes.hear(:space_lifted) }
+}
+
+pub fn blur_picture() { strokes.hear(:focus_lost) }
+
+pub fn choose(chosen: Tool?) {
+  if chosen != @tool { strokes.hear(:tool_changed) }
+  @tool = chosen
 }
 
 // At the edge of the window, the view moves instead of the crosshair.
@@ -148,38 +134,25 @@ pub fn steer(direction: Direction) {
   wanted = @spot + vec2(direction.x, direction.y) * key_step
   inside = wanted.map(share => share.clamp(key_step, 1 - key_step))
   if inside != wanted { send(:drag_view(wanted, inside, 1)) }
-  aim(inside, by_keys: true)
+  aim_by_keys(inside)
 }
 
 pub fn zoom(is_closer: Bool) {
-  stop_work()
+  strokes.hear(:zoomed)
   send(:drag_view(@spot, @spot, if is_closer { key_zoom } else { 1 / key_zoom }))
-  aim(@spot, by_keys: true)
+  aim_by_keys(@spot)
 }
 
-// Space spends nothing until the crosshair has shown where.
-pub fn press_key(event: KeyEvent) {
-  if event.key != " " or event.repeat { return }
-
-  if @is_on_keys {
-    @pressed_at = @spot
-    start_work()
-  } else {
-    aim(@spot, by_keys: true)
-  }
+fn aim_by_pointer(event: PointerEvent) {
+  strokes.hear(:pointer_aimed)
+  (@spot, @is_aimed_by_keys) = (in_window(event, event.x, event.y), false)
+  send(:point(@spot))
 }
 
-pub fn lift_key(event: KeyEvent) {
-  if event.key == " " { stop_work() }
-}
-
-fn point_at(event: PointerEvent) { aim(in_window(event, event.x, event.y)) }
-
-// A stroke doesn't pass between the keys and the pointer, which may be far apart.
-fn aim(at: Vec2, by_keys: Bool = false) {
-  if by_keys != @is_on_keys { stop_work() }
-  (@spot, @is_on_keys) = (at, by_keys)
-  send(:point(at))
+fn aim_by_keys(at: Vec2) {
+  strokes.hear(:keys_aimed)
+  (@spot, @is_aimed_by_keys) = (at, true)
+  send(:point(@spot))
 }
 
 fn drag_view(event: PointerEvent, motion: Motion) {

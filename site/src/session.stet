@@ -11,9 +11,9 @@ import ./input
 import ./labels { Viewport }
 import ./notices { announce }
 import ./office
-import ./presses
 import ./requests { Request }
 import ./status { Status }
+import ./strokes
 import ./world { World }
 
 // A hidden tab gets no frames, and the world waits for it.
@@ -37,7 +37,7 @@ pub var shows_office = false
 live is_behind_dialog = @shows_help or @shows_office or commands.ask_to_start_over.running
 
 pub live can_undo =
-  @status?.can_undo == true and not input.is_tool_waiting and not @is_behind_dialog
+  @status?.can_undo == true and not strokes.is_finger_waiting and not @is_behind_dialog
 
 pub fn show_on(canvas: HTMLCanvasElement) { @screen = canvas }
 
@@ -53,7 +53,7 @@ pub fn show_office(is_shown: Bool) { @shows_office = is_shown }
 
 // The status may be a frame behind, so it's for the world to say whether there's work to undo.
 pub fn undo() {
-  if not @is_behind_dialog { input.undo() }
+  if not strokes.is_finger_waiting and not @is_behind_dialog { requests.send(:undo) }
 }
 
 pub fn start_over() {
@@ -148,7 +148,7 @@ fn move_view(
 ) {
   graphics.resize_to_display(canvas, most_pixels: 2_500_000)
   camera.resize(F32(max(canvas.width, 1)) / F32(max(canvas.height, 1)))
-  camera.set_held(presses.is_any_down or world.crew.stroke is not none)
+  camera.set_held(input.is_any_down or world.crew.stroke is not none)
   camera.show_hollow(world.bus?.waits_for(world.road), real_seconds)
   camera.follow(world.bus?.x, seconds)
 }
