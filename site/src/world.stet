@@ -1,8 +1,9 @@
 // Everything that's in the world, and the rules that always hold of it. Its parts have the passing
 // of time, the player's work, and the spec functions that the claims use.
-import shading { Vec2, mix, smoothstep }
+import shading { Vec2 }
 import ./books { Books, Year, first_funds }
 import ./bus { Bus, Ride }
+import ./calendar { Calendar }
 import ./chances { Chance, Chances }
 import ./climate { Date }
 import ./cover { Cover }
@@ -16,14 +17,6 @@ import ./tusks { Tusk }
 import ./work_orders { DepthCm, Fill, Quote, call_out_price }
 
 part world/time, world/work, world/specs
-
-// Summer has more to watch, so it passes more slowly. A year takes about 40 seconds.
-const summer_ticks_per_second: F32 = 22.0
-const winter_ticks_per_second: F32 = 56.0
-
-// A year that has waited for the bus ends this long after it's in. That's half a second, which is
-// more than any frame, so the page tells of the ride while the year is still its own.
-const ticks_after_late_ride = 28
 
 // The bus's springs need steps as short as this.
 const longest_step: F32 = 1.0 / 60.0
@@ -46,6 +39,8 @@ pub type News =
 
 // `rides` has one for each summer so far. `tundra` is the open country beside the road, where
 // nobody plows. `time` is in seconds. `june_order` is the depth to fill to, while Every June is on.
+// `ticks_due` is the part of a tick that's left over from one step for the next, and `calendar`
+// says whether the date moves when a whole one is due, or is waiting for the bus.
 pub type World {
   pub readonly seed: u32,
   pub readonly road: Road,
@@ -62,7 +57,7 @@ pub type World {
   chances: Chances = Chances(),
   news: List<News> = [],
   ticks_due: F32 = 0.0,
-  ticks_to_skip: Size = 0,
+  calendar: Calendar = :running,
 }
   claim @road.is_down_by_what_drained()
   // The books are open at the calendar's year, which closes at the funds in hand.
@@ -83,7 +78,7 @@ pub type World {
   claim @books.present.ride == @rides.get(@books.finished.size)
   claim every year in @books.finished { has_fares_of_its_ride(year, @tusks_found()) }
   claim has_fares_of_its_ride(@books.present, @tusks_found())
-  claim if @ticks_to_skip > 0 { @road.date.is_last_of_year() }
+  claim if @calendar != :running { @road.date.is_last_of_year() }
   // The pipes that Undo would pull out are the ones that the work sank.
   claim if @chances.held is some(chance) { @road.pipes.ends_with(chance.job.pipes) }
   claim if @chances.latest is some(chance) { @road.pipes.ends_with(chance.job.pipes) }
@@ -91,7 +86,7 @@ pub type World {
   // Apart from the passing of time, nothing adds, removes or warms any earth, or makes a hump, and
   // the player pays for just what's built. An order claims as much, with its call-out, and Undo
   // claims the reverse.
-  claim every method except [advance, step, tick, tick_road, drive_bus, fill_road, fill_now, undo] {
+  claim every method except [advance, step, tick, turn_date, drive_bus, fill_road, fill_now, undo] {
     tools.is_fair_work(old @road, @road)
       and old @funds - @funds == tools.worth(@road) - tools.worth(old @road)
       and @rides == old @rides

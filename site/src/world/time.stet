@@ -30,13 +30,14 @@ fn World.step(edit self, seconds: F32) {
 
   @time += F64(seconds)
   @chances.pass_time(seconds)
+
+  // The wheels count at both ends of the step. They may be leaving gravel that has just been laid
+  // under them, or arriving on some that could otherwise be undone before the next step.
   @note_wheels()
   @drive_bus(seconds)
   @note_wheels()
 
-  months = @road.date.months()
-  summer = smoothstep(4.3, 5.3, months) * smoothstep(9.3, 8.3, months)
-  @ticks_due += seconds * mix(winter_ticks_per_second, summer_ticks_per_second, summer)
+  @ticks_due += seconds * calendar.ticks_per_second(@road.date)
   while @ticks_due >= 1 {
     invariant @has_kept_to_orders_since(old self) and @has_earned_since(old self)
     invariant if seconds >= 0 { @has_kept_jobs_since(old self) }
@@ -60,49 +61,48 @@ fn World.tick(edit self) {
   claim @road.date.ticks == old @road.date.ticks + 1
     or (identical(@road, old @road) and @road.date.ticks % 1_440 == 1_439)
 
-  // A ride ends in the year in which it set out. The ticks that this skips aren't made up.
-  if @bus is not none and @road.date.is_last_of_year() { @ticks_to_skip = ticks_after_late_ride }
-  if @ticks_to_skip > 0 {
-    @ticks_to_skip -= 1
-    @kick_up()
-    return
-  }
-
-  @tick_road()
-  @tick_scenery()
-  if @road.date.is_day(:june, 20) and @june_order is some(depth_cm) {
-    quote = @fill_road(depth_cm)
-    match quote.fill {
-      some(fill) => {
-        @chances.end_all()
-        @news.push(:june_filled(fill))
-      }
-      none => if quote.price > 0 { @news.push(:june_unpaid) }
+  @calendar = @calendar.next(@bus is not none and @road.date.is_last_of_year())
+  if @calendar == :running {
+    @turn_date()
+    @tick_scenery()
+    if @road.date.is_day(:june, 20) and @june_order is some(depth_cm) {
+      quote = @fill_road(depth_cm)
+      @note_june_order(quote)
     }
   }
+
+  if @bus is some(bus) { bus.kick_up(edit @spray, @road) }
 }
 
-fn World.tick_road(edit self) {
-  proved require @ticks_to_skip == 0 and (@bus is none or not @road.date.is_last_of_year())
+// World's claims tie the books and the bus to the road's date, so one method has to move all three.
+fn World.turn_date(edit self) {
+  proved require @calendar == :running and (@bus is none or not @road.date.is_last_of_year())
 
   claim @road.has_only_aged(old @road) and @has_earned_since(old self)
   claim @road.date.ticks == old @road.date.ticks + 1
   claim @rides == old @rides and @june_order == old @june_order and @call_outs_since(old self) == 0
 
-  drained = @road.ground.drained
-  @road.tick()
-  if @road.date.is_day(:january, 1) {
-    @funds += yearly_grant
-    @books.open_next_year(yearly_grant)
-  }
+  settled_mm = tick_road(edit @road)
+  if @road.date.is_day(:january, 1) { open_year_with_grant(edit @books, edit @funds) }
+  @books.enter_settling(settled_mm)
 
   // It doesn't move until the next step, which is after June's order.
   if @road.date.is_day(:june, 20) { @bus = Bus() }
-
-  @books.enter_settling(@road.ground.drained - drained)
 }
 
-// The tundra, the tusks and the bus's spray follow the road.
+// Returns how far the ground settled.
+fn tick_road(edit road: Road) -> Int {
+  drained = road.ground.drained
+  road.tick()
+  road.ground.drained - drained
+}
+
+fn open_year_with_grant(edit books: Books, edit funds: Size) {
+  funds += yearly_grant
+  books.open_next_year(yearly_grant)
+}
+
+// The tundra and the tusks follow the road.
 fn World.tick_scenery(edit self) {
   claim identical(@road, old @road) and identical(@books, old @books) and @funds == old @funds
   claim @june_order == old @june_order and @tusks_found() >= (old self).tusks_found()
@@ -111,12 +111,17 @@ fn World.tick_scenery(edit self) {
   for edit tusk in @tusks {
     if tusk.heave(@road) { @news.push(:tusk_found) }
   }
-
-  @kick_up()
 }
 
-fn World.kick_up(edit self) {
-  if @bus is some(bus) { bus.kick_up(edit @spray, @road) }
+// June's gravel ends any chance to undo, and the player is told unless there was nothing to fill.
+fn World.note_june_order(edit self, quote: Quote) {
+  match quote.fill {
+    some(fill) => {
+      @chances.end_all()
+      @news.push(:june_filled(fill))
+    }
+    none => if quote.price > 0 { @news.push(:june_unpaid) }
+  }
 }
 
 // Gravel that has carried the bus can't be taken back.
