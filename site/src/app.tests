@@ -1,7 +1,7 @@
-import test_tabs { open_tab, wait }
+import test_tabs { becomes_true, css, open_tab, wait }
 import ./page_helpers {
-  Hand, color_at, draw, funds, is_frozen_soil, is_gravel, is_ice, is_thawed_soil, is_water,
-  open_page, reading, spot_at,
+  Hand, center_of, color_at, draw, funds, is_frozen_soil, is_gravel, is_ice, is_thawed_soil,
+  is_water, open_page, pause, reading, resume, spot_at,
 }
 
 with test_tabs
@@ -15,6 +15,29 @@ test "the first screen shows the road, the soil, a wedge and a pond over another
   expect is_frozen_soil(color_at(tab, 2.0, 3.0))
   expect is_ice(color_at(tab, 17.0, 3.0))
   expect is_water(color_at(tab, 24.4, 0.3))
+}
+
+test "the README's first game runs as shown" {
+  set_time_limit(4m)
+  for delay in [0s, 800ms] {
+    tab = open_page(:laptop)
+    wait(delay)
+    pause(tab)
+    label = center_of(tab, css(".depth", text: "43 cm"))
+    Hand.mouse.move_to(tab, label)
+    wait(100ms)
+    expect reading(tab, ".price") == "$20,808"
+
+    Hand.mouse.put_down(tab, label)
+    expect becomes_true(2s, () => tab.count(css(".depth, .price")) == 0)
+    Hand.mouse.lift(tab)
+    expect funds(tab) == 54_192
+
+    resume(tab)
+    expect becomes_true(10s, () => tab.is_visible("A smooth ride. Fares bring in $8,000."))
+    expect funds(tab) == 62_192
+    tab.close()
+  }
 }
 
 test "a browser without WebGPU is told so" {
