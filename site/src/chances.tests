@@ -49,17 +49,22 @@ test "gravel under a wheel can be undone until the world runs, and a board or a 
   }
 }
 
-// The front wheels are past the hollow, and the rear ones leave its gravel in the very next step.
-test "gravel under a wheel that's just leaving it can't be undone once the world has run" {
-  var world = World(1)
-  while (world.bus?.x else 0) < 27.3 { world.advance(1.0 / 60.0) }
-  press(edit world, :gravel, 24.5)
-  for _ in 0..20 { world.work(0.1) }
-  world.stop_work()
-  expect world.road.sag_mm(place_at(24.5)) == 0 and world.can_undo()
+// The front wheels are past the hollow. At 27.3 m the rear ones are well inside it, and at 27.98 m
+// the very next step takes them off its last column.
+test "gravel under the rear wheels alone can't be undone once the world has run, even as they leave it" {
+  for (x, is_leaving) in [(F32(27.3), false), (27.98, true)] {
+    var world = World(1)
+    while (world.bus?.x else 0) < x { world.advance(0.002) }
+    press(edit world, :gravel, 24.5)
+    for _ in 0..20 { world.work(0.1) }
+    world.stop_work()
+    expect world.road.sag_mm(place_at(24.5)) == 0 and world.can_undo()
 
-  world.advance(1.0 / 60.0)
-  expect not world.can_undo()
+    world.advance(1.0 / 60.0)
+    rear_place = place_at((world.bus?.x else 0) - 1.6)
+    expect (world.road.covers[rear_place].gravel_mm == 500) == is_leaving
+    expect not world.can_undo()
+  }
 }
 
 test "the chance ends just as a wheel first reaches the gravel, by hand or by Fill now" {
