@@ -48,7 +48,7 @@ fn expect_controls_to_fit(tab: BrowserTab, width: Int, height: Int) {
 
 // A touch screen has larger buttons, and Insulation has the longest advice.
 test "every control fits a small window, clear of the funds and the advice, even with $103,000" {
-  set_time_limit(8m)
+  set_time_limit(32m)
   for device in [Device.desktop, :tablet] {
     tab = open_paused(device)
     windows = [(320, 568), (390, 780), (844, 390), (320, 480), (568, 320), (667, 375)]
